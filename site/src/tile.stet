@@ -13,6 +13,13 @@ pub table Edge.has(self, side: Side) -> Bool {
   _      | _      => false
 }
 
+// The lane that has no outline, if there is one.
+pub table Edge.bare_side(self) -> Side? {
+  :left  => :right
+  :right => :left
+  :both  => none
+}
+
 pub table Tile   | top: Edge | bottom: Edge | label: Str {
   straight_left  | :left     | :left        | "Continue on the left"
   pair           | :both     | :both        | "Continue both"

@@ -1,0 +1,45 @@
+import ./board { Board, Move }
+import ./grid { Space, space_count }
+import ./plate { Plate }
+import ./tile { Tile }
+
+pub fn space_named(name: Str) -> Space {
+  for space in 0..space_count {
+    if grid.name_of(space) == name { return space }
+  }
+
+  panic("there's no such space")
+}
+
+pub fn move_at(name: Str, tile: Tile) -> Move { Move { space: space_named(name), tile } }
+
+table tile_drawn_as(symbol: Str) -> Tile? {
+  "|." => :straight_left
+  "||" => :pair
+  ".|" => :straight_right
+  "//" => :bend_left
+  `\\` => :bend_right
+  "|/" => :merge_left
+  `\|` => :merge_right
+  `|\` => :fork_left
+  "/|" => :fork_right
+  "__" => none
+  else => panic("there's no such tile")
+}
+
+// Reads a drawing of up to 24 spaces, in reading order, where "__" is an empty one.
+pub fn moves_drawn(rows: [Str]) -> List<Move> {
+  var moves = List<Move>()
+  for space, symbol in rows.join(" ").words().list() {
+    if tile_drawn_as(symbol) is some(tile) { moves.push(Move { space, tile }) }
+  }
+
+  moves
+}
+
+pub fn board_drawn(plate: Plate, rows: [Str]) -> Board {
+  var board = Board(plate)
+  for move in moves_drawn(rows) { board.place(move) }
+
+  board
+}
