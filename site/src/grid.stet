@@ -17,6 +17,9 @@ pub const space_count = rows * columns
 pub type Row = Int where 0 <= it < rows
 pub type Lane = Int where 0 <= it < lanes
 
+// The stretch to the left of the lane that has the same number. The last is right of every lane.
+pub type Gap = Int where 0 <= it <= lanes
+
 // The level line above the row that has the same number. The last one is the top of the feet.
 pub type Seam = Int where 0 <= it <= rows
 
@@ -43,6 +46,11 @@ pub fn space_at(row: Row, lane: Lane) -> Space? {
   offset = lane - row % 2
   if not 0 <= offset < 2 * columns { return none }
   row * columns + offset / 2
+}
+
+// The space that has this gap between its two lanes. Other gaps run along a space's side.
+pub fn space_around(row: Row, gap: Gap) -> Space? {
+  if gap == lanes or side_of(row, gap) == :left { none } else { space_at(row, gap) }
 }
 
 // The first space that a lane comes to on its way up from a seam, or none if it reaches the body.

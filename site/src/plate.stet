@@ -1,5 +1,5 @@
 // What's already drawn when a game begins: the body above the grid, and the feet below it.
-import ./grid { Lane, lanes }
+import ./grid { Gap, Lane, lanes }
 
 // Every plate has the same body, and feet of its own.
 pub table Plate | label: Str {
@@ -7,9 +7,6 @@ pub table Plate | label: Str {
   four_feet     | "Four feet"
   five_feet     | "Five feet"
 }
-
-// The stretch to the left of the lane that has the same number. The last is right of every lane.
-pub type Gap = Int where 0 <= it <= lanes
 
 // The body has four stumps, each between a pair of these outlines.
 pub fn body_has_outline(lane: Lane) -> Bool { lane is 0 | 2 | 3 | 5 | 7 | 9 | 10 | 12 }
