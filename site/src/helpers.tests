@@ -1,3 +1,4 @@
+import random
 import ./board { Board, Move }
 import ./grid { Space, space_count }
 import ./plate { Plate }
@@ -40,6 +41,17 @@ pub fn moves_drawn(rows: [Str]) -> List<Move> {
 pub fn board_drawn(plate: Plate, rows: [Str]) -> Board {
   var board = Board(plate)
   for move in moves_drawn(rows) { board.place(move) }
+
+  board
+}
+
+// Fills the spaces in any order, each with any tile that's allowed there.
+pub fn random_board(plate: Plate, seed: u32) -> Board {
+  var rng = random.new(seed), board = Board(plate)
+  for space in rng.sample(List.filled_by(space_count, space => space), space_count) {
+    moves = Tile.all.map(tile => Move { space, tile }).filter(move => board.misfit(move) is none)
+    board.place(rng.choice(moves) else panic("no tile fits"))
+  }
 
   board
 }

@@ -8,39 +8,29 @@ pub table Plate | label: Str {
   five_feet     | "Five feet"
 }
 
-// The body has four stumps, each between a pair of these outlines.
-pub fn body_has_outline(lane: Lane) -> Bool { lane is 0 | 2 | 3 | 5 | 7 | 9 | 10 | 12 }
+// The body has four stumps. Every other gap is open to the sky.
+pub fn is_under_body(gap: Gap) -> Bool { gap is 1 | 2 | 4 | 5 | 8 | 9 | 11 | 12 }
+
+// Every other gap is over the ground.
+pub fn Plate.is_over_foot(self, gap: Gap) -> Bool {
+  match self {
+    :three_feet => gap is 2 | 3 | 6 | 7 | 10 | 11
+    :four_feet => gap is 2 | 3 | 5 | 6 | 8 | 9 | 11 | 12
+    :five_feet => gap is 1 | 2 | 4 | 6 | 7 | 9 | 11 | 12
+  }
+}
+
+pub fn body_has_outline(lane: Lane) -> Bool { is_under_body(lane) != is_under_body(lane + 1) }
 
 pub fn Plate.feet_have_outline(self, lane: Lane) -> Bool {
-  match self {
-    :three_feet => lane is 1 | 3 | 5 | 7 | 9 | 11
-    :four_feet => lane is 1 | 3 | 4 | 6 | 7 | 9 | 10 | 12
-    :five_feet => lane is 0 | 2 | 3 | 4 | 5 | 7 | 8 | 9 | 10 | 12
-  }
+  @is_over_foot(lane) != @is_over_foot(lane + 1)
 }
 
-// Coming from the left, each outline leads from open air into the elephant, or out again. So a gap
-// that isn't under the body is open to the sky, and one that isn't over a foot is over the ground.
-pub fn is_under_body(gap: Gap) -> Bool { is_inside(gap, lane => body_has_outline(lane)) }
-
-pub fn Plate.is_over_foot(self, gap: Gap) -> Bool {
-  is_inside(gap, lane => @feet_have_outline(lane))
+fn sketch(has_outline: fn(Lane) -> Bool) -> Text {
+  List.filled_by(lanes, lane => if has_outline(lane) { "|" } else { "." }).join("")
 }
 
-fn is_inside(gap: Gap, has_outline: fn(Lane) -> Bool) -> Bool {
-  var inside = false
-  for lane in 0..gap {
-    if has_outline(lane) { inside = not inside }
-  }
-
-  inside
-}
-
-fn sketch(is_solid: fn(Gap) -> Bool) -> Text {
-  List.filled_by(lanes + 1, gap => if is_solid(gap) { "#" } else { "." }).join("")
-}
-
-expect sketch(gap => is_under_body(gap)) == ".##.##..##.##."
-expect sketch(gap => Plate.three_feet.is_over_foot(gap)) == "..##..##..##.."
-expect sketch(gap => Plate.four_feet.is_over_foot(gap)) == "..##.##.##.##."
-expect sketch(gap => Plate.five_feet.is_over_foot(gap)) == ".##.#.##.#.##."
+expect sketch(lane => body_has_outline(lane)) == "|.||.|.|.||.|"
+expect sketch(lane => Plate.three_feet.feet_have_outline(lane)) == ".|.|.|.|.|.|."
+expect sketch(lane => Plate.four_feet.feet_have_outline(lane)) == ".|.||.||.||.|"
+expect sketch(lane => Plate.five_feet.feet_have_outline(lane)) == "|.||||.||||.|"

@@ -3,8 +3,9 @@
 // Outlines only run downward, so a region never forks or meets another. It starts at the body, at
 // the sky or between the arms of a fork, and from anywhere in it there's one way back to that
 // start.
-import ./board { Board, Layout }
+import ./board { Board, Layout, Move }
 import ./grid { Gap, Lane, Row, Seam }
+import ./plate
 
 part proofs/regions
 
@@ -32,6 +33,12 @@ fn step_back(layout: Layout, patch: Patch) -> Patch? {
 
 // The patch at which this one's region starts.
 pub fn region_of(layout: Layout, patch: Patch) -> Patch {
+  claim step_back(layout, result) is none
+  claim result.seam <= patch.seam
+  claim if patch.seam == 0 {
+    plate.is_under_body(result.gap) == plate.is_under_body(patch.gap)
+  }
+
   decreases steps_left(layout, patch)
 
   region_of(layout, step_back(layout, patch) else return patch)

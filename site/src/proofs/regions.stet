@@ -75,3 +75,67 @@ spec fn way_back(layout: Layout, patch: Patch) -> [Patch] {
   back = step_back(layout, patch) else return [patch]
   way_back(layout, back) + [patch]
 }
+
+// A region is in one piece at each seam: there's no outline between any two of its patches there.
+pub proof fn region_is_unbroken(board: Board, seam: Seam, left: Gap, right: Gap, lane: Lane) {
+  spec layout = board.layout
+
+  require left <= lane < right
+  require region_of(layout, Patch { seam, gap: left })
+    == region_of(layout, Patch { seam, gap: right })
+
+  claim layout.crossing(seam, lane) == some(false)
+
+  decreases (seam, right)
+
+  if seam == 0 {
+    prove layout.crossing(0, right - 1) == some(false)
+    if lane < right - 1 { region_is_unbroken(board, 0, left, right - 1, lane) }
+  } else {
+    (from, to) = (gap_above(layout, seam, left), gap_above(layout, seam, right))
+    comes_from_above(board, seam, left)
+    comes_from_above(board, seam, right)
+    prove region_of(layout, Patch { seam: seam - 1, gap: from })
+      == region_of(layout, Patch { seam: seam - 1, gap: to })
+    prove every above: Lane {
+      if from <= above < to { layout.crossing(seam - 1, above) == some(false) }
+    } by {
+      region_is_unbroken(board, seam - 1, from, to, above)
+    }
+
+    if grid.space_at(seam - 1, lane) is some(space) {
+      prove layout.crossing(seam - 1, grid.lane_of(space, :left)) != some(false)
+        or layout.crossing(seam - 1, grid.lane_of(space, :right)) != some(false)
+      prove not (from <= grid.lane_of(space, :left) and grid.lane_of(space, :right) < to)
+    } else {
+      prove layout.crossing(seam - 1, lane) == some(false)
+    }
+  }
+}
+
+// Where a patch's region was at the seam above, if it doesn't start at this one.
+spec fn gap_above(layout: Layout, seam: Seam, gap: Gap) -> Gap {
+  if step_back(layout, Patch { seam, gap }) is some(back) { back.gap } else { gap }
+}
+
+proof fn comes_from_above(board: Board, seam: Seam, gap: Gap) {
+  require seam > 0
+
+  spec patch = Patch { seam, gap }
+  spec above = Patch { seam: seam - 1, gap: gap_above(board.layout, seam, gap) }
+  claim if step_back(board.layout, patch) is not none {
+    region_of(board.layout, patch) == region_of(board.layout, above)
+      and runs_through(board.layout, above.seam, above.gap)
+  }
+}
+
+// Once a patch is known to lead to the body or the sky, no later tile changes where it leads.
+pub proof fn region_is_kept(board: Board, move: Move, patch: Patch) {
+  require board.misfit(move) is none and region_of(board.layout, patch).seam == 0
+  claim region_of(board.layout.after(move), patch) == region_of(board.layout, patch)
+  decreases steps_left(board.layout, patch)
+
+  prove step_back(board.layout.after(move), patch) == step_back(board.layout, patch)
+
+  if step_back(board.layout, patch) is some(back) { region_is_kept(board, move, back) }
+}

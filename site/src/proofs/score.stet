@@ -1,0 +1,43 @@
+// Proves that a score can't be disputed or taken back.
+part of score
+
+// No region could be scored two ways. So a leg never leaks, and a leak is never also a leg.
+pub proof fn verdict_is_unique(board: Board, region: Patch, one: Verdict, other: Verdict) {
+  require deserves(board.layout, region, one) and deserves(board.layout, region, other)
+  claim one == other
+
+  prove every left: Gap, right: Gap {
+    if left < right
+        and region_of(board.layout, Patch { seam: rows, gap: left })
+          == region_of(board.layout, Patch { seam: rows, gap: right }) {
+      board.layout.plate.is_over_foot(left) == board.layout.plate.is_over_foot(right)
+    }
+  } by {
+    lands_on_one_thing(board, left, right)
+  }
+}
+
+proof fn lands_on_one_thing(board: Board, left: Gap, right: Gap) {
+  require left < right
+  require region_of(board.layout, Patch { seam: rows, gap: left })
+    == region_of(board.layout, Patch { seam: rows, gap: right })
+  claim board.layout.plate.is_over_foot(left) == board.layout.plate.is_over_foot(right)
+
+  prove every lane in left..right { not board.layout.plate.feet_have_outline(lane) } by {
+    regions.region_is_unbroken(board, rows, left, right, lane)
+  }
+}
+
+// A region that has scored keeps its verdict, whatever is played next.
+pub proof fn verdict_is_final(board: Board, move: Move, region: Patch, verdict: Verdict) {
+  require board.misfit(move) is none and deserves(board.layout, region, verdict)
+  claim deserves(board.layout.after(move), region, verdict)
+
+  prove every patch: Patch {
+    if region_of(board.layout, patch) == region {
+      region_of(board.layout.after(move), patch) == region
+    }
+  } by {
+    regions.region_is_kept(board, move, patch)
+  }
+}
