@@ -91,6 +91,8 @@ fn Layout.stranded_below(self, move: Move) -> Space? {
 
 fn Needs.has_a_bare_lane(self) -> Bool { @left == some(false) or @right == some(false) }
 
+pub fn Needs.has_an_outline(self) -> Bool { @left == some(true) or @right == some(true) }
+
 pub type Misfit = taken | mismatch | strands(Space)
 
 pub type Board { pub readonly layout: Layout }

@@ -1,5 +1,6 @@
 import random
 import ./board { Board, Move }
+import ./game { Game }
 import ./grid { Space, space_count }
 import ./plate { Plate }
 import ./tile { Tile }
@@ -54,4 +55,21 @@ pub fn random_board(plate: Plate, seed: u32) -> Board {
   }
 
   board
+}
+
+// Reads moves such as "A1 |., A2 ||".
+pub fn moves_listed(list: Str) -> List<Move> {
+  list.split(',').list().filter(entry => not entry.is_blank()).map(entry => {
+    (name, symbol) = entry.trim().cut(' ')
+    move_at(name, tile_drawn_as(symbol else "") else panic("a move needs a tile"))
+  })
+}
+
+pub fn game_after(plate: Plate, list: Str) -> Game {
+  var game = Game(plate)
+  for move in moves_listed(list) {
+    if not game.play(move) { panic("a move was refused") }
+  }
+
+  game
 }
