@@ -1,0 +1,17 @@
+// Where things are in the picture, in the units of its viewBox.
+import ../rules/grid
+
+pub const width = 1000.0
+pub const height = 800.0
+pub const lane_width = 48.0
+pub const row_height = 66.0
+
+// The distance between one engraved line on a leg and the next.
+pub const spacing = 5.5
+
+pub const grid_top = 424.0
+pub const grid_bottom = grid_top + row_height * F64(grid.rows)
+
+pub fn lane_x(lane: Int) -> F64 { 318.0 + lane_width * F64(lane) }
+
+pub fn seam_y(seam: Int) -> F64 { grid_top + row_height * F64(seam) }
