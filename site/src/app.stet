@@ -1,5 +1,12 @@
 import ./picture { Picture }
+import ./rules/board { Board }
 
 view Page() {
-  <main><Picture plate={:four_feet}/></main>
+  <main>
+    <Picture
+      layout={Board(:four_feet).layout}
+      is_finished={false}
+      description="An elephant with no legs"
+    />
+  </main>
 }

@@ -20,6 +20,20 @@ pub table Paint  | css: Literal {
   body_in_ground | "url(#body-in-ground)"
 }
 
+// A paint that changes color on the way down the grid.
+pub data Gradient { id: Literal, top: Literal, bottom: Literal }
+
+const sky_color: Literal = "#d3e3e8"
+const ground_color: Literal = "#d9e0c3"
+
+pub fn gradients() -> List<Gradient> {
+  [
+    Gradient { id: "open-air", top: sky_color, bottom: ground_color },
+    Gradient { id: "sky-in-foot", top: sky_color, bottom: Paint.hide.css },
+    Gradient { id: "body-in-ground", top: Paint.hide.css, bottom: ground_color },
+  ]
+}
+
 // One path of the picture. If it has a line, that's in ink.
 pub data Layer { path: Text, fill: Paint = :nothing, line_width: F64 = 0.0 }
 

@@ -37,8 +37,13 @@ pub fn side_of(row: Row, lane: Lane) -> Side {
   if (row + lane) % 2 == 0 { :left } else { :right }
 }
 
+pub fn margin_of(row: Row) -> Lane {
+  if row % 2 == 0 { lanes - 1 } else { 0 }
+}
+
 // Returns none for the row's margin.
 pub fn space_at(row: Row, lane: Lane) -> Space? {
+  claim (result is none) == (lane == margin_of(row))
   claim if result is some(space) {
     row_of(space) == row and lane_of(space, side_of(row, lane)) == lane
   }

@@ -73,3 +73,11 @@ pub fn game_after(plate: Plate, list: Str) -> Game {
 
   game
 }
+
+// On three feet, from the left: a stump that's pinched off, four leaks and a leg.
+pub const leaky_rows: [Str; 4] = [
+  `\\ || .| .| .| |.`,
+  `|/ |. |. |. || .|`,
+  `.| .| .| .| .| |.`,
+  `|. |. |. |. |/ //`,
+]

@@ -1,4 +1,3 @@
-import ./helpers { game_after }
 import ./plate { Plate }
 
 // Plays a whole game, and returns the Anatomist's lead.

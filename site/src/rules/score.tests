@@ -1,4 +1,4 @@
-import ./helpers { board_drawn, random_board }
+import ./helpers { board_drawn, leaky_rows, random_board }
 import ./plate { Plate }
 import ./tile { Side }
 
@@ -28,12 +28,7 @@ test "four sound legs, two of which bend to reach their feet" {
 }
 
 test "a merge turns the strips beyond it inside out, and a second one turns them back" {
-  board = board_drawn(:three_feet, [
-    `\\ || .| .| .| |.`,
-    `|/ |. |. |. || .|`,
-    `.| .| .| .| .| |.`,
-    `|. |. |. |. |/ //`,
-  ])
+  board = board_drawn(:three_feet, leaky_rows)
   expect verdicts(board) == "sky_in_foot body_in_ground sky_in_foot body_in_ground leg"
   expect points_for(:illusionist, strips(board.layout)) == 8
   expect points_for(:anatomist, strips(board.layout)) == 3

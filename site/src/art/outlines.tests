@@ -1,0 +1,35 @@
+import ../rules/helpers { board_drawn, random_board }
+import ../rules/plate { Plate }
+
+test "each kind of tile is drawn in its own space" {
+  board = board_drawn(:four_feet, [`\\ |/ /|`])
+  expect of_row(board.layout, 0).map(outline => outline.path()) == [
+    "M318.0 424.0C318.0 446.0 366.0 468.0 366.0 490.0",
+    "M414.0 424.0C414.0 446.0 414.0 468.0 414.0 490.0",
+    "M462.0 424.0C462.0 446.0 414.0 468.0 414.0 490.0",
+    "M558.0 424.0C558.0 446.0 510.0 468.0 510.0 490.0",
+    "M558.0 424.0C558.0 446.0 558.0 468.0 558.0 490.0",
+    // The hindmost outline runs through the margin without a tile.
+    "M894.0 424.0C894.0 446.0 894.0 468.0 894.0 490.0",
+  ]
+}
+
+fn ends(layout: Layout, row: Row, down: F64) -> List<Text> {
+  Set.of(of_row(layout, row).map(outline => outline.at(down).text())).keys()
+}
+
+fn lanes_at(seam: Int, has_outline: fn(Lane) -> Bool) -> List<Text> {
+  List
+    .filled_by(lanes, lane => lane)
+    .filter(lane => has_outline(lane))
+    .map(lane => Point { x: sheet.lane_x(lane), y: sheet.seam_y(seam) }.text())
+}
+
+test "the outlines of a finished picture run unbroken from body to feet" (feet: Plate, seed: u32) {
+  layout = random_board(feet, seed).layout
+  expect ends(layout, 0, 0.0) == lanes_at(0, lane => plate.body_has_outline(lane))
+  for row in 1..grid.rows { expect ends(layout, row, 0.0) == ends(layout, row - 1, 1.0) }
+
+  expect ends(layout, grid.rows - 1, 1.0)
+    == lanes_at(grid.rows, lane => feet.feet_have_outline(lane))
+}
