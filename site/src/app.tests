@@ -1,7 +1,71 @@
-import test_tabs { open_tab, role }
+import test_tabs { css, open_tab, role }
+import ./steps { news, open_spaces, play_moves, prompt, scores, tiles_placed, whole_game }
 
 with test_tabs
 
-test "the page shows the elephant" {
-  expect open_tab("/").is_visible(role(:img, "An elephant with no legs"))
+test "at first a tile can go only where an outline of the body or the feet has reached" {
+  tab = open_tab("/")
+  expect open_spaces(tab) == "A1 A2 A3 A4 A5 A6 B6 D1 D2 D3 D4 D5 D6"
+  expect scores(tab) == "0, 0 leaks, 2 joins left, 0, 0 legs, 2 joins left"
+  tab.click("C3")
+  expect news(tab) == "No outline has reached C3 yet."
+}
+
+test "picking a space and then a tile draws it, and passes the turn" {
+  tab = open_tab("/")
+  tab.click("A3")
+  expect prompt(tab) == "Now pick a tile for A3."
+  expect tab.count(css(".tile[aria-disabled=false]")) == 3
+  tab.click("Bend left")
+  expect news(tab) == "The Illusionist bent an outline at A3."
+  expect prompt(tab) == "The Anatomist's turn. Pick a dotted space."
+  drawn = tab.attribute(css(".outlines path"), "d") else ""
+  expect drawn.starts_with("M558.0 424.0C558.0 446.0 510.0 468.0 510.0 490.0")
+}
+
+test "the tile can be picked first" {
+  tab = open_tab("/")
+  tab.click("Continue both")
+  expect open_spaces(tab) == "A2 B6 D2 D5"
+  tab.click("D2")
+  expect news(tab) == "The Illusionist continued two outlines at D2."
+}
+
+test "picking another space moves the choice, and picking the same one drops it" {
+  tab = open_tab("/")
+  tab.click("A1")
+  tab.click("A2")
+  expect prompt(tab) == "Now pick a tile for A2."
+  tab.click("A2")
+  expect prompt(tab) == "The Illusionist's turn. Pick a dotted space."
+}
+
+test "a move that's refused says why, and costs nothing" {
+  tab = open_tab("/")
+  play_moves(tab, "A1 |., A2 //")
+  expect news(tab) == "That tile's outlines wouldn't meet the ones around A2."
+  tab.click("Merge to the right")
+  expect news(tab) == "That would leave B1 with no tile that fits."
+  tab.click("A1: Continue on the left")
+  expect news(tab) == "A1 already has a tile."
+  expect tiles_placed(tab) == 1 and prompt(tab) == "Now pick a tile for A2."
+  expect scores(tab) == "0, 0 leaks, 2 joins left, 0, 0 legs, 2 joins left"
+}
+
+test "joins run out" {
+  tab = open_tab("/")
+  play_moves(tab, "A3 /|, A1 |., A4 /|, A6 |., A5 /|")
+  expect scores(tab) == "0, 0 leaks, 0 joins left, 0, 0 legs, 2 joins left"
+  expect news(tab) == "You have no joins left." and tiles_placed(tab) == 4
+}
+
+test "a whole game is scored, and then shaded" {
+  tab = open_tab("/")
+  play_moves(tab, whole_game.strip_suffix(", D6 .|") else "")
+  expect tab.count(css(".shading")) == 0
+  play_moves(tab, "D6 .|")
+  expect tab.count(css(".shading")) == 1
+  expect scores(tab) == "4, 2 leaks, 0 joins left, 6, 2 legs, 1 join left"
+  expect tab.texts(css(".medal")) == ["2", "2", "3", "3"]
+  expect tab.is_visible(role(:img, "An engraving of an elephant, with 2 legs and 2 leaks"))
 }

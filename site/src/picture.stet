@@ -47,7 +47,7 @@ view Gradients() {
   </defs>
 }
 
-view Layers(layers: [Layer], ...g) {
+pub view Layers(layers: [Layer], ...g) {
   <g stroke={pen.Paint.ink.css} stroke-linejoin="round" stroke-linecap="round" ...>
     for i, layer in layers key i {
       <path d={layer.path} fill={layer.fill.css} stroke-width={layer.line_width}/>

@@ -1,6 +1,6 @@
 // Tints each region by what it touches, as an engraving is colored by hand.
 import ../rules/board { Layout }
-import ../rules/grid { Gap, Row, Space, lanes, rows, space_count }
+import ../rules/grid { Gap, Row, Space, rows, space_count }
 import ../rules/plate
 import ../rules/regions { Patch, region_of }
 import ../rules/score
@@ -20,9 +20,7 @@ table paint_between(is_body: Bool?, is_foot: Bool?) -> Paint {
 }
 
 pub fn paint_of(layout: Layout, region: Patch) -> Paint {
-  bottom = List
-    .filled_by(lanes + 1, gap => gap)
-    .first_where(gap => region_of(layout, Patch { seam: rows, gap }) == region)
+  bottom = regions.gaps_at_bottom(layout, region).first()
   is_body: Bool? = if region.seam == 0 { plate.is_under_body(region.gap) } else { none }
   paint_between(is_body, bottom.map(gap => layout.plate.is_over_foot(gap)))
 }

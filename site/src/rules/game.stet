@@ -120,3 +120,10 @@ pub fn Game.leader(self) -> Player? {
 
   Player.all.first_where(player => @points(player) > @points(player.other()))
 }
+
+// The strips that a move would be the first to score. There are none if it isn't allowed.
+pub fn Game.strips_scored_by(self, move: Move) -> List<Strip> {
+  next = @after(move) else return []
+  earlier = @strips()
+  next.strips().filter(strip => not earlier.has(strip))
+}

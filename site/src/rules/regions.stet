@@ -43,3 +43,13 @@ pub fn region_of(layout: Layout, patch: Patch) -> Patch {
 
   region_of(layout, step_back(layout, patch) else return patch)
 }
+
+// The gaps in which a region reaches the feet or the ground.
+pub fn gaps_at_bottom(layout: Layout, region: Patch) -> List<Gap> {
+  var gaps = List<Gap>()
+  for gap in 0..=grid.lanes {
+    if region_of(layout, Patch { seam: grid.rows, gap }) == region { gaps.push(gap) }
+  }
+
+  gaps
+}

@@ -1,0 +1,1 @@
+.picture { display: block; width: 100%; height: auto }

@@ -1,0 +1,34 @@
+// One game as it's remembered: how it was set up, and the moves so far.
+import ./board { Move }
+import ./game { Game }
+import ./plate { Plate }
+
+pub data Setup { plate: Plate = :four_feet }
+
+pub type Contest { pub readonly setup: Setup, pub readonly moves: List<Move> }
+  where replay(setup.plate, moves) is not none
+
+pub fn Contest.new(setup: Setup) -> Contest { Contest { setup, moves: [] } }
+
+// Returns none if one of the moves isn't allowed.
+fn replay(plate: Plate, moves: [Move]) -> Game? {
+  var game = Game(plate)
+  for move in moves {
+    if not game.play(move) { return none }
+  }
+
+  game
+}
+
+pub fn Contest.game(self) -> Game { @game_after(@moves.size) }
+
+// The position after the first `count` moves.
+pub fn Contest.game_after(self, count: Size) -> Game {
+  replay(@setup.plate, @moves[..count]) else panic("a contest holds only legal moves")
+}
+
+// Returns none if the move isn't allowed.
+pub fn Contest.after(self, move: Move) -> Contest? {
+  if not @game().allows(move) { return none }
+  Contest { setup: @setup, moves: @moves + [move] }
+}

@@ -1,0 +1,44 @@
+.scoreboard { display: grid; grid-template-columns: 1fr 1fr; gap: 8px }
+
+.player {
+  display: grid;
+  grid-template: "name points" auto "goal goal" 1fr "tally joins" auto / 1fr auto;
+  gap: 2px 6px;
+  padding: 6px 10px 8px;
+  border: 1px solid var(--rule);
+  border-top: 4px solid var(--rule);
+  line-height: 1.2;
+  transition: background .2s, border-color .2s;
+}
+
+.player[aria-current="true"] { border-color: var(--side); background: var(--paper) }
+h2 { grid-area: name; align-self: center; color: var(--side); font-size: 1.05rem; line-height: 1.1 }
+.points { grid-area: points; justify-self: end; color: var(--side); font-size: 2rem; font-variant-numeric: lining-nums; line-height: 1 }
+.goal { grid-area: goal; color: var(--soft-ink); font-size: .8rem; font-style: italic }
+.tally { grid-area: tally; font-size: .85rem }
+.joins { grid-area: joins; font-size: .85rem }
+
+.medals { margin: 0; padding: 0; list-style: none }
+
+.medal {
+  position: absolute;
+  top: 97%;
+  display: grid;
+  place-items: center;
+  width: max(16px, 3.8cqi);
+  aspect-ratio: 1;
+  margin: 0;
+  border-radius: 50%;
+  background: var(--side);
+  box-shadow: 0 0 0 .3cqi var(--paper);
+  color: var(--paper);
+  font-size: max(11px, 2.3cqi);
+  font-variant-numeric: lining-nums;
+  font-weight: 700;
+  line-height: 1;
+  translate: -50% -50%;
+  animation: strike .35s ease-out;
+}
+
+@keyframes strike { from { scale: 2; opacity: 0 } }
+@media (prefers-reduced-motion: reduce) { .medal { animation: none } }

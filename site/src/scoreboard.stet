@@ -1,0 +1,55 @@
+// Each player's points and joins, and a medal under each strip that has scored.
+import ./art/sheet
+import ./play
+import ./rules/game { Game }
+import ./rules/regions
+import ./rules/score { Player, Strip }
+import ./words
+
+table goal_of(player: Player) -> Str {
+  :anatomist   => "Links body to foot, for 3 points a leg"
+  :illusionist => "Links sky to foot or body to ground, for 2 a leak"
+}
+
+pub view Scoreboard() {
+  <div class="scoreboard">
+    <PlayerCard player={:illusionist}/>
+    <PlayerCard player={:anatomist}/>
+  </div>
+}
+
+view PlayerCard(player: Player) {
+  live joins = play.game.joins_left(player)
+
+  <section
+    class="player side-{player.name}"
+    aria-label={player.title}
+    aria-current={play.game.to_move == player and not play.game.is_over()}
+  >
+    <h2>{player.title}</h2>
+    <p class="points">{play.game.points(player)}</p>
+    <p class="goal">{goal_of(player)}</p>
+    <p class="tally">{words.tally(play.game, player)}</p>
+    <p class="joins">"{@joins.with_noun("join", "joins")} left"</p>
+  </section>
+}
+
+pub view Medals(game: Game) {
+  <ul class="medals" aria-label="Strips that have scored">
+    for strip in game.strips() key strip.region {
+      <li
+        class="medal side-{strip.verdict.player.name}"
+        style.left="{100.0 * landing_of(game, strip) / sheet.width}%"
+        aria-label={words.outcome(strip.verdict)}
+      >
+        {strip.verdict.points}
+      </li>
+    }
+  </ul>
+}
+
+// The middle of the foot, or of the piece of ground, that a strip comes down to.
+fn landing_of(game: Game, strip: Strip) -> F64 {
+  gaps = regions.gaps_at_bottom(game.board.layout, strip.region)
+  gaps.sum(gap => sheet.gap_x(gap)) / F64(gaps.size)
+}

@@ -1,0 +1,25 @@
+.space {
+  position: absolute;
+  display: grid;
+  place-items: center;
+  min-width: 0;
+  min-height: 0;
+  padding: 0;
+  border-radius: 0;
+  box-shadow: inset 0 0 0 .5px #2a201830;
+  color: #7d6f5e;
+  font-size: max(9px, 1.5cqi);
+  font-weight: 400;
+  cursor: default;
+  opacity: 1;
+  touch-action: manipulation;
+}
+
+.space::after { content: ""; position: absolute; inset: .5cqi; border-radius: .5cqi }
+.space[aria-disabled="false"] { color: var(--side); cursor: pointer }
+.space[aria-disabled="false"]::after { border: max(1.5px, .2cqi) dotted var(--side) }
+.space[aria-disabled="false"]:hover::after,
+.space[aria-pressed="true"]::after { background: color-mix(in srgb, var(--side) 12%, transparent) }
+.space[aria-pressed="true"]::after { border: max(2px, .35cqi) solid var(--side) }
+.space.latest { box-shadow: inset 0 0 0 max(1.5px, .25cqi) #c08a12 }
+.space:focus-visible { z-index: 1; outline: 2px solid var(--ink); outline-offset: 0 }

@@ -1,0 +1,35 @@
+// The buttons that lie over the picture, one for each space.
+import ./art/sheet
+import ./hand
+import ./play
+import ./rules/grid { Space, space_count }
+
+pub view Spaces() {
+  <div class="spaces" role="group" aria-label="Spaces">
+    for space in 0..space_count { <SpaceButton space={space}/> }
+  </div>
+}
+
+view SpaceButton(space: Space) {
+  live frame = sheet.frame_of(space)
+  live tile = play.game.board.layout.tiles[space]
+
+  <button
+    id="space-{space}"
+    class="plain space"
+    class.empty-space={@tile is none}
+    class.latest={play.last_move?.space == space}
+    style.left="{100.0 * @frame.x / sheet.width}%"
+    style.top="{100.0 * @frame.y / sheet.height}%"
+    style.width="{100.0 * @frame.width / sheet.width}%"
+    style.height="{100.0 * @frame.height / sheet.height}%"
+    aria-label={
+      if @tile is some(tile) { "{grid.name_of(space)}: {tile.label}" } else { grid.name_of(space) }
+    }
+    aria-pressed={hand.held_space == space}
+    aria-disabled={not hand.is_possible(:space(space))}
+    on.click={hand.choose(:space(space))}
+  >
+    if @tile is none { {grid.name_of(space)} }
+  </button>
+}

@@ -1,0 +1,32 @@
+// What the page tests have in common.
+import test_tabs { BrowserTab, css }
+import ./rules/grid
+import ./rules/helpers { moves_listed }
+
+// Plays moves such as "A1 |., A2 ||", by picking each space and then its tile.
+pub fn play_moves(tab: BrowserTab, list: Str) {
+  for move in moves_listed(list) {
+    tab.click(grid.name_of(move.space))
+    tab.click(move.tile.label)
+  }
+}
+
+pub fn news(tab: BrowserTab) -> Text { tab.texts(css(".news")).join("") }
+
+pub fn prompt(tab: BrowserTab) -> Text { tab.texts(css(".prompt")).join("") }
+
+// The Illusionist's points, tally and joins, and then the Anatomist's.
+pub fn scores(tab: BrowserTab) -> Text { tab.texts(css(".points, .tally, .joins")).join(", ") }
+
+pub fn open_spaces(tab: BrowserTab) -> Text {
+  tab.texts(css(".space[aria-disabled=false]")).join(" ")
+}
+
+pub fn tiles_placed(tab: BrowserTab) -> Int { tab.count(css(".space:not(.empty-space)")) }
+
+// A whole game on four feet. From the left it has a stump that's pinched off, sky in a foot, a
+// stump that drains into the ground, a foot that's pinched off, and two legs.
+pub const whole_game = `A1 \\, A2 ||, A3 .|, A4 .|, A5 .|, A6 |., `
+  + `B1 |/, B2 |., B3 |., B4 |., B5 ||, B6 .|, `
+  + `C1 .|, C2 .|, C3 /|, C4 /|, C5 .|, C6 |., `
+  + `D1 |., D2 ||, D3 \|, D4 |., D5 ||, D6 .|`

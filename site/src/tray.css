@@ -1,0 +1,23 @@
+h2 { margin-bottom: 4px; color: var(--soft-ink); font-size: .75rem; font-weight: 400; letter-spacing: .1em; text-transform: uppercase }
+.tiles { display: grid; grid-template-columns: repeat(5, 1fr); gap: 8px }
+.tiles + h2 { margin-top: 10px }
+
+.tile {
+  position: relative;
+  display: block;
+  min-width: 0;
+  padding: 0;
+  overflow: hidden;
+  border: 1px solid var(--ink);
+  border-radius: 3px;
+  background: var(--paper);
+  box-shadow: 0 2px 0 var(--ink);
+  cursor: pointer;
+  touch-action: manipulation;
+  transition: translate .1s, opacity .15s;
+}
+
+.tile svg { display: block; width: 100%; height: auto }
+.tile[aria-disabled="true"] { background: none; box-shadow: none; opacity: .25; cursor: default }
+.tile[aria-disabled="false"]:hover { translate: 0 -2px }
+.tile[aria-pressed="true"] { outline: 3px solid var(--side); outline-offset: 1px }

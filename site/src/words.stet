@@ -1,0 +1,83 @@
+// What the page says about moves and scores.
+import ./rules/board { Move }
+import ./rules/game { Game, Refusal }
+import ./rules/grid { Space }
+import ./rules/score { Player, Strip, Verdict }
+import ./rules/tile { Tile }
+
+fn refusal(why: Refusal, space: Space) -> Text {
+  name = grid.name_of(space)
+  match why {
+    :misfit(:taken) => "{name} already has a tile."
+    :misfit(:mismatch) => "That tile's outlines wouldn't meet the ones around {name}."
+    :misfit(:strands(other)) => "That would leave {grid.name_of(other)} with no tile that fits."
+    :out_of_reach => "No outline has reached {name} yet."
+    :no_joins_left => no_joins
+  }
+}
+
+const no_joins = "You have no joins left."
+
+pub fn why_closed(game: Game, space: Space) -> Text {
+  refusal(
+    if game.board.layout.tiles[space] is none { :out_of_reach } else { :misfit(:taken) },
+    space,
+  )
+}
+
+pub fn why_unplayable(game: Game, tile: Tile) -> Text {
+  if tile.is_join() and game.joins_left(game.to_move) == 0 { return no_joins }
+  "That tile can't go anywhere just now."
+}
+
+table deed(tile: Tile) -> Str {
+  :straight_left or :straight_right => "continued an outline"
+  :pair                             => "continued two outlines"
+  :bend_left or :bend_right         => "bent an outline"
+  :merge_left or :merge_right       => "merged two outlines"
+  :fork_left or :fork_right         => "forked an outline"
+}
+
+pub table outcome(verdict: Verdict) -> Str {
+  :leg            => "Body meets foot"
+  :sky_in_foot    => "Sky leaks into a foot"
+  :body_in_ground => "Body drains into the ground"
+}
+
+// Tells of a move that was made in this position.
+pub fn report(before: Game, move: Move) -> Text {
+  "The {before.to_move.title} {deed(move.tile)} at {grid.name_of(move.space)}."
+    + scoring(before.strips_scored_by(move))
+}
+
+// Tells what a move would do.
+pub fn forecast(game: Game, move: Move) -> Text {
+  if game.refusal(move) is some(why) { return refusal(why, move.space) }
+  is_free = move.tile.is_join() and not game.costs_a_join(move)
+  "{move.tile.label} at {grid.name_of(move.space)}."
+    + (if is_free { " It's free, since only a join fits." } else { "" })
+    + scoring(game.strips_scored_by(move))
+}
+
+fn scoring(strips: [Strip]) -> Text {
+  strips
+    .map(strip => {
+      " {outcome(strip.verdict)}: {strip.verdict.points} to the {strip.verdict.player.title}."
+    })
+    .join("")
+}
+
+pub fn tally(game: Game, player: Player) -> Text {
+  count = game.strips().count(strip => strip.verdict.player == player)
+  if player == :anatomist {
+    count.with_noun("leg", "legs")
+  } else {
+    count.with_noun("leak", "leaks")
+  }
+}
+
+// For someone who can't see the picture.
+pub fn description(game: Game) -> Text {
+  state = if game.is_over() { "An engraving of an elephant" } else { "An unfinished elephant" }
+  "{state}, with {tally(game, :anatomist)} and {tally(game, :illusionist)}"
+}
