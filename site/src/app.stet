@@ -1,18 +1,12 @@
 // How Many Legs: a game of finishing an impossible elephant.
+import ./commentary { Commentary }
 import ./hand
 import ./picture { Picture }
 import ./play
-import ./rules/grid
 import ./scoreboard { Medals, Scoreboard }
 import ./spaces { Spaces }
 import ./tray { Tray }
 import ./words
-
-live prompt = match hand.held {
-  none => "The {play.game.to_move.title}'s turn. Pick a dotted space."
-  some(:space(space)) => "Now pick a tile for {grid.name_of(space)}."
-  some(:tile(_)) => "Now pick a space for that tile."
-}
 
 view Page() {
   <main class="light turn-{play.game.to_move.name}">
@@ -22,12 +16,7 @@ view Page() {
     </header>
     <Scoreboard/>
     <Plate/>
-    <div class="commentary" role="status">
-      if not play.game.is_over() { <p class="prompt">{@prompt}</p> }
-      <p class="news" class.complaint={not hand.complaint.is_empty()}>
-        {if hand.complaint.is_empty() { play.news } else { hand.complaint }}
-      </p>
-    </div>
+    <Commentary/>
     if not play.game.is_over() { <Tray/> }
   </main>
 }
@@ -36,12 +25,12 @@ view Plate() {
   <figure>
     <div class="sheet">
       <Picture
-        layout={play.game.board.layout}
+        layout={hand.preview.board.layout}
         is_finished={play.game.is_over()}
         description={words.description(play.game)}
       />
       if not play.game.is_over() { <Spaces/> }
-      <Medals game={play.game}/>
+      <Medals game={hand.preview}/>
     </div>
   </figure>
 }

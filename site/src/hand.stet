@@ -2,6 +2,7 @@
 // order.
 import ./play
 import ./rules/board { Move }
+import ./rules/game { Game }
 import ./rules/grid { Space }
 import ./rules/tile { Tile }
 import ./words
@@ -11,11 +12,27 @@ pub type Pick = space(Space) | tile(Tile)
 // The half of the move that has been picked.
 pub var held: Pick? = none
 
+// What the mouse or the keyboard's focus is on.
+var pointed: Pick? = none
+
+// A finger can't hover, so its first tap only tries a move, and the second makes it.
+pub var tapped: Move? = none
+
 // Why the latest pick was refused.
 pub var complaint = ""
 
 pub live held_space: Space? = if @held is some(:space(space)) { space } else { none }
 pub live held_tile: Tile? = if @held is some(:tile(tile)) { tile } else { none }
+
+// The move that's being tried, which may not be allowed.
+pub live trial: Move? = if @tapped is none { move_with(try @pointed) } else { @tapped }
+
+// The game as it would be after that move.
+pub live preview: Game = if @trial is some(move) {
+  play.game.after(move) else play.game
+} else {
+  play.game
+}
 
 // The move that this pick would complete.
 pub fn move_with(pick: Pick) -> Move? {
@@ -35,16 +52,32 @@ pub fn is_possible(pick: Pick) -> Bool {
   }
 }
 
-pub fn choose(pick: Pick) {
+pub fn point_at(pick: Pick) {
+  @pointed = pick
+  @complaint = ""
+}
+
+pub fn point_away() { @pointed = none }
+
+pub fn choose(pick: Pick, is_touch: Bool = false) {
   if not play.can_move { return }
   if not is_possible(pick) {
     @complaint = objection_to(pick)
-  } else if move_with(pick) is some(move) {
-    play.make_move(move)
-    clear()
-  } else {
-    @held = if @held == pick { none } else { pick }
-    @complaint = ""
+    @tapped = none
+    return
+  }
+
+  @complaint = ""
+  match move_with(pick) {
+    some(move) if is_touch and @tapped != move => @tapped = move
+    some(move) => {
+      play.make_move(move)
+      clear()
+    }
+    none => {
+      @held = if @held == pick { none } else { pick }
+      @tapped = none
+    }
   }
 }
 
@@ -58,5 +91,27 @@ fn objection_to(pick: Pick) -> Text {
 
 pub fn clear() {
   @held = none
+  @tapped = none
   @complaint = ""
+}
+
+// A button for one half of a move.
+pub view PickButton(pick: Pick, children: view(), ...button) {
+  <button
+    aria-pressed={@held == pick}
+    aria-disabled={not is_possible(pick)}
+    class.tried={
+      @trial is some(move)
+        and play.game.allows(move)
+        and (pick == :space(move.space) or pick == :tile(move.tile))
+    }
+    on.click={choose(pick, is_touch: event.touch)}
+    on.pointerenter={if not event.touch { point_at(pick) }}
+    on.pointerleave={point_away()}
+    on.focus={point_at(pick)}
+    on.blur={point_away()}
+    ...
+  >
+    children()
+  </button>
 }

@@ -40,5 +40,7 @@ h2 { grid-area: name; align-self: center; color: var(--side); font-size: 1.05rem
   animation: strike .35s ease-out;
 }
 
+.medal.promised { background: var(--paper); box-shadow: 0 0 0 .3cqi var(--side); color: var(--side) }
+
 @keyframes strike { from { scale: 2; opacity: 0 } }
 @media (prefers-reduced-motion: reduce) { .medal { animation: none } }

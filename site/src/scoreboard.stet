@@ -39,6 +39,7 @@ pub view Medals(game: Game) {
     for strip in game.strips() key strip.region {
       <li
         class="medal side-{strip.verdict.player.name}"
+        class.promised={not play.game.strips().has(strip)}
         style.left="{100.0 * landing_of(game, strip) / sheet.width}%"
         aria-label={words.outcome(strip.verdict)}
       >

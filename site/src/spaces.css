@@ -18,8 +18,10 @@
 .space::after { content: ""; position: absolute; inset: .5cqi; border-radius: .5cqi }
 .space[aria-disabled="false"] { color: var(--side); cursor: pointer }
 .space[aria-disabled="false"]::after { border: max(1.5px, .2cqi) dotted var(--side) }
-.space[aria-disabled="false"]:hover::after,
-.space[aria-pressed="true"]::after { background: color-mix(in srgb, var(--side) 12%, transparent) }
+.space[aria-disabled="false"]:not(.tried):hover::after,
+.space[aria-pressed="true"]:not(.tried)::after { background: color-mix(in srgb, var(--side) 12%, transparent) }
 .space[aria-pressed="true"]::after { border: max(2px, .35cqi) solid var(--side) }
+.space.tried { color: transparent }
+.space.tried::after { inset: 0; border-style: solid }
 .space.latest { box-shadow: inset 0 0 0 max(1.5px, .25cqi) #c08a12 }
 .space:focus-visible { z-index: 1; outline: 2px solid var(--ink); outline-offset: 0 }

@@ -1,6 +1,6 @@
 // The buttons that lie over the picture, one for each space.
 import ./art/sheet
-import ./hand
+import ./hand { PickButton }
 import ./play
 import ./rules/grid { Space, space_count }
 
@@ -14,7 +14,8 @@ view SpaceButton(space: Space) {
   live frame = sheet.frame_of(space)
   live tile = play.game.board.layout.tiles[space]
 
-  <button
+  <PickButton
+    pick={:space(space)}
     id="space-{space}"
     class="plain space"
     class.empty-space={@tile is none}
@@ -26,10 +27,7 @@ view SpaceButton(space: Space) {
     aria-label={
       if @tile is some(tile) { "{grid.name_of(space)}: {tile.label}" } else { grid.name_of(space) }
     }
-    aria-pressed={hand.held_space == space}
-    aria-disabled={not hand.is_possible(:space(space))}
-    on.click={hand.choose(:space(space))}
   >
     if @tile is none { {grid.name_of(space)} }
-  </button>
+  </PickButton>
 }

@@ -20,4 +20,4 @@ h2 { margin-bottom: 4px; color: var(--soft-ink); font-size: .75rem; font-weight:
 .tile svg { display: block; width: 100%; height: auto }
 .tile[aria-disabled="true"] { background: none; box-shadow: none; opacity: .25; cursor: default }
 .tile[aria-disabled="false"]:hover { translate: 0 -2px }
-.tile[aria-pressed="true"] { outline: 3px solid var(--side); outline-offset: 1px }
+.tile[aria-pressed="true"], .tile.tried { outline: 3px solid var(--side); outline-offset: 1px }

@@ -3,7 +3,7 @@ import ./art/outlines
 import ./art/pen
 import ./art/sheet
 import ./art/washes
-import ./hand
+import ./hand { PickButton }
 import ./picture { Layers }
 import ./play
 import ./rules/tile { Tile }
@@ -27,16 +27,10 @@ view TileButton(tile: Tile) {
   live frame = sheet.frame_of(@space)
   live outcome = play.game.after(try hand.move_with(:tile(tile)))
 
-  <button
-    class="plain tile"
-    aria-label={tile.label}
-    aria-pressed={hand.held_tile == tile}
-    aria-disabled={not hand.is_possible(:tile(tile))}
-    on.click={hand.choose(:tile(tile))}
-  >
+  <PickButton pick={:tile(tile)} class="plain tile" aria-label={tile.label}>
     <svg viewBox="{@frame.x} {@frame.y} {@frame.width} {@frame.height}" aria-hidden="true">
       if @outcome is some(game) { <Layers layers={washes.layers(game.board.layout)}/> }
       <Layers layers={[pen.line(outlines.path_of(outlines.of_tile(@space, tile)), 4.0)]}/>
     </svg>
-  </button>
+  </PickButton>
 }

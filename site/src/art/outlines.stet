@@ -71,3 +71,23 @@ pub fn path_of(outlines: [Outline]) -> Text { outlines.map(outline => outline.pa
 pub fn layer(layout: Layout) -> pen.Layer {
   pen.line(List.filled_by(grid.rows, row => path_of(of_row(layout, row))).join(""), 3.0)
 }
+
+// Short strokes that show where an outline is waiting at the edge of an empty space.
+pub fn loose_ends(layout: Layout) -> pen.Layer {
+  var path = ""
+  for space, tile in layout.tiles {
+    if tile is not none { continue }
+    row = grid.row_of(space)
+    for side in Side.all {
+      lane = grid.lane_of(space, side)
+      if layout.from_above(row, lane) == some(true) { path += stub(row, lane, 12) }
+      if layout.from_below(row + 1, lane) == some(true) { path += stub(row + 1, lane, -12) }
+    }
+  }
+
+  pen.line(path, 3.0)
+}
+
+fn stub(seam: Int, lane: Lane, length: Int) -> Text {
+  "M{sheet.lane_x(lane)} {sheet.seam_y(seam)}v{length}"
+}

@@ -33,3 +33,9 @@ test "the outlines of a finished picture run unbroken from body to feet" (feet: 
   expect ends(layout, grid.rows - 1, 1.0)
     == lanes_at(grid.rows, lane => feet.feet_have_outline(lane))
 }
+
+test "an outline that's waiting to be continued pokes into its empty space" {
+  path = loose_ends(board_drawn(:three_feet, [`\\ || .| .| .| |.`]).layout).path
+  expect path.starts_with("M366 490v12M414 490v12M462 490v12M558 490v12M654 490v12")
+  expect path.ends_with("M750 688v-12M846 688v-12")
+}

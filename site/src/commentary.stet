@@ -1,0 +1,30 @@
+// Two lines under the scores: what to do next, and what has just happened or would happen.
+import ./hand
+import ./play
+import ./rules/grid
+import ./words
+
+live prompt = if hand.tapped is not none {
+  "Tap again to place it."
+} else {
+  match hand.held {
+    none => "The {play.game.to_move.title}'s turn. Pick a dotted space."
+    some(:space(space)) => "Now pick a tile for {grid.name_of(space)}."
+    some(:tile(_)) => "Now pick a space for that tile."
+  }
+}
+
+live news = if not hand.complaint.is_empty() {
+  hand.complaint
+} else if hand.trial is some(move) {
+  words.forecast(play.game, move)
+} else {
+  play.news
+}
+
+pub view Commentary() {
+  <div class="commentary" role="status">
+    if not play.game.is_over() { <p class="prompt">{@prompt}</p> }
+    <p class="news" class.complaint={not hand.complaint.is_empty()}>{@news}</p>
+  </div>
+}
