@@ -16,7 +16,7 @@
   --radius: 4px;
 }
 
-:where(main) :where(h1, h2, p) { margin: 0 }
+:where(h1, h2, p) { margin: 0 }
 html, body { background: var(--page); color: var(--ink) }
 
 .side-anatomist, .turn-anatomist { --side: var(--anatomist) }
@@ -46,6 +46,13 @@ figure { margin: 0; padding: 4px; background: var(--paper); box-shadow: 0 1px 2p
 .news { margin-top: 2px; color: var(--soft-ink); font-size: .93rem }
 .news.complaint { color: var(--ink); font-style: italic }
 
+main > footer { display: flex; gap: 6px; margin-top: 4px }
+main > footer button { flex: auto; padding-inline: 6px; border-color: var(--rule); background: none; white-space: nowrap }
+main > footer button:hover:enabled { background: var(--paper) }
+
+dialog { border: 1px solid var(--ink); background: var(--paper); color: var(--ink) }
+dialog h2 { font-size: 1.5rem; font-weight: 500; font-variant: small-caps; letter-spacing: .04em }
+
 /* In a wide window the picture is as large as will fit, with the rest beside it. */
 @media (min-width: 860px) and (min-aspect-ratio: 6/5) {
   main {
@@ -64,6 +71,7 @@ figure { margin: 0; padding: 4px; background: var(--paper); box-shadow: 0 1px 2p
   main > .scoreboard { grid-row: 3; margin-block: 14px }
   main > .commentary { grid-row: 4; min-height: 5.2rem }
   main > .tray { grid-row: 5 }
+  main > footer { grid-row: 6; margin-top: 18px }
   main > figure { grid-area: 1 / 1 / -1; align-self: center; padding: 16px }
   h1 { font-size: 2.2rem; line-height: 1.15 }
 }

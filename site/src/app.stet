@@ -1,12 +1,15 @@
 // How Many Legs: a game of finishing an impossible elephant.
 import ./commentary { Commentary }
 import ./hand
+import ./new_game { NewGame }
 import ./picture { Picture }
 import ./play
 import ./scoreboard { Medals, Scoreboard }
 import ./spaces { Spaces }
 import ./tray { Tray }
 import ./words
+
+var is_setting_up = false
 
 view Page() {
   <main class="light turn-{play.game.to_move.name}">
@@ -18,6 +21,10 @@ view Page() {
     <Plate/>
     <Commentary/>
     if not play.game.is_over() { <Tray/> }
+    <footer>
+      <button on.click={@is_setting_up = true}>"New game"</button>
+    </footer>
+    if @is_setting_up { <NewGame on.close={@is_setting_up = false}/> }
   </main>
 }
 

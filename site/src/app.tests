@@ -1,10 +1,12 @@
-import test_tabs { css, open_tab, role }
-import ./steps { news, open_spaces, play_moves, prompt, scores, tiles_placed, whole_game }
+import test_tabs { css, role }
+import ./steps {
+  news, open_for_two, open_spaces, play_moves, prompt, scores, tiles_placed, whole_game,
+}
 
 with test_tabs
 
 test "at first a tile can go only where an outline of the body or the feet has reached" {
-  tab = open_tab("/")
+  tab = open_for_two()
   expect open_spaces(tab) == "A1 A2 A3 A4 A5 A6 B6 D1 D2 D3 D4 D5 D6"
   expect scores(tab) == "0, 0 leaks, 2 joins left, 0, 0 legs, 2 joins left"
   tab.click("C3")
@@ -12,7 +14,7 @@ test "at first a tile can go only where an outline of the body or the feet has r
 }
 
 test "picking a space and then a tile draws it, and passes the turn" {
-  tab = open_tab("/")
+  tab = open_for_two()
   tab.click("A3")
   expect prompt(tab) == "Now pick a tile for A3."
   expect tab.count(css(".tile[aria-disabled=false]")) == 3
@@ -24,7 +26,7 @@ test "picking a space and then a tile draws it, and passes the turn" {
 }
 
 test "the tile can be picked first" {
-  tab = open_tab("/")
+  tab = open_for_two()
   tab.click("Continue both")
   expect open_spaces(tab) == "A2 B6 D2 D5"
   tab.click("D2")
@@ -32,7 +34,7 @@ test "the tile can be picked first" {
 }
 
 test "picking another space moves the choice, and picking the same one drops it" {
-  tab = open_tab("/")
+  tab = open_for_two()
   tab.click("A1")
   tab.click("A2")
   expect prompt(tab) == "Now pick a tile for A2."
@@ -41,7 +43,7 @@ test "picking another space moves the choice, and picking the same one drops it"
 }
 
 test "a move that's refused says why, and costs nothing" {
-  tab = open_tab("/")
+  tab = open_for_two()
   play_moves(tab, "A1 |., A2 //")
   expect news(tab) == "That tile's outlines wouldn't meet the ones around A2."
   tab.click("Merge to the right")
@@ -53,14 +55,14 @@ test "a move that's refused says why, and costs nothing" {
 }
 
 test "joins run out" {
-  tab = open_tab("/")
+  tab = open_for_two()
   play_moves(tab, "A3 /|, A1 |., A4 /|, A6 |., A5 /|")
   expect scores(tab) == "0, 0 leaks, 0 joins left, 0, 0 legs, 2 joins left"
   expect news(tab) == "You have no joins left." and tiles_placed(tab) == 4
 }
 
 test "a whole game is scored, and then shaded" {
-  tab = open_tab("/")
+  tab = open_for_two()
   play_moves(tab, whole_game.strip_suffix(", D6 .|") else "")
   expect tab.count(css(".shading")) == 0
   play_moves(tab, "D6 .|")

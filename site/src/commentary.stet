@@ -4,14 +4,18 @@ import ./play
 import ./rules/grid
 import ./words
 
-live prompt = if hand.tapped is not none {
-  "Tap again to place it."
+live whose_turn = if play.contest.setup.rival is none {
+  "The {play.game.to_move.title}'s turn."
 } else {
-  match hand.held {
-    none => "The {play.game.to_move.title}'s turn. Pick a dotted space."
-    some(:space(space)) => "Now pick a tile for {grid.name_of(space)}."
-    some(:tile(_)) => "Now pick a space for that tile."
-  }
+  "Your turn."
+}
+
+live prompt = match hand.held {
+  _ if play.is_rivals_turn => "The {play.game.to_move.title} is tracing the outlines…"
+  _ if hand.tapped is not none => "Tap again to place it."
+  none => "{@whose_turn} Pick a dotted space."
+  some(:space(space)) => "Now pick a tile for {grid.name_of(space)}."
+  some(:tile(_)) => "Now pick a space for that tile."
 }
 
 live news = if not hand.complaint.is_empty() {

@@ -1,5 +1,5 @@
-import test_tabs { BrowserTab, css, open_blank_tab, open_tab }
-import ./steps { news, play_moves, prompt, scores, tiles_placed }
+import test_tabs { BrowserTab, css, open_blank_tab }
+import ./steps { news, open_for_two, play_moves, prompt, scores, tiles_placed }
 
 with test_tabs
 
@@ -10,7 +10,7 @@ fn shows(tab: BrowserTab, outline: Str) -> Bool {
 }
 
 test "pointing at a tile tries it in the picture, until the pointer leaves" {
-  tab = open_tab("/")
+  tab = open_for_two()
   tab.click("A3")
   tab.hover("Bend left")
   expect shows(tab, bend_at_a3) and news(tab) == "Bend left at A3." and tiles_placed(tab) == 0
@@ -19,7 +19,7 @@ test "pointing at a tile tries it in the picture, until the pointer leaves" {
 }
 
 test "a move that would score says so, but the score waits until it's made" {
-  tab = open_tab("/")
+  tab = open_for_two()
   play_moves(tab, "A6 |., D5 ||")
   tab.click("C6")
   tab.hover("Continue on the left")

@@ -1,6 +1,9 @@
 // The game that's being played.
+import worker
 import ./rules/board { Move }
 import ./rules/contest { Contest, Setup }
+import ./rules/game { Game }
+import ./rules/opponent { Level }
 import ./words
 
 pub var contest = Contest(Setup {})
@@ -13,8 +16,29 @@ pub live news = match @last_move {
   none => ""
 }
 
-pub live can_move = not @game.is_over()
+pub live can_move = not @game.is_over() and @contest.setup.is_person(@game.to_move)
+pub live is_rivals_turn = not @game.is_over() and not @can_move
+
+pub fn start(setup: Setup) { @contest = Contest(setup) }
 
 pub fn make_move(move: Move) {
   if @contest.after(move) is some(next) { @contest = next }
+}
+
+task answer {
+  run while @is_rivals_turn
+  restart on @contest
+
+  level = @contest.setup.rival else return
+
+  // The pause lets a person see their own tile land first.
+  await sleep(700ms)
+  if await think(@game, level) is some(move) { make_move(move) }
+}
+
+// Chooses a move on another core, so that the page stays responsive, or here if it can't get one.
+fn think(position: Game, level: Level) -> Move? {
+  seed = Random.below(1_000_000_000)
+  found = await worker.run(() => opponent.choose(position, level.effort, seed))
+  found else opponent.choose(position, level.effort, seed)
 }

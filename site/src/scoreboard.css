@@ -13,6 +13,7 @@
 
 .player[aria-current="true"] { border-color: var(--side); background: var(--paper) }
 h2 { grid-area: name; align-self: center; color: var(--side); font-size: 1.05rem; line-height: 1.1 }
+h2 small { display: block; color: var(--ink); font-size: .8rem; font-weight: 400 }
 .points { grid-area: points; justify-self: end; color: var(--side); font-size: 2rem; font-variant-numeric: lining-nums; line-height: 1 }
 .goal { grid-area: goal; color: var(--soft-ink); font-size: .8rem; font-style: italic }
 .tally { grid-area: tally; font-size: .85rem }

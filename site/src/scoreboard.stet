@@ -11,6 +11,14 @@ table goal_of(player: Player) -> Str {
   :illusionist => "Links sky to foot or body to ground, for 2 a leak"
 }
 
+// Who's playing this side.
+fn seat_of(player: Player) -> Str {
+  setup = play.contest.setup
+  level = setup.rival
+    else return if player == :illusionist { "First player" } else { "Second player" }
+  if player == setup.side { "You" } else { level.label }
+}
+
 pub view Scoreboard() {
   <div class="scoreboard">
     <PlayerCard player={:illusionist}/>
@@ -26,7 +34,7 @@ view PlayerCard(player: Player) {
     aria-label={player.title}
     aria-current={play.game.to_move == player and not play.game.is_over()}
   >
-    <h2>{player.title}</h2>
+    <h2>{player.title} <small>{seat_of(player)}</small></h2>
     <p class="points">{play.game.points(player)}</p>
     <p class="goal">{goal_of(player)}</p>
     <p class="tally">{words.tally(play.game, player)}</p>

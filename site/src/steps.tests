@@ -1,7 +1,21 @@
 // What the page tests have in common.
-import test_tabs { BrowserTab, css }
+import test_tabs { BrowserTab, css, open_tab }
 import ./rules/grid
 import ./rules/helpers { moves_listed }
+
+// Starts a game with the choices that have these labels.
+pub fn start_game(tab: BrowserTab, choices: [Str]) {
+  tab.click("New game")
+  for choice in choices { tab.click(choice) }
+
+  tab.click("Start")
+}
+
+pub fn open_for_two() -> BrowserTab {
+  tab = open_tab("/")
+  start_game(tab, ["A friend"])
+  tab
+}
 
 // Plays moves such as "A1 |., A2 ||", by picking each space and then its tile.
 pub fn play_moves(tab: BrowserTab, list: Str) {

@@ -1,9 +1,19 @@
 // One game as it's remembered: how it was set up, and the moves so far.
 import ./board { Move }
 import ./game { Game }
+import ./opponent { Level }
 import ./plate { Plate }
+import ./score { Player }
 
-pub data Setup { plate: Plate = :four_feet }
+pub data Setup {
+  plate: Plate = :four_feet,
+  // How well the page plays, or none if two people are playing.
+  rival: Level? = :apprentice,
+  // The side of the person who's playing against the page.
+  side: Player = :illusionist,
+}
+
+pub fn Setup.is_person(self, player: Player) -> Bool { @rival is none or player == @side }
 
 pub type Contest { pub readonly setup: Setup, pub readonly moves: List<Move> }
   where replay(setup.plate, moves) is not none

@@ -10,7 +10,7 @@ import ./tile { Tile }
 
 // `effort` is the number of games that it plays out for each move.
 pub table Level | label: Str   | effort: Int {
-  apprentice    | "Apprentice" | 60
+  apprentice    | "Apprentice" | 150
   journeyman    | "Journeyman" | 1_200
   master        | "Master"     | 20_000
 }
