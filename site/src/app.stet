@@ -22,6 +22,7 @@ view Page() {
     <Commentary/>
     if not play.game.is_over() { <Tray/> }
     <footer>
+      <button disabled={not play.can_undo} on.click={play.undo()}>"Undo"</button>
       <button on.click={@is_setting_up = true}>"New game"</button>
     </footer>
     if @is_setting_up { <NewGame on.close={@is_setting_up = false}/> }

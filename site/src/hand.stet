@@ -70,10 +70,7 @@ pub fn choose(pick: Pick, is_touch: Bool = false) {
   @complaint = ""
   match move_with(pick) {
     some(move) if is_touch and @tapped != move => @tapped = move
-    some(move) => {
-      play.make_move(move)
-      clear()
-    }
+    some(move) => play.make_move(move)
     none => {
       @held = if @held == pick { none } else { pick }
       @tapped = none
@@ -93,6 +90,13 @@ pub fn clear() {
   @held = none
   @tapped = none
   @complaint = ""
+}
+
+// What was picked for one position means nothing in another, even one that came from another tab.
+task clear_on_change {
+  restart on play.contest
+
+  clear()
 }
 
 // A button for one half of a move.

@@ -1,4 +1,5 @@
-// The game that's being played.
+// The game that's being played. It's kept in the browser, so it outlasts a reload.
+import storage
 import worker
 import ./rules/board { Move }
 import ./rules/contest { Contest, Setup }
@@ -6,7 +7,9 @@ import ./rules/game { Game }
 import ./rules/opponent { Level }
 import ./words
 
-pub var contest = Contest(Setup {})
+live saved = storage.slot("how-many-legs", Contest(Setup {}))
+
+pub live contest = @saved.value
 pub live game = @contest.game()
 pub live last_move = @contest.moves.last()
 
@@ -19,10 +22,16 @@ pub live news = match @last_move {
 pub live can_move = not @game.is_over() and @contest.setup.is_person(@game.to_move)
 pub live is_rivals_turn = not @game.is_over() and not @can_move
 
-pub fn start(setup: Setup) { @contest = Contest(setup) }
+pub fn start(setup: Setup) { @saved.set(Contest(setup)) }
 
 pub fn make_move(move: Move) {
-  if @contest.after(move) is some(next) { @contest = next }
+  if @contest.after(move) is some(next) { @saved.set(next) }
+}
+
+pub live can_undo = @contest.undone() is not none
+
+pub fn undo() {
+  if @contest.undone() is some(earlier) { @saved.set(earlier) }
 }
 
 task answer {

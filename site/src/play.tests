@@ -1,5 +1,7 @@
 import test_tabs { BrowserTab, css, open_tab, wait }
-import ./steps { news, open_for_two, open_spaces, play_moves, prompt, start_game, tiles_placed }
+import ./steps {
+  news, open_for_two, open_spaces, play_moves, prompt, scores, start_game, tiles_placed,
+}
 
 with test_tabs
 
@@ -47,4 +49,72 @@ test "canceling a new game keeps the old one, and forgets the choices" {
   expect tiles_placed(tab) == 1
   tab.click("New game")
   expect tab.is_checked("A friend")
+}
+
+test "Undo takes back a person's move along with the page's answer" {
+  tab = open_tab("/")
+  expect tab.is_disabled("Undo")
+  play_moves(tab, "A3 /|")
+  wait(5s)
+  tab.click("Undo")
+  wait(5s)
+  expect tiles_placed(tab) == 0 and tab.is_disabled("Undo")
+  expect scores(tab) == "0, 0 leaks, 2 joins left, 0, 0 legs, 2 joins left"
+}
+
+test "Undo stops the page from answering a move that's gone" {
+  tab = open_tab("/")
+  play_moves(tab, "A1 |.")
+  tab.click("Undo")
+  wait(5s)
+  expect tiles_placed(tab) == 0
+}
+
+test "the page's opening move can't be undone" {
+  tab = open_tab("/")
+  start_game(tab, ["The Anatomist"])
+  wait(5s)
+  expect tiles_placed(tab) == 1 and tab.is_disabled("Undo")
+}
+
+test "between two people, Undo takes back one move, and drops what had been picked" {
+  tab = open_for_two()
+  play_moves(tab, "A1 |., A2 ||")
+  tab.click("B1")
+  tab.click("Undo")
+  expect tiles_placed(tab) == 1 and prompt(tab) == "The Anatomist's turn. Pick a dotted space."
+}
+
+test "a game outlasts a reload, even while the page is thinking" {
+  tab = open_tab("/")
+  play_moves(tab, "A1 |.")
+  tab.reload()
+  wait(5s)
+  expect tiles_placed(tab) == 2 and tab.is_visible("A1: Continue on the left")
+}
+
+test "two tabs show one game, and the page answers only once" {
+  (one, other) = (open_tab("/"), open_tab("/"))
+  other.click("A1")
+  play_moves(one, "A1 |.")
+  wait(5s)
+  expect tiles_placed(one) == 2 and tiles_placed(other) == 2 and news(one) == news(other)
+  expect prompt(other) == "Your turn. Pick a dotted space."
+}
+
+test "a saved game that breaks the rules is ignored" {
+  tab = open_for_two()
+  play_moves(tab, "A1 |.")
+  text = tab.stored(:local, "how-many-legs") else ""
+  tab.store(:local, "how-many-legs", text.replace("straight_left", "pair"))
+  tab.reload()
+  expect tiles_placed(tab) == 0 and prompt(tab) == "Your turn. Pick a dotted space."
+}
+
+test "the game goes on when it can't be saved" {
+  tab = open_tab("/")
+  tab.set_storage_full(true)
+  play_moves(tab, "A1 |.")
+  wait(5s)
+  expect tiles_placed(tab) == 2
 }

@@ -1,9 +1,10 @@
 // The tiles that have been placed, and the two rules that say where another may go.
+import json { Json }
 import ./grid { Lane, Seam, Space, lane_of, row_of, side_of, space_count }
 import ./plate { Plate }
 import ./tile { Edge, Side, Tile }
 
-pub data Move { space: Space, tile: Tile }
+pub data Move is Json { space: Space, tile: Tile }
 
 // Any tiles at all, on a plate. A Board is a Layout that keeps the rules.
 pub data Layout { plate: Plate, tiles: [Tile?; space_count] }
