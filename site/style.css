@@ -38,11 +38,14 @@ main > header { text-align: center }
 main > header p { color: var(--soft-ink); font-style: italic; font-size: .9rem; line-height: 1.3 }
 h1 { font-size: 1.6rem; font-weight: 500; font-variant: small-caps; letter-spacing: .04em }
 
-figure { margin: 0; padding: 4px; background: var(--paper); box-shadow: 0 1px 2px #4a371c40, 0 8px 28px #4a371c24 }
+figure { margin: 0; padding: 4px 4px 0; background: var(--paper); box-shadow: 0 1px 2px #4a371c40, 0 8px 28px #4a371c24 }
 .sheet { position: relative; container-type: inline-size; outline: 1.5px solid var(--ink) }
+
+figcaption { margin: 0; color: var(--ink); font-size: .85rem; font-style: italic; line-height: 1.7; text-align: center }
 
 .commentary { min-height: 4.3rem; line-height: 1.3 }
 .prompt { color: var(--side); font-weight: 700 }
+.prompt.result { color: var(--ink); font-size: 1.4rem }
 .news { margin-top: 2px; color: var(--soft-ink); font-size: .93rem }
 .news.complaint { color: var(--ink); font-style: italic }
 
@@ -56,7 +59,7 @@ dialog h2 { font-size: 1.5rem; font-weight: 500; font-variant: small-caps; lette
 /* In a wide window the picture is as large as will fit, with the rest beside it. */
 @media (min-width: 860px) and (min-aspect-ratio: 6/5) {
   main {
-    grid-template-columns: minmax(0, max(30rem, (100dvh - 100px) * 1.25)) clamp(20rem, 26vw, 24rem);
+    grid-template-columns: minmax(0, max(30rem, (100dvh - 104px) * 1.25)) clamp(20rem, 26vw, 24rem);
     grid-template-rows: 1fr repeat(5, auto) 1fr;
     gap: 0 36px;
     justify-content: center;
@@ -70,8 +73,9 @@ dialog h2 { font-size: 1.5rem; font-weight: 500; font-variant: small-caps; lette
   main > header { grid-row: 2; text-align: start }
   main > .scoreboard { grid-row: 3; margin-block: 14px }
   main > .commentary { grid-row: 4; min-height: 5.2rem }
-  main > .tray { grid-row: 5 }
+  main > :is(.tray, .ending) { grid-row: 5 }
   main > footer { grid-row: 6; margin-top: 18px }
-  main > figure { grid-area: 1 / 1 / -1; align-self: center; padding: 16px }
+  main > figure { grid-area: 1 / 1 / -1; align-self: center; padding: 16px 16px 0 }
+  figcaption { font-size: 1.15rem; line-height: 44px }
   h1 { font-size: 2.2rem; line-height: 1.15 }
 }

@@ -1,5 +1,6 @@
 // How Many Legs: a game of finishing an impossible elephant.
 import ./commentary { Commentary }
+import ./ending { Ending }
 import ./hand
 import ./new_game { NewGame }
 import ./picture { Picture }
@@ -20,7 +21,7 @@ view Page() {
     <Scoreboard/>
     <Plate/>
     <Commentary/>
-    if not play.game.is_over() { <Tray/> }
+    if play.game.is_over() { <Ending/> } else { <Tray/> }
     <footer>
       <button disabled={not play.can_undo} on.click={play.undo()}>"Undo"</button>
       <button on.click={@is_setting_up = true}>"New game"</button>
@@ -40,5 +41,6 @@ view Plate() {
       if not play.game.is_over() { <Spaces/> }
       <Medals game={hand.preview}/>
     </div>
+    <figcaption>{words.species(play.game)}</figcaption>
   </figure>
 }

@@ -11,6 +11,7 @@ live whose_turn = if play.contest.setup.rival is none {
 }
 
 live prompt = match hand.held {
+  _ if play.game.is_over() => words.result(play.game, play.contest.setup)
   _ if play.is_rivals_turn => "The {play.game.to_move.title} is tracing the outlines…"
   _ if hand.tapped is not none => "Tap again to place it."
   none => "{@whose_turn} Pick a dotted space."
@@ -28,7 +29,7 @@ live news = if not hand.complaint.is_empty() {
 
 pub view Commentary() {
   <div class="commentary" role="status">
-    if not play.game.is_over() { <p class="prompt">{@prompt}</p> }
+    <p class="prompt" class.result={play.game.is_over()}>{@prompt}</p>
     <p class="news" class.complaint={not hand.complaint.is_empty()}>{@news}</p>
   </div>
 }

@@ -1,5 +1,6 @@
 // What the page says about moves and scores.
 import ./rules/board { Move }
+import ./rules/contest { Setup }
 import ./rules/game { Game, Refusal }
 import ./rules/grid { Space }
 import ./rules/score { Player, Strip, Verdict }
@@ -80,4 +81,34 @@ pub fn tally(game: Game, player: Player) -> Text {
 pub fn description(game: Game) -> Text {
   state = if game.is_over() { "An engraving of an elephant" } else { "An unfinished elephant" }
   "{state}, with {tally(game, :anatomist)} and {tally(game, :illusionist)}"
+}
+
+pub fn result(game: Game, setup: Setup) -> Text {
+  winner = game.leader() else return "It's a draw, at {game.points(:anatomist)} each."
+  who = if setup.rival is not none and winner == setup.side {
+    "You win"
+  } else {
+    "The {winner.title} wins"
+  }
+
+  "{who}, {game.points(winner)} to {game.points(winner.other())}."
+}
+
+fn leg_count(game: Game) -> Int { game.strips().count(strip => strip.verdict == :leg) }
+
+pub fn answer(game: Game) -> Text {
+  "4 if you count at the top, {game.board.layout.plate.foot_count} at the bottom, "
+    + "and {leg_count(game)} if you follow them all the way down."
+}
+
+// A naturalist's name for the elephant, from its number of true legs.
+pub fn species(game: Game) -> Str {
+  if not game.is_over() { return "Elephas imperfectus" }
+  match leg_count(game) {
+    0 => "Elephas levitans"
+    1 => "Elephas monopus"
+    2 => "Elephas bipes"
+    3 => "Elephas tripes"
+    else => "Elephas quadrupes"
+  }
 }

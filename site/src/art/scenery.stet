@@ -115,3 +115,4 @@ fn grass() -> Layer {
 }
 
 expect feet_of(:five_feet) == [(0, 2), (3, 4), (5, 7), (8, 9), (10, 12)]
+expect Plate.all.all(plate => feet_of(plate).size == plate.foot_count)

@@ -42,3 +42,8 @@ test "any game fills every space, and no score ever falls" (plate: Plate, seed: 
 
   expect game.is_over()
 }
+
+test "whoever has more points leads, and level scores have no leader" {
+  expect Game(:four_feet).leader() is none
+  expect game_after(:four_feet, "A6 |., D5 ||, C6 |.").leader() == some(:anatomist)
+}

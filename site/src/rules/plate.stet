@@ -2,10 +2,10 @@
 import ./grid { Gap, Lane, lanes }
 
 // Every plate has the same body, and feet of its own.
-pub table Plate | label: Str {
-  three_feet    | "Three feet"
-  four_feet     | "Four feet"
-  five_feet     | "Five feet"
+pub table Plate | label: Str   | foot_count: Int {
+  three_feet    | "Three feet" | 3
+  four_feet     | "Four feet"  | 4
+  five_feet     | "Five feet"  | 5
 }
 
 // The body has four stumps. Every other gap is open to the sky.
