@@ -1,4 +1,6 @@
 // How Many Legs: a game of finishing an impossible elephant.
+import widgets/shortcuts
+import ./commands
 import ./commentary { Commentary }
 import ./ending { Ending }
 import ./hand
@@ -10,10 +12,13 @@ import ./spaces { Spaces }
 import ./tray { Tray }
 import ./words
 
-var is_setting_up = false
-
 view Page() {
-  <main class="light turn-{play.game.to_move.name}">
+  var listener = shortcuts.Listener()
+
+  <main
+    class="light turn-{play.game.to_move.name}"
+    on.keydown={if @listener.press(event, commands.all) is some(action) { commands.run(action) }}
+  >
     <header>
       <h1>"How Many Legs"</h1>
       <p>"Take turns drawing the missing outlines. Is each strip a leg, or the gap between two?"</p>
@@ -22,12 +27,17 @@ view Page() {
     <Plate/>
     <Commentary/>
     if play.game.is_over() { <Ending/> } else { <Tray/> }
-    <footer>
-      <button disabled={not play.can_undo} on.click={play.undo()}>"Undo"</button>
-      <button on.click={@is_setting_up = true}>"New game"</button>
-    </footer>
-    if @is_setting_up { <NewGame on.close={@is_setting_up = false}/> }
+    <Toolbar/>
+    if commands.popup == some(:new_game) { <NewGame on.close={commands.close_popup()}/> }
   </main>
+}
+
+view Toolbar() {
+  <footer>
+    <button disabled={not play.can_move} on.click={commands.run(:hint)}>"Hint"</button>
+    <button disabled={not play.can_undo} on.click={commands.run(:undo)}>"Undo"</button>
+    <button on.click={commands.run(:new_game)}>"New game"</button>
+  </footer>
 }
 
 view Plate() {

@@ -13,7 +13,9 @@ live whose_turn = if play.contest.setup.rival is none {
 live prompt = match hand.held {
   _ if play.game.is_over() => words.result(play.game, play.contest.setup)
   _ if play.is_rivals_turn => "The {play.game.to_move.title} is tracing the outlines…"
+  _ if hand.suggest.running => "Looking for a good move…"
   _ if hand.tapped is not none => "Tap again to place it."
+  _ if hand.hint is some(move) => "Try the marked tile at {grid.name_of(move.space)}."
   none => "{@whose_turn} Pick a dotted space."
   some(:space(space)) => "Now pick a tile for {grid.name_of(space)}."
   some(:tile(_)) => "Now pick a space for that tile."

@@ -18,6 +18,9 @@ var pointed: Pick? = none
 // A finger can't hover, so its first tap only tries a move, and the second makes it.
 pub var tapped: Move? = none
 
+// The move that the page has suggested. It's tried until the player points at another.
+pub var hint: Move? = none
+
 // Why the latest pick was refused.
 pub var complaint = ""
 
@@ -25,7 +28,8 @@ pub live held_space: Space? = if @held is some(:space(space)) { space } else { n
 pub live held_tile: Tile? = if @held is some(:tile(tile)) { tile } else { none }
 
 // The move that's being tried, which may not be allowed.
-pub live trial: Move? = if @tapped is none { move_with(try @pointed) } else { @tapped }
+pub live trial: Move? = [@tapped, @pointed_move, @hint].filter_map(move => move).first()
+live pointed_move = move_with(try @pointed)
 
 // The game as it would be after that move.
 pub live preview: Game = if @trial is some(move) {
@@ -72,8 +76,9 @@ pub fn choose(pick: Pick, is_touch: Bool = false) {
     some(move) if is_touch and @tapped != move => @tapped = move
     some(move) => play.make_move(move)
     none => {
-      @held = if @held == pick { none } else { pick }
-      @tapped = none
+      was_held = @held == pick
+      clear()
+      if not was_held { @held = pick }
     }
   }
 }
@@ -89,13 +94,26 @@ fn objection_to(pick: Pick) -> Text {
 pub fn clear() {
   @held = none
   @tapped = none
+  @hint = none
   @complaint = ""
+}
+
+// Picks the space that the Master would, and tries its tile there.
+pub action suggest() {
+  skip if running
+
+  if not play.can_move { return }
+  move = await play.think(play.game, :master) else return
+  clear()
+  @held = :space(move.space)
+  @hint = move
 }
 
 // What was picked for one position means nothing in another, even one that came from another tab.
 task clear_on_change {
   restart on play.contest
 
+  suggest.stop()
   clear()
 }
 
@@ -104,6 +122,7 @@ pub view PickButton(pick: Pick, children: view(), ...button) {
   <button
     aria-pressed={@held == pick}
     aria-disabled={not is_possible(pick)}
+    class.hinted={@hint is some(move) and pick == :tile(move.tile)}
     class.tried={
       @trial is some(move)
         and play.game.allows(move)

@@ -46,7 +46,7 @@ task answer {
 }
 
 // Chooses a move on another core, so that the page stays responsive, or here if it can't get one.
-fn think(position: Game, level: Level) -> Move? {
+pub fn think(position: Game, level: Level) -> Move? {
   seed = Random.below(1_000_000_000)
   found = await worker.run(() => opponent.choose(position, level.effort, seed))
   found else opponent.choose(position, level.effort, seed)

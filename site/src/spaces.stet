@@ -2,10 +2,27 @@
 import ./art/sheet
 import ./hand { PickButton }
 import ./play
-import ./rules/grid { Space, space_count }
+import ./rules/grid { Space, columns, space_count }
+
+// The one space that Tab stops at. The arrows reach the rest.
+var cursor: Space = 0
+
+fn move_cursor(event: KeyEvent) {
+  column = @cursor % columns
+  step = match event.key {
+    "ArrowLeft" => if column > 0 { -1 } else { 0 }
+    "ArrowRight" => if column < columns - 1 { 1 } else { 0 }
+    "ArrowUp" => -columns
+    "ArrowDown" => columns
+    else => return
+  }
+
+  event.prevent_default()
+  if Space.of(@cursor + step) is some(space) { Window.focus("space-{space}") }
+}
 
 pub view Spaces() {
-  <div class="spaces" role="group" aria-label="Spaces">
+  <div class="spaces" role="group" aria-label="Spaces" on.keydown={move_cursor(event)}>
     for space in 0..space_count { <SpaceButton space={space}/> }
   </div>
 }
@@ -18,6 +35,8 @@ view SpaceButton(space: Space) {
     pick={:space(space)}
     id="space-{space}"
     class="plain space"
+    tabindex={if @cursor == space { 0 } else { -1 }}
+    on.focusin={@cursor = space}
     class.empty-space={@tile is none}
     class.latest={play.last_move?.space == space}
     style.left="{100.0 * @frame.x / sheet.width}%"

@@ -20,4 +20,8 @@ h2 { margin-bottom: 4px; color: var(--soft-ink); font-size: .75rem; font-weight:
 .tile svg { display: block; width: 100%; height: auto }
 .tile[aria-disabled="true"] { background: none; box-shadow: none; opacity: .25; cursor: default }
 .tile[aria-disabled="false"]:hover { translate: 0 -2px }
+.tile.hinted { outline: 3px dashed var(--side); outline-offset: 1px }
 .tile[aria-pressed="true"], .tile.tried { outline: 3px solid var(--side); outline-offset: 1px }
+
+.digit { position: absolute; inset: auto 3px 1px auto; color: var(--soft-ink); font-size: .7rem; line-height: 1 }
+@media (hover: none) { .digit { display: none } }

@@ -27,10 +27,16 @@ view TileButton(tile: Tile) {
   live frame = sheet.frame_of(@space)
   live outcome = play.game.after(try hand.move_with(:tile(tile)))
 
-  <PickButton pick={:tile(tile)} class="plain tile" aria-label={tile.label}>
+  <PickButton
+    pick={:tile(tile)}
+    class="plain tile"
+    aria-label={tile.label}
+    aria-keyshortcuts="{Int(tile) + 1}"
+  >
     <svg viewBox="{@frame.x} {@frame.y} {@frame.width} {@frame.height}" aria-hidden="true">
       if @outcome is some(game) { <Layers layers={washes.layers(game.board.layout)}/> }
       <Layers layers={[pen.line(outlines.path_of(outlines.of_tile(@space, tile)), 4.0)]}/>
     </svg>
+    <span class="digit" aria-hidden="true">{Int(tile) + 1}</span>
   </PickButton>
 }

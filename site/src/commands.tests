@@ -1,0 +1,55 @@
+import test_tabs { css, open_tab, wait }
+import ./steps { news, open_for_two, play_moves, prompt, tiles_placed }
+
+with test_tabs
+
+test "a move can be made, and taken back, from the keyboard" {
+  tab = open_for_two()
+  tab.focus("A1")
+  for key in ["left", "up", "right", "down", "down", "down", "down", "enter"] { tab.press(key) }
+
+  expect prompt(tab) == "Now pick a tile for D2."
+  tab.press("2")
+  expect tab.is_focused("D2: Continue both")
+  tab.press("u")
+  expect tiles_placed(tab) == 0
+}
+
+test "a digit picks up a tile, the focus tries it, and Escape drops it" {
+  tab = open_tab("/")
+  tab.press("5")
+  tab.focus("A1")
+  expect news(tab) == "Bend right at A1."
+  tab.press("escape")
+  expect prompt(tab) == "Your turn. Pick a dotted space."
+}
+
+test "the keys do nothing behind a dialog" {
+  tab = open_for_two()
+  play_moves(tab, "A1 |.")
+  tab.press("n")
+  tab.press("u")
+  tab.click("Cancel")
+  expect tiles_placed(tab) == 1
+}
+
+test "a hint tries a move, and leaves it to the player to make" {
+  tab = open_for_two()
+  play_moves(tab, late_game)
+  tab.click("Hint")
+  wait(5s)
+  expect prompt(tab).starts_with("Try the marked tile at ") and tiles_placed(tab) == 18
+  tab.click(css(".tile.hinted"))
+  expect tiles_placed(tab) == 19 and tab.count(css(".hinted")) == 0
+}
+
+test "a hint is dropped when another space is picked" {
+  tab = open_for_two()
+  play_moves(tab, late_game)
+  tab.click("Hint")
+  wait(5s)
+  tab.click(tab.texts(css(".space[aria-disabled=false][aria-pressed=false]"))[0])
+  expect prompt(tab).starts_with("Now pick a tile") and tab.count(css(".hinted")) == 0
+}
+
+const late_game = steps.whole_game.cut_text(", D1").0
