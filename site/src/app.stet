@@ -4,6 +4,7 @@ import ./commands
 import ./commentary { Commentary }
 import ./ending { Ending }
 import ./hand
+import ./help { Help }
 import ./new_game { NewGame }
 import ./picture { Picture }
 import ./play
@@ -28,7 +29,11 @@ view Page() {
     <Commentary/>
     if play.game.is_over() { <Ending/> } else { <Tray/> }
     <Toolbar/>
-    if commands.popup == some(:new_game) { <NewGame on.close={commands.close_popup()}/> }
+    match commands.popup {
+      some(:new_game) => <NewGame on.close={commands.close_popup()}/>
+      some(:help) => <Help on.close={commands.close_popup()}/>
+      none => {}
+    }
   </main>
 }
 
@@ -37,6 +42,7 @@ view Toolbar() {
     <button disabled={not play.can_move} on.click={commands.run(:hint)}>"Hint"</button>
     <button disabled={not play.can_undo} on.click={commands.run(:undo)}>"Undo"</button>
     <button on.click={commands.run(:new_game)}>"New game"</button>
+    <button on.click={commands.run(:help)}>"How to play"</button>
   </footer>
 }
 

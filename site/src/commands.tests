@@ -3,6 +3,9 @@ import ./steps { news, open_for_two, play_moves, prompt, tiles_placed }
 
 with test_tabs
 
+// A hint is quick to work out when only the last row is left.
+const late_game = steps.whole_game.cut_text(", D1").0
+
 test "a move can be made, and taken back, from the keyboard" {
   tab = open_for_two()
   tab.focus("A1")
@@ -52,4 +55,11 @@ test "a hint is dropped when another space is picked" {
   expect prompt(tab).starts_with("Now pick a tile") and tab.count(css(".hinted")) == 0
 }
 
-const late_game = steps.whole_game.cut_text(", D1").0
+test "the rules can be read without disturbing the game" {
+  tab = open_tab("/")
+  tab.click("A1")
+  tab.click("How to play")
+  expect tab.is_visible("Placing a tile")
+  tab.press("escape")
+  expect not tab.is_visible("Placing a tile") and prompt(tab) == "Now pick a tile for A1."
+}
