@@ -19,6 +19,9 @@
 :where(h1, h2, p) { margin: 0 }
 html, body { background: var(--page); color: var(--ink) }
 
+button:not(.plain, .primary) { border: 1px solid var(--rule); background: none; color: var(--ink) }
+button:not(.plain, .primary):hover:enabled { border-color: var(--ink); background: var(--paper) }
+
 .side-anatomist, .turn-anatomist { --side: var(--anatomist) }
 .side-illusionist, .turn-illusionist { --side: var(--illusionist) }
 
@@ -35,7 +38,7 @@ main {
 }
 
 main > header { text-align: center }
-main > header p { color: var(--soft-ink); font-style: italic; font-size: .9rem; line-height: 1.3 }
+main > header p { display: none; color: var(--soft-ink); font-style: italic; font-size: .9rem; line-height: 1.3 }
 h1 { font-size: 1.6rem; font-weight: 500; font-variant: small-caps; letter-spacing: .04em }
 
 figure { margin: 0; padding: 4px 4px 0; background: var(--paper); box-shadow: 0 1px 2px #4a371c40, 0 8px 28px #4a371c24 }
@@ -43,21 +46,21 @@ figure { margin: 0; padding: 4px 4px 0; background: var(--paper); box-shadow: 0 
 
 figcaption { margin: 0; color: var(--ink); font-size: .85rem; font-style: italic; line-height: 1.7; text-align: center }
 
-.commentary { min-height: 4.3rem; line-height: 1.3 }
+/* It has room for the longest message, so that the tiles never move from under the pointer. */
+.commentary { min-height: 5.1rem; line-height: 1.3 }
 .prompt { color: var(--side); font-weight: 700 }
 .prompt.result { color: var(--ink); font-size: 1.4rem }
 .news { margin-top: 2px; color: var(--soft-ink); font-size: .93rem }
 .news.complaint { color: var(--ink); font-style: italic }
 
 main > footer { display: flex; gap: 6px; margin-top: 4px }
-main > footer button { flex: auto; padding-inline: 6px; border-color: var(--rule); background: none; white-space: nowrap }
-main > footer button:hover:enabled { background: var(--paper) }
+main > footer button { flex: auto; padding-inline: 6px; white-space: nowrap }
 
 dialog { border: 1px solid var(--ink); background: var(--paper); color: var(--ink) }
 dialog h2 { font-size: 1.5rem; font-weight: 500; font-variant: small-caps; letter-spacing: .04em }
 
 /* In a wide window the picture is as large as will fit, with the rest beside it. */
-@media (min-width: 860px) and (min-aspect-ratio: 6/5) {
+@media (min-width: 860px) and (orientation: landscape) {
   main {
     grid-template-columns: minmax(0, max(30rem, (100dvh - 104px) * 1.25)) clamp(20rem, 26vw, 24rem);
     grid-template-rows: 1fr repeat(5, auto) 1fr;
@@ -71,8 +74,9 @@ dialog h2 { font-size: 1.5rem; font-weight: 500; font-variant: small-caps; lette
 
   main > * { grid-column: 2 }
   main > header { grid-row: 2; text-align: start }
+  main > header p { display: block }
   main > .scoreboard { grid-row: 3; margin-block: 14px }
-  main > .commentary { grid-row: 4; min-height: 5.2rem }
+  main > .commentary { grid-row: 4; margin-bottom: 4px }
   main > :is(.tray, .ending) { grid-row: 5 }
   main > footer { grid-row: 6; margin-top: 18px }
   main > figure { grid-area: 1 / 1 / -1; align-self: center; padding: 16px 16px 0 }

@@ -1,4 +1,4 @@
-import test_tabs { css, role }
+import test_tabs { css, open_tab, role }
 import ./steps {
   news, open_for_two, open_spaces, play_moves, prompt, scores, tiles_placed, whole_game,
 }
@@ -70,4 +70,24 @@ test "a whole game is scored, and then shaded" {
   expect scores(tab) == "4, 2 leaks, 0 joins left, 6, 2 legs, 1 join left"
   expect tab.texts(css(".medal")) == ["2", "2", "3", "3"]
   expect tab.is_visible(role(:img, "An engraving of an elephant, with 2 legs and 2 leaks"))
+}
+
+test "each medal sits under the foot or the ground that its strip comes down to" {
+  tab = open_for_two()
+  play_moves(tab, whole_game)
+  for (nth, left) in [(1, "41.4%"), (2, "48.6%"), (3, "70.2%"), (4, "84.6%")] {
+    expect (tab.attribute(css(".medal:nth-child({nth})"), "style") else "").contains(left)
+  }
+}
+
+test "the page fits a phone, with the picture and the tiles in view together" {
+  tab = open_tab("/")
+  tab.resize(360, 740)
+  tray = tab.bounding_box(css(".tray"))
+  expect not tab.overflows_horizontally(css("html")) and tray.y + tray.height <= 740.0
+}
+
+test "nothing that's pressed at random breaks the page" {
+  set_time_limit(3m)
+  open_tab("/").run_random_steps(80)
 }

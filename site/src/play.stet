@@ -13,10 +13,10 @@ pub live contest = @saved.value
 pub live game = @contest.game()
 pub live last_move = @contest.moves.last()
 
-// What the latest move did.
+// What the latest move did, or else how to begin.
 pub live news = match @last_move {
   some(move) => words.report(@contest.game_after(@contest.moves.size - 1), move)
-  none => ""
+  none => "Each tile carries the outlines through one space. Fill all 24, and count the legs."
 }
 
 pub live can_move = not @game.is_over() and @contest.setup.is_person(@game.to_move)

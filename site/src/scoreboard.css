@@ -3,7 +3,7 @@
 .player {
   display: grid;
   grid-template: "name points" auto "goal goal" 1fr "tally joins" auto / 1fr auto;
-  gap: 2px 6px;
+  gap: 5px 6px;
   padding: 6px 10px 8px;
   border: 1px solid var(--rule);
   border-top: 4px solid var(--rule);

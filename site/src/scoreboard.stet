@@ -37,7 +37,7 @@ view PlayerCard(player: Player) {
     <h2>{player.title} <small>{seat_of(player)}</small></h2>
     <p class="points">{play.game.points(player)}</p>
     <p class="goal">{goal_of(player)}</p>
-    <p class="tally">{words.tally(play.game, player)}</p>
+    <p class="tally">{words.tally(play.game.strips(), player)}</p>
     <p class="joins">"{@joins.with_noun("join", "joins")} left"</p>
   </section>
 }

@@ -1,4 +1,4 @@
-h2 { margin-bottom: 4px; color: var(--soft-ink); font-size: .75rem; font-weight: 400; letter-spacing: .1em; text-transform: uppercase }
+h2 { margin-bottom: 6px; color: var(--soft-ink); font-size: .75rem; font-weight: 400; letter-spacing: .1em; text-transform: uppercase }
 .tiles { display: grid; grid-template-columns: repeat(5, 1fr); gap: 8px }
 .tiles + h2 { margin-top: 10px }
 

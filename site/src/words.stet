@@ -60,16 +60,20 @@ pub fn forecast(game: Game, move: Move) -> Text {
     + scoring(game.strips_scored_by(move))
 }
 
+// One tile can finish three strips, and those are summed up to keep the message short.
 fn scoring(strips: [Strip]) -> Text {
-  strips
-    .map(strip => {
-      " {outcome(strip.verdict)}: {strip.verdict.points} to the {strip.verdict.player.title}."
-    })
-    .join("")
+  match strips {
+    [] => ""
+    [only] => " {outcome(only.verdict)}: {only.verdict.points} to the {only.verdict.player.title}."
+    else => {
+      scorers = Player.all.filter(player => strips.any(strip => strip.verdict.player == player))
+      " That makes {scorers.map(player => tally(strips, player)).join(" and ")}."
+    }
+  }
 }
 
-pub fn tally(game: Game, player: Player) -> Text {
-  count = game.strips().count(strip => strip.verdict.player == player)
+pub fn tally(strips: [Strip], player: Player) -> Text {
+  count = strips.count(strip => strip.verdict.player == player)
   if player == :anatomist {
     count.with_noun("leg", "legs")
   } else {
@@ -80,7 +84,7 @@ pub fn tally(game: Game, player: Player) -> Text {
 // For someone who can't see the picture.
 pub fn description(game: Game) -> Text {
   state = if game.is_over() { "An engraving of an elephant" } else { "An unfinished elephant" }
-  "{state}, with {tally(game, :anatomist)} and {tally(game, :illusionist)}"
+  "{state}, with {tally(game.strips(), :anatomist)} and {tally(game.strips(), :illusionist)}"
 }
 
 pub fn result(game: Game, setup: Setup) -> Text {

@@ -26,7 +26,7 @@ fn tail() -> List<Layer> {
   ]
 }
 
-// Each stump ends in the two lanes that the rules give it.
+// Each stump ends in the two lanes that the rules give it, which a test checks.
 const back = "M318 424C318 380 304 350 300 300L300 80C350 52 420 44 480 58C540 72 590 66 660 58"
   + "C780 46 872 96 898 196C916 270 894 350 894 424"
 

@@ -21,17 +21,19 @@ pub fn layer(layout: Layout) -> Layer {
   pen.filled(cuts, :ink)
 }
 
+// A row ends with a ring, and the first row begins with one too.
 fn rings(left: Outline, right: Outline, paint: Paint) -> Text {
   count = (sheet.row_height / sheet.spacing).to_int_clamped(1, 100)
-  List
-    .filled_by(count, ring => {
-      down = F64(ring + 1) / F64(count)
-      (start, end) = (left.at(down), right.at(down))
-      middle = (start + end) / 2.0 + Point { y: min((end.x - start.x) / 19.0, 6.0) }
-      weight = sheet.spacing * solidity(paint, start.y)
-      pen.cut(start, middle, end, (across, _) => weight * pen.roundness(across))
-    })
-    .join("")
+  var cuts = ""
+  for ring in (if left.row == 0 { 0 } else { 1 })..=count {
+    down = F64(ring) / F64(count)
+    (start, end) = (left.at(down), right.at(down))
+    middle = (start + end) / 2.0 + Point { y: min((end.x - start.x) / 19.0, 6.0) }
+    weight = sheet.spacing * solidity(paint, start.y)
+    cuts += pen.cut(start, middle, end, (across, _) => weight * pen.roundness(across))
+  }
+
+  cuts
 }
 
 // How much of a leg's shading a strip has at this height, from 0 to 1.

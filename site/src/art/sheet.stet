@@ -24,4 +24,8 @@ pub fn frame_of(space: grid.Space) -> Frame {
   Frame { x: gap_x(grid.lane_of(space, :left)), y: seam_y(grid.row_of(space)) }
 }
 
+pub fn margin_frame(row: grid.Row) -> Frame {
+  Frame { x: gap_x(grid.margin_of(row)), y: seam_y(row), width: lane_width }
+}
+
 pub fn Frame.path(self) -> Text { "M{@x} {@y}h{@width}v{@height}h{-@width}Z" }

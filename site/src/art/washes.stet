@@ -44,11 +44,15 @@ pub fn layers(layout: Layout) -> List<Layer> {
     + in_order.map(region => pen.filled(paths[region], paint_of(layout, region)))
 }
 
-// The paper under whatever hasn't been drawn yet.
+// The paper under each space and margin that hasn't been drawn yet.
 fn blank(layout: Layout) -> Text {
   var path = ""
   for space, tile in layout.tiles {
     if tile is none { path += sheet.frame_of(space).path() }
+  }
+
+  for row in 0..rows {
+    if layout.crossing(row, grid.margin_of(row)) is none { path += sheet.margin_frame(row).path() }
   }
 
   path
