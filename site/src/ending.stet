@@ -11,7 +11,7 @@ pub view Ending() {
     <p class="answer">{words.answer(play.game)}</p>
     <div class="row">
       <button class="primary" on.click={play_again()}>
-        if play.contest.setup.rival is none { "Play again" } else { "Swap sides" }
+        if play.contest.setup.rival is none { "Play again" } else { "Play the other side" }
       </button>
       <button on.click={save_print()}>"Save the print"</button>
     </div>

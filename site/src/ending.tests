@@ -48,7 +48,7 @@ test "a game against the page can be played to its end, and then from the other 
     wait(1s)
   }
 
-  tab.click("Swap sides")
+  tab.click("Play the other side")
   wait(1s)
   expect tab.texts(css(".player small")) == ["Apprentice", "You"] and tiles_placed(tab) == 1
 }

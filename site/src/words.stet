@@ -47,20 +47,23 @@ pub table outcome(verdict: Verdict) -> Str {
 
 // Tells of a move that was made in this position.
 pub fn report(before: Game, move: Move) -> Text {
-  "The {before.to_move.title} {deed(move.tile)} at {grid.name_of(move.space)}."
-    + scoring(before.strips_scored_by(move))
+  "The {before.to_move.title} {deed(move.tile)} at {grid.name_of(move.space)}{sequel(before, move)}"
 }
 
 // Tells what a move would do.
 pub fn forecast(game: Game, move: Move) -> Text {
   if game.refusal(move) is some(why) { return refusal(why, move.space) }
-  is_free = move.tile.is_join() and not game.costs_a_join(move)
-  "{move.tile.label} at {grid.name_of(move.space)}."
-    + (if is_free { " It's free, since only a join fits." } else { "" })
-    + scoring(game.strips_scored_by(move))
+  "{move.tile.label} at {grid.name_of(move.space)}{sequel(game, move)}"
 }
 
-// One tile can finish three strips, and those are summed up to keep the message short.
+// Finishes a sentence about a move, with its cost and what it scores.
+fn sequel(game: Game, move: Move) -> Text {
+  is_free = move.tile.is_join() and not game.costs_a_join(move)
+  ending = if is_free { ", free, as only a join fits." } else { "." }
+  ending + scoring(game.strips_scored_by(move))
+}
+
+// One tile can finish more than one strip, and those are summed up to keep the message short.
 fn scoring(strips: [Strip]) -> Text {
   match strips {
     [] => ""

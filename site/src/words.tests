@@ -8,6 +8,9 @@ test "a tile that finishes two strips tells of both" {
 
 test "a join that's free says so" {
   game = game_after(:three_feet, "A3 /|, D3 |., A4 /|, D4 |., B3 ||, B4 |.")
-  expect forecast(game, move_at("C4", :merge_right)).contains("It's free")
-  expect not forecast(Game(:three_feet), move_at("A1", :fork_left)).contains("It's free")
+  merge = move_at("C4", :merge_right)
+  expect forecast(game, merge) == "Merge to the right at C4, free, as only a join fits."
+  expect report(game, merge)
+    == "The Illusionist merged two outlines at C4, free, as only a join fits."
+  expect forecast(Game(:three_feet), move_at("A1", :fork_left)) == "Fork from the left at A1."
 }
