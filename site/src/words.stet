@@ -20,10 +20,8 @@ fn refusal(why: Refusal, space: Space) -> Text {
 const no_joins = "You have no joins left."
 
 pub fn why_closed(game: Game, space: Space) -> Text {
-  refusal(
-    if game.board.layout.tiles[space] is none { :out_of_reach } else { :misfit(:taken) },
-    space,
-  )
+  is_empty = game.board.layout.tiles[space] is none
+  refusal(if is_empty { :out_of_reach } else { :misfit(:taken) }, space)
 }
 
 pub fn why_unplayable(game: Game, tile: Tile) -> Text {

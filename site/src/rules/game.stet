@@ -59,8 +59,6 @@ pub fn Game.legal_moves(self) -> List<Move> {
 
   var moves = List<Move>()
   for space in 0..space_count {
-    invariant every move: Move { moves.has(move) == (move.space < space and @allows(move)) }
-
     for done, tile in Tile.all {
       invariant every move: Move {
         is_done = move.space < space or (move.space == space and Int(move.tile) < done)

@@ -33,6 +33,7 @@ pub proof fn connected_patches_share_a_name(board: Board, way: [Patch]) {
     if opens_onto(board.layout, before, last) {
       neighbors_share_a_name(board, before, last)
     } else {
+      // The way's last step goes left or up.
       neighbors_share_a_name(board, last, before)
     }
   }
@@ -56,8 +57,10 @@ proof fn bare_lane_divides_nothing(board: Board, seam: Seam, lane: Lane) {
     if grid.space_at(seam - 1, lane) is none {
       bare_lane_divides_nothing(board, seam - 1, lane)
     } else if grid.side_of(seam - 1, lane) == :left {
+      // The patch in the middle of the space above steps back across the bare lane.
       prove step_back(board.layout, right) == left
     } else {
+      // It does so here too, since the space's other lane can't also be bare.
       prove step_back(board.layout, left) == right
     }
   }
@@ -89,9 +92,10 @@ pub proof fn region_is_unbroken(board: Board, seam: Seam, left: Gap, right: Gap,
   decreases (seam, right)
 
   if seam == 0 {
-    prove layout.crossing(0, right - 1) == some(false)
     if lane < right - 1 { region_is_unbroken(board, 0, left, right - 1, lane) }
   } else {
+    // Both patches come from one region in the seam above, which is unbroken. That can't span
+    // a whole space, since every space has an outline at its top.
     (from, to) = (gap_above(layout, seam, left), gap_above(layout, seam, right))
     comes_from_above(board, seam, left)
     comes_from_above(board, seam, right)
@@ -107,8 +111,6 @@ pub proof fn region_is_unbroken(board: Board, seam: Seam, left: Gap, right: Gap,
       prove layout.crossing(seam - 1, grid.lane_of(space, :left)) != some(false)
         or layout.crossing(seam - 1, grid.lane_of(space, :right)) != some(false)
       prove not (from <= grid.lane_of(space, :left) and grid.lane_of(space, :right) < to)
-    } else {
-      prove layout.crossing(seam - 1, lane) == some(false)
     }
   }
 }
