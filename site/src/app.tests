@@ -21,6 +21,7 @@ test "picking a space and then a tile draws it, and passes the turn" {
   tab.click("Bend left")
   expect news(tab) == "The Illusionist bent an outline at A3."
   expect prompt(tab) == "The Anatomist's turn. Pick a dotted space."
+  expect tab.texts(css(".player[aria-current=true] small")) == ["Second player"]
   drawn = tab.attribute(css(".outlines path"), "d") else ""
   expect drawn.starts_with("M558.0 424.0C558.0 446.0 510.0 468.0 510.0 490.0")
 }
@@ -70,6 +71,14 @@ test "a whole game is scored, and then shaded" {
   expect scores(tab) == "4, 2 leaks, 0 joins left, 6, 2 legs, 1 join left"
   expect tab.texts(css(".medal")) == ["2", "2", "3", "3"]
   expect tab.is_visible(role(:img, "An engraving of an elephant, with 2 legs and 2 leaks"))
+}
+
+test "each space's button lies over its part of the picture" {
+  tab = open_tab("/")
+  (picture, b2) = (tab.bounding_box(css(".picture")), tab.bounding_box("B2"))
+  scale = picture.width / 1000.0
+  expect (b2.x - picture.x - 438.0 * scale).abs() < 1.0 and (b2.width - 96.0 * scale).abs() < 1.0
+  expect (b2.y - picture.y - 490.0 * scale).abs() < 1.0 and (b2.height - 66.0 * scale).abs() < 1.0
 }
 
 test "each medal sits under the foot or the ground that its strip comes down to" {

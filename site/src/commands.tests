@@ -55,6 +55,16 @@ test "a hint is dropped when another space is picked" {
   expect prompt(tab).starts_with("Now pick a tile") and tab.count(css(".hinted")) == 0
 }
 
+test "a hint that's still being worked out is dropped if the position changes" {
+  tab = open_for_two()
+  play_moves(tab, late_game)
+  tab.click("Hint")
+  expect prompt(tab) == "Looking for a good move…"
+  tab.click("Undo")
+  wait(5s)
+  expect prompt(tab) == "The Anatomist's turn. Pick a dotted space."
+}
+
 test "the rules can be read without disturbing the game" {
   tab = open_tab("/")
   tab.click("A1")

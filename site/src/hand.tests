@@ -1,4 +1,4 @@
-import test_tabs { BrowserTab, css, open_blank_tab }
+import test_tabs { BrowserTab, css, open_blank_tab, open_tab }
 import ./steps { news, open_for_two, play_moves, prompt, scores, tiles_placed }
 
 with test_tabs
@@ -54,4 +54,11 @@ test "tapping another space drops the move that was being tried" {
   tab.tap("Bend left")
   tab.tap("A4")
   expect prompt(tab) == "Now pick a tile for A4." and not shows(tab, bend_at_a3)
+}
+
+test "a tile in the tray shows the outline that it will draw" {
+  tab = open_tab("/")
+  tab.click("A3")
+  expect tab.attribute(css(`[aria-label="Bend left"] g:last-child path`), "d") == bend_at_a3
+  expect tab.attribute(css(`[aria-label="Bend left"] svg`), "viewBox") == "486 424 96 66"
 }

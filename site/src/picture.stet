@@ -24,7 +24,7 @@ pub view Picture(layout: Layout, is_finished: Bool, description: Str) {
     <Layers layers={@background}/>
     <Layers class="washes" layers={washes.layers(layout)}/>
     <Layers layers={@body}/>
-    <Layers layers={@footing}/>
+    <Layers class="footing" layers={@footing}/>
     if is_finished { <Layers class="shading" layers={[shading.layer(layout)]}/> }
     <Layers class="loose-ends" layers={[outlines.loose_ends(layout)]}/>
     <Layers class="outlines" layers={[outlines.layer(layout)]}/>

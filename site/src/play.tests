@@ -118,3 +118,11 @@ test "the game goes on when it can't be saved" {
   wait(5s)
   expect tiles_placed(tab) == 2
 }
+
+test "the picture has the feet that were chosen" {
+  tab = open_tab("/")
+  for (choice, count) in [("Three feet", 3), ("Five feet", 5), ("Four feet", 4)] {
+    start_game(tab, [choice])
+    expect tab.count(css(`.footing path[stroke-width="3"]`)) == count
+  }
+}

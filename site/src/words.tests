@@ -14,3 +14,6 @@ test "a join that's free says so" {
     == "The Illusionist merged two outlines at C4, free, as only a join fits."
   expect forecast(Game(:three_feet), move_at("A1", :fork_left)) == "Fork from the left at A1."
 }
+
+expect answer(game_after(:five_feet, "A1 |., C1 |."))
+  == "4 if you count at the top, 5 at the bottom, and 1 if you follow them all the way down."

@@ -20,3 +20,9 @@ test "a strip that has scored is tinted along the side of an empty space" {
   expect not layers(before).any(layer => layer.path.contains(side_of_b1))
   expect layers(after).any(layer => layer.fill == :hide and layer.path.contains(side_of_b1))
 }
+
+test "a margin is left white until a tile decides whether it has an outline" {
+  left_of_b1 = "M294 490h48v66h-48Z"
+  expect blank(board_drawn(:four_feet, []).layout).contains(left_of_b1)
+  expect not blank(board_drawn(:four_feet, ["|."]).layout).contains(left_of_b1)
+}
