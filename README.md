@@ -37,7 +37,7 @@ The brief left these open, so they're this page's choices:
   outlines only run downward, and no region can be both a leg and a leak.
 - Each player has two joins, since with no limit most strips were pinched off before they scored. A
   join is free in a space where no other tile could go.
-- A region scores as soon as it's sure to run from top to bottom, without waiting for its sides to be
+- A region scores as soon as it links the top to the bottom, without waiting for its sides to be
   drawn. No later tile can change what it touches, so the final score is the same.
 
 ## What's proved
@@ -50,8 +50,9 @@ These hold for every position, on the grid of lanes that site/src/rules/grid.ste
 - Nobody is ever stuck: there's a legal move until the last space is filled.
 - A move places just its own tile, passes the turn, and takes a join only from the player who made it.
   Nobody's joins go below zero. A move that's refused changes nothing.
-- Two places are counted as one region exactly when there's a way between them that no outline
-  crosses, or could yet cross.
+- Two places are counted as one region exactly when there's a way between them that crosses no
+  outline. Until the board is full, that way has to keep to what's been drawn and to the sides of
+  spaces, where no outline can go.
 - The regions that are scored are exactly the legs and leaks, each once, for 3 and 2 points. No region
   qualifies in two ways, and no later move takes its score away.
 
