@@ -2,7 +2,10 @@
 import json { Json }
 import ./grid { Lane, Seam, Space, lane_of, row_of, side_of, space_count }
 import ./plate { Plate }
+import ./rulebook
 import ./tile { Edge, Side, Tile }
+
+part proofs/board
 
 pub data Move is Json { space: Space, tile: Tile }
 
@@ -65,6 +68,9 @@ pub spec fn Layout.has_a_tile_for(self, space: Space) -> Bool {
 }
 
 pub fn Layout.after(self, move: Move) -> Layout {
+  claim result.plate == @plate and result.tiles[move.space] == some(move.tile)
+  claim every space: Space { space == move.space or result.tiles[space] == @tiles[space] }
+
   var tiles = copy @tiles
   tiles[move.space] = move.tile
   Layout { plate: @plate, tiles }

@@ -1,0 +1,72 @@
+// The rules as README.md gives them, in the words that the claims use. They're worked out from the
+// tiles and the plate, and not by the code's helpers, so a slip in a helper can't change its claim
+// as well. `Layout.after` is the one exception, and has a claim of its own.
+import ./board { Layout, Move }
+import ./grid { Lane, Row, Seam, Space }
+import ./plate
+import ./tile { Edge, Tile }
+
+// Where a lane lies in a row: in one half of a space, or in the margin that the bricks leave over.
+pub spec fn is_margin(row: Row, lane: Lane) -> Bool {
+  lane == if row % 2 == 0 { 12 } else { 0 }
+}
+
+pub spec fn is_left_half(row: Row, lane: Lane) -> Bool { lane % 2 == row % 2 }
+
+pub spec fn space_over(row: Row, lane: Lane) -> Space {
+  require not is_margin(row, lane)
+
+  6 * row + (lane - row % 2) / 2
+}
+
+spec fn has_outline(edge: Edge, is_left: Bool) -> Bool {
+  edge != if is_left { Edge.right } else { Edge.left }
+}
+
+// Whether what's drawn above a seam ends with an outline in this lane. It's none under an empty
+// space.
+pub spec fn drawn_above(layout: Layout, seam: Seam, lane: Lane) -> Bool? {
+  if seam == 0 { return plate.body_has_outline(lane) }
+  if is_margin(seam - 1, lane) { return drawn_above(layout, seam - 1, lane) }
+  tile = try layout.tiles[space_over(seam - 1, lane)]
+  has_outline(tile.bottom, is_left_half(seam - 1, lane))
+}
+
+// Whether what's drawn below a seam begins with an outline in this lane. It's none over an empty
+// space.
+pub spec fn drawn_below(layout: Layout, seam: Seam, lane: Lane) -> Bool? {
+  decreases 4 - seam
+
+  if seam == 4 { return layout.plate.feet_have_outline(lane) }
+  if is_margin(seam, lane) { return drawn_below(layout, seam + 1, lane) }
+  tile = try layout.tiles[space_over(seam, lane)]
+  has_outline(tile.top, is_left_half(seam, lane))
+}
+
+// Outlines always meet across tile edges.
+pub spec fn outlines_meet(layout: Layout) -> Bool {
+  every seam: Seam, lane: Lane {
+    if drawn_above(layout, seam, lane) is some(above)
+        and drawn_below(layout, seam, lane) is some(below) {
+      above == below
+    }
+  }
+}
+
+// A tile fits a space if the outlines would all meet with it there.
+pub spec fn has_a_tile_for(layout: Layout, space: Space) -> Bool {
+  any tile: Tile { outlines_meet(layout.after(Move { space, tile })) }
+}
+
+pub spec fn every_space_has_a_tile(layout: Layout) -> Bool {
+  every space: Space {
+    if layout.tiles[space] is none { has_a_tile_for(layout, space) }
+  }
+}
+
+// A move must leave the outlines meeting, and every empty space with a tile that fits.
+pub spec fn can_take(layout: Layout, move: Move) -> Bool {
+  layout.tiles[move.space] is none
+    and outlines_meet(layout.after(move))
+    and every_space_has_a_tile(layout.after(move))
+}
