@@ -2,10 +2,12 @@
 import ./board { Board, Misfit, Move, Needs }
 import ./grid { Space, space_count }
 import ./plate { Plate }
+import ./rulebook
 import ./score { Player, Strip }
 import ./tile { Edge, Tile }
 
 part proofs/game
+part proofs/legal
 
 // With no limit on joins, either player could pinch off nearly every strip before it scored.
 pub const joins_each = 2

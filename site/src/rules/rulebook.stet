@@ -70,3 +70,30 @@ pub spec fn can_take(layout: Layout, move: Move) -> Bool {
     and outlines_meet(layout.after(move))
     and every_space_has_a_tile(layout.after(move))
 }
+
+// A tile must extend an outline, so one has to have come down or up to its space.
+pub spec fn is_reached(layout: Layout, space: Space) -> Bool {
+  any row: Row, lane: Lane {
+    not is_margin(row, lane)
+      and space_over(row, lane) == space
+      and (drawn_above(layout, row, lane) == some(true)
+        or drawn_below(layout, row + 1, lane) == some(true))
+  }
+}
+
+spec fn is_join(tile: Tile) -> Bool {
+  tile is :merge_left | :merge_right | :fork_left | :fork_right
+}
+
+// A join is free in a space where no other kind of tile could go.
+pub spec fn is_paid_join(layout: Layout, move: Move) -> Bool {
+  is_join(move.tile) and any tile: Tile {
+    not is_join(tile) and can_take(layout, Move { space: move.space, tile })
+  }
+}
+
+pub spec fn is_legal(layout: Layout, joins_left: Int, move: Move) -> Bool {
+  can_take(layout, move)
+    and is_reached(layout, move.space)
+    and (joins_left > 0 or not is_paid_join(layout, move))
+}
