@@ -6,6 +6,8 @@ import ./opponent { Level }
 import ./plate { Plate }
 import ./score { Player }
 
+part proofs/contest
+
 pub data Setup is Json {
   plate: Plate = :four_feet,
   // How well the page plays, or none if two people are playing.
@@ -21,12 +23,21 @@ pub type Contest { pub readonly setup: Setup, pub readonly moves: List<Move> }
 
 pub Contest is Json
 
-pub fn Contest.new(setup: Setup) -> Contest { Contest { setup, moves: [] } }
+pub fn Contest.new(setup: Setup) -> Contest {
+  claim result.setup == setup and result.moves.is_empty()
+
+  Contest { setup, moves: [] }
+}
 
 // Returns none if one of the moves isn't allowed.
 fn replay(plate: Plate, moves: [Move]) -> Game? {
+  claim result == position(plate, moves)
+
   var game = Game(plate)
-  for move in moves {
+  for count, move in moves {
+    invariant position(plate, moves[..count]) == some(game)
+
+    proof each_step_is_legal(plate, moves, count + 1)
     if not game.play(move) { return none }
   }
 
@@ -37,11 +48,25 @@ pub fn Contest.game(self) -> Game { @game_after(@moves.size) }
 
 // The position after the first `count` moves.
 pub fn Contest.game_after(self, count: Size) -> Game {
+  require count <= @moves.size
+  claim position(@setup.plate, @moves[..count]) == some(result)
+  claim never panics
+
+  proof each_step_is_legal(@setup.plate, @moves, count)
   replay(@setup.plate, @moves[..count]) else panic("a contest holds only legal moves")
 }
 
 // Returns none if the move isn't allowed.
 pub fn Contest.after(self, move: Move) -> Contest? {
+  claim (result is none) == not @game().allows(move)
+  claim if result is some(next) {
+    next.setup == @setup
+      and next.moves == @moves + [move]
+      and @game().after(move) == some(next.game())
+  }
+
+  claim never panics
+
   if not @game().allows(move) { return none }
   Contest { setup: @setup, moves: @moves + [move] }
 }
@@ -49,6 +74,18 @@ pub fn Contest.after(self, move: Move) -> Contest? {
 // Takes back the latest move that a person made, and the page's answer to it. Returns none if no
 // person has moved yet.
 pub fn Contest.undone(self) -> Contest? {
+  claim (result is none) == every turn in 0..@moves.size { not is_by_a_person(@setup, turn) }
+  claim if result is some(earlier) {
+    kept = earlier.moves.size
+    earlier.setup == @setup
+      and kept < @moves.size
+      and earlier.moves == @moves[..kept]
+      and is_by_a_person(@setup, kept)
+      and every turn in kept + 1..@moves.size { not is_by_a_person(@setup, turn) }
+  }
+
+  claim never panics
+
   for count in reverse 0..@moves.size {
     if @setup.is_person(@game_after(count).to_move) {
       return Contest { setup: @setup, moves: @moves[..count] }

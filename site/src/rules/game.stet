@@ -22,7 +22,13 @@ pub type Game {
   illusionist_joins: Joins = joins_each,
 }
 
-pub fn Game.new(plate: Plate) -> Game { Game { board: Board(plate), to_move: :illusionist } }
+pub fn Game.new(plate: Plate) -> Game {
+  claim result.board.layout.plate == plate
+    and every tile in result.board.layout.tiles { tile is none }
+  claim result.to_move == :illusionist and every player: Player { result.joins_left(player) == 2 }
+
+  Game { board: Board(plate), to_move: :illusionist }
+}
 
 pub fn Game.joins_left(self, player: Player) -> Joins {
   if player == :anatomist { @anatomist_joins } else { @illusionist_joins }
@@ -104,6 +110,11 @@ pub fn Game.play(edit self, move: Move) -> Bool {
 
 // The game as it would be after a move, or none if that isn't allowed.
 pub fn Game.after(self, move: Move) -> Game? {
+  claim (result is none) == not @allows(move)
+  claim if result is some(next) {
+    next.board.layout == @board.layout.after(move) and next.to_move != @to_move
+  }
+
   var next = copy self
   if next.play(move) { next } else { none }
 }
