@@ -3,9 +3,10 @@
 // Outlines only run downward, so a region never forks or meets another. It starts at the body, at
 // the sky or between the arms of a fork, and from anywhere in it there's one way back to that
 // start.
-import ./board { Board, Layout, Move }
+import ./board { Board, Layout, Move, reads_what_is_drawn }
 import ./grid { Gap, Lane, Row, Seam }
 import ./plate
+import ./rulebook { is_way, opens_onto }
 
 part proofs/regions
 
@@ -46,6 +47,10 @@ pub fn region_of(layout: Layout, patch: Patch) -> Patch {
 
 // The gaps in which a region reaches the feet or the ground.
 pub fn gaps_at_bottom(layout: Layout, region: Patch) -> List<Gap> {
+  claim every gap: Gap {
+    result.has(gap) == (region_of(layout, Patch { seam: grid.rows, gap }) == region)
+  }
+
   var gaps = List<Gap>()
   for gap in 0..=grid.lanes {
     if region_of(layout, Patch { seam: grid.rows, gap }) == region { gaps.push(gap) }

@@ -2,8 +2,9 @@
 // tiles and the plate, and not by the code's helpers, so a slip in a helper can't change its claim
 // as well. `Layout.after` is the one exception, and has a claim of its own.
 import ./board { Layout, Move }
-import ./grid { Lane, Row, Seam, Space }
+import ./grid { Gap, Lane, Row, Seam, Space }
 import ./plate
+import ./regions { Patch }
 import ./tile { Edge, Tile }
 
 // Where a lane lies in a row: in one half of a space, or in the margin that the bricks leave over.
@@ -96,4 +97,30 @@ pub spec fn is_legal(layout: Layout, joins_left: Int, move: Move) -> Bool {
   can_take(layout, move)
     and is_reached(layout, move.space)
     and (joins_left > 0 or not is_paid_join(layout, move))
+}
+
+// Whether the tiles show that no outline crosses a seam in this lane.
+pub spec fn is_bare(layout: Layout, seam: Seam, lane: Lane) -> Bool {
+  drawn_above(layout, seam, lane) == some(false) or drawn_below(layout, seam, lane) == some(false)
+}
+
+// Whether no outline crosses a gap on its way through a row. None goes from one space into the
+// next, and one that bends or joins crosses the middle of its own. An empty space might get such a
+// tile.
+pub spec fn is_clear(layout: Layout, row: Row, gap: Gap) -> Bool {
+  if gap == 13 or is_margin(row, gap) or is_left_half(row, gap) { return true }
+  layout.tiles[space_over(row, gap)] is some(:pair | :straight_left | :straight_right)
+}
+
+// Whether `to` is just right of `from`, or just below it, with no outline between them.
+pub spec fn opens_onto(layout: Layout, from: Patch, to: Patch) -> Bool {
+  if to.seam == from.seam and to.gap == from.gap + 1 { return is_bare(layout, from.seam, from.gap) }
+  to.gap == from.gap and to.seam == from.seam + 1 and is_clear(layout, from.seam, from.gap)
+}
+
+// A way that crosses no outline.
+pub spec fn is_way(layout: Layout, way: [Patch]) -> Bool {
+  every i in 1..way.size {
+    opens_onto(layout, way[i - 1], way[i]) or opens_onto(layout, way[i], way[i - 1])
+  }
 }

@@ -7,21 +7,6 @@ spec fn steps_left(layout: Layout, patch: Patch) -> Int {
   grid.lanes + 2 * patch.seam - if runs_through(layout, patch.seam - 1, patch.gap) { 1 } else { 0 }
 }
 
-// Whether `to` is just right of `from`, or just below it, with no outline between them.
-spec fn opens_onto(layout: Layout, from: Patch, to: Patch) -> Bool {
-  if to.seam == from.seam and to.gap == from.gap + 1 {
-    return layout.crossing(from.seam, from.gap) == some(false)
-  }
-
-  to.gap == from.gap and to.seam == from.seam + 1 and runs_through(layout, from.seam, from.gap)
-}
-
-spec fn is_way(layout: Layout, way: [Patch]) -> Bool {
-  every i in 1..way.size {
-    opens_onto(layout, way[i - 1], way[i]) or opens_onto(layout, way[i], way[i - 1])
-  }
-}
-
 // No region is split in two.
 pub proof fn connected_patches_share_a_name(board: Board, way: [Patch]) {
   require is_way(board.layout, way) and not way.is_empty()
@@ -43,7 +28,26 @@ proof fn neighbors_share_a_name(board: Board, from: Patch, to: Patch) {
   require opens_onto(board.layout, from, to)
   claim region_of(board.layout, from) == region_of(board.layout, to)
 
-  if to.seam == from.seam { bare_lane_divides_nothing(board, from.seam, from.gap) }
+  if to.seam == from.seam {
+    bare_lane_is_seen(board, from.seam, from.gap)
+    bare_lane_divides_nothing(board, from.seam, from.gap)
+  } else if not runs_through(board.layout, from.seam, from.gap) {
+    // The way goes down the middle of a tile that has one straight outline. The code goes round by
+    // that tile's bare lane, to the side of its space.
+    is_left = board.layout.tiles[rulebook.space_over(from.seam, from.gap)] == some(:straight_right)
+    lane = if is_left { from.gap - 1 } else { from.gap }
+    bare_lane_is_seen(board, from.seam, lane)
+    bare_lane_is_seen(board, to.seam, lane)
+    bare_lane_divides_nothing(board, from.seam, lane)
+    bare_lane_divides_nothing(board, to.seam, lane)
+  }
+}
+
+proof fn bare_lane_is_seen(board: Board, seam: Seam, lane: Lane) {
+  claim (board.layout.crossing(seam, lane) == some(false))
+    == rulebook.is_bare(board.layout, seam, lane)
+
+  reads_what_is_drawn(board.layout, seam, lane)
 }
 
 proof fn bare_lane_divides_nothing(board: Board, seam: Seam, lane: Lane) {
@@ -70,6 +74,22 @@ proof fn bare_lane_divides_nothing(board: Board, seam: Seam, lane: Lane) {
 pub proof fn each_patch_reaches_its_name(layout: Layout, patch: Patch) {
   spec way = way_back(layout, patch)
   claim is_way(layout, way) and way.first() == region_of(layout, patch) and way.last() == patch
+
+  decreases steps_left(layout, patch)
+
+  if step_back(layout, patch) is some(back) {
+    each_patch_reaches_its_name(layout, back)
+    step_crosses_no_outline(layout, patch, back)
+  }
+}
+
+proof fn step_crosses_no_outline(layout: Layout, patch: Patch, back: Patch) {
+  require step_back(layout, patch) == some(back)
+  claim opens_onto(layout, patch, back) or opens_onto(layout, back, patch)
+
+  if back.seam == patch.seam {
+    reads_what_is_drawn(layout, patch.seam, min(patch.gap, back.gap))
+  }
 }
 
 spec fn way_back(layout: Layout, patch: Patch) -> [Patch] {
