@@ -8,6 +8,7 @@ import ./tile { Edge, Tile }
 
 part proofs/game
 part proofs/legal
+part proofs/points
 
 // With no limit on joins, either player could pinch off nearly every strip before it scored.
 pub const joins_each = 2
@@ -134,6 +135,11 @@ pub fn Game.leader(self) -> Player? {
 
 // The strips that a move would be the first to score. There are none if it isn't allowed.
 pub fn Game.strips_scored_by(self, move: Move) -> List<Strip> {
+  claim every strip: Strip {
+    result.has(strip)
+      == (@after(move) is some(next) and next.strips().has(strip) and not @strips().has(strip))
+  }
+
   next = @after(move) else return []
   earlier = @strips()
   next.strips().filter(strip => not earlier.has(strip))

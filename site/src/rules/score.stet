@@ -12,6 +12,8 @@ pub table Player | title: Str {
 }
 
 pub fn Player.other(self) -> Player {
+  claim result != self
+
   if self == :anatomist { :illusionist } else { :anatomist }
 }
 

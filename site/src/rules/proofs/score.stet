@@ -41,3 +41,23 @@ pub proof fn verdict_is_final(board: Board, move: Move, region: Patch, verdict: 
     regions.region_is_kept(board, move, patch)
   }
 }
+
+// So every strip is still listed after the next move.
+pub proof fn strips_are_kept(board: Board, next: Board, move: Move) {
+  require board.misfit(move) is none and next.layout == board.layout.after(move)
+  claim every strip in strips(board.layout) { strips(next.layout).has(strip) } by {
+    verdict_is_final(board, move, strip.region, strip.verdict)
+    if strips(next.layout).first_where(later => later.region == strip.region) is some(later) {
+      verdict_is_unique(next, strip.region, strip.verdict, later.verdict)
+    }
+  }
+}
+
+// A stump makes one leg at most, however it's forked.
+pub proof fn at_most_four_legs(layout: Layout) {
+  claim strips(layout).count(strip => strip.verdict == :leg) <= 4
+
+  legs = strips(layout).filter(strip => strip.verdict == :leg)
+  prove every leg in legs { leg.region.seam == 0 and leg.region.gap is 1 | 4 | 8 | 11 }
+  pigeonhole(legs, leg => leg.region.gap, [1, 4, 8, 11])
+}
