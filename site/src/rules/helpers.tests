@@ -46,16 +46,21 @@ pub fn board_drawn(plate: Plate, rows: [Str]) -> Board {
   board
 }
 
-// Fills the spaces in any order, each with any tile that's allowed there.
-pub fn random_board(plate: Plate, seed: u32) -> Board {
+// Fills the spaces in any order, each with any tile that's allowed there, and lists the board at
+// every stage from empty to full.
+pub fn random_boards(plate: Plate, seed: u32) -> List<Board> {
   var rng = random.new(seed), board = Board(plate)
+  var stages: List<Board> = [board]
   for space in rng.sample(List.filled_by(space_count, space => space), space_count) {
     moves = Tile.all.map(tile => Move { space, tile }).filter(move => board.misfit(move) is none)
     board.place(rng.choice(moves) else panic("no tile fits"))
+    stages.push(board)
   }
 
-  board
+  stages
 }
+
+pub fn random_board(plate: Plate, seed: u32) -> Board { random_boards(plate, seed)[space_count] }
 
 // Reads moves such as "A1 |., A2 ||".
 pub fn moves_listed(list: Str) -> List<Move> {
