@@ -1,5 +1,7 @@
 import random
+import ./board { Layout }
 import ./helpers { game_after, move_at }
+import ./sketch { Sketch }
 
 test "the Illusionist begins, and the players take turns" {
   expect Game(:four_feet).to_move == :illusionist
@@ -46,4 +48,52 @@ test "any game fills every space, and no score ever falls" (plate: Plate, seed: 
 test "whoever has more points leads, and level scores have no leader" {
   expect Game(:four_feet).leader() is none
   expect game_after(:four_feet, "A6 |., D5 ||, C6 |.").leader() == some(:anatomist)
+}
+
+// The tiles that fit a space in the sketch, and leave a tile for every other empty space.
+fn tiles_for(layout: Layout, space: Space) -> List<Tile> {
+  before = Sketch(layout)
+  Tile.all.filter(tile => before.fits(space, tile)).filter(tile => {
+    var next = copy layout
+    next.tiles[space] = tile
+    after = Sketch(next)
+    List.filled_by(24, other => other).all(other => {
+      next.tiles[other] is not none or Tile.all.any(filler => after.fits(other, filler))
+    })
+  })
+}
+
+// Lists the moves that the sketch allows, each with the number of joins that it costs.
+fn priced_moves(layout: Layout, joins_left: Int) -> List<(Move, Int)> {
+  is_join = [false, false, false, false, false, true, true, true, true]
+  var found = List<(Move, Int)>()
+  for space, placed in layout.tiles {
+    if placed is not none or not Sketch(layout).is_reached(space) { continue }
+    tiles = tiles_for(layout, space)
+    for tile in tiles {
+      price = Int(is_join[Int(tile)] and tiles.any(other => not is_join[Int(other)]))
+      if price <= joins_left { found.push((Move { space, tile }, price)) }
+    }
+  }
+
+  found
+}
+
+test "at every turn, the moves and their cost are those that a sketch gives" (
+  plate: Plate,
+  seed: u32,
+) {
+  var rng = random.new(seed), game = Game(plate), joins = [2, 2]
+  for turn in 0..24 {
+    choices = priced_moves(game.board.layout, joins[turn % 2])
+    expect game.legal_moves() == choices.map(choice => choice.0)
+
+    // Left to chance, the joins would all go in the first few turns.
+    cheap = choices.filter(choice => choice.1 == 0)
+    (move, price) =
+      rng.choice(if rng.chance(0.6) { cheap } else { choices }) else panic("there's no move")
+    joins[turn % 2] -= price
+    expect game.play(move)
+    expect [game.joins_left(:illusionist), game.joins_left(:anatomist)] == joins
+  }
 }

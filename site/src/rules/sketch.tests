@@ -117,3 +117,23 @@ fn Sketch.flood(edit self, start: Cell) -> Region {
 }
 
 pub fn Sketch.verdicts(self) -> List<Text> { @regions().flat_map(region => region.verdicts()) }
+
+// For each corner of a space, the mark just over or under it, and the mark that a tile has there.
+fn Sketch.borders(self, space: Int, tile: Tile?) -> List<(u8, u8)> {
+  Cell { x, y } = corner(space)
+  own = face(tile)
+  [
+    (@at(x, y - 1), own[0]),
+    (@at(x + 2, y - 1), own[2]),
+    (@at(x, y + 3), own[8]),
+    (@at(x + 2, y + 3), own[10]),
+  ]
+}
+
+pub fn Sketch.is_reached(self, space: Int) -> Bool {
+  @borders(space, none).any(((beyond, _)) => beyond == '#')
+}
+
+pub fn Sketch.fits(self, space: Int, tile: Tile) -> Bool {
+  @borders(space, tile).all(((beyond, own)) => beyond == '?' or (beyond == '#') == (own == '#'))
+}
