@@ -1,5 +1,7 @@
-import ../rules/helpers { board_drawn, random_board }
+import ../rules/helpers { board_drawn, random_board, random_boards }
 import ../rules/plate { Plate }
+import ../rules/sketch { Cell, Sketch }
+import ./shapes { column_x, strokes_of }
 
 test "each kind of tile is drawn in its own space" {
   board = board_drawn(:four_feet, [`\\ |/ /|`])
@@ -38,4 +40,54 @@ test "an outline that's waiting to be continued pokes into its empty space" {
   path = loose_ends(board_drawn(:three_feet, [`\\ || .| .| .| |.`]).layout).path
   expect path.starts_with("M366 490v12M414 490v12M462 490v12M558 490v12M654 490v12")
   expect path.ends_with("M750 688v-12M846 688v-12")
+}
+
+// The cells of a sketch in which each stroke begins, crosses the middle of its row, and ends.
+fn cells_inked(path: Str) -> Set<Cell> {
+  var cells = Set<Cell>()
+  for stroke in strokes_of(path) {
+    row = ((stroke[0].y - 424.0) / 66.0).round().to_int_clamped(0, 3)
+    for line in 0..3 {
+      point = stroke[line * shapes.pieces / 2]
+      x = ((point.x - column_x(0)) / 24.0).round().to_int_clamped(0, sketch.width)
+      expect point == Point { x: column_x(x), y: 424.0 + 66.0 * F64(row) + 33.0 * F64(line) }
+      cells.add(Cell { x, y: 1 + 3 * row + line })
+    }
+  }
+
+  cells
+}
+
+test "at every stage, outlines are drawn just where the sketch has them" (feet: Plate, seed: u32) {
+  for board in random_boards(feet, seed) {
+    (picture, inked) = (Sketch(board.layout), cells_inked(layer(board.layout).path))
+    for y in 1..=12 {
+      for x in 0..sketch.width {
+        // The sketch is three cells wide at the middle of a bend or a join, and a line is narrower.
+        if y % 3 == 2 and not inked.has(Cell { x, y }) { continue }
+        expect (x, y, inked.has(Cell { x, y })) == (x, y, picture.at(x, y) == '#')
+      }
+    }
+  }
+}
+
+test "at every stage, each outline that reaches an empty space pokes into it" (
+  feet: Plate,
+  seed: u32,
+) {
+  for board in random_boards(feet, seed) {
+    picture = Sketch(board.layout)
+    var expected = Set<Text>()
+    for seam in 0..=4 {
+      for x in 0..sketch.width {
+        (above, below) = (picture.at(x, 3 * seam), picture.at(x, 3 * seam + 1))
+        start = "{column_x(x)} {424 + 66 * seam}"
+        if above == '#' and below == '?' { expected.add("{start}v12") }
+        if above == '?' and below == '#' { expected.add("{start}v-12") }
+      }
+    }
+
+    stubs = loose_ends(board.layout).path.split('M').list()[1..].map(stub => Text(stub))
+    expect stubs.sorted() == expected.keys().sorted()
+  }
 }

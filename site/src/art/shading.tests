@@ -1,4 +1,7 @@
-import ../rules/helpers { board_drawn, leaky_rows }
+import ../rules/helpers { board_drawn, leaky_rows, random_board }
+import ../rules/plate { Plate }
+import ../rules/sketch { Region, Sketch }
+import ./shapes { column_x, line_y, strokes_of }
 
 // Whether the engraving has ink within 12 units of a point.
 fn is_inked(x: F64, y: F64) -> Bool {
@@ -16,4 +19,30 @@ test "a leg is engraved from end to end, and a leak only at its solid end" {
   expect not is_inked(606.0, top) and is_inked(606.0, bottom)
   expect is_inked(702.0, top) and not is_inked(702.0, bottom)
   expect not is_inked(774.0, top)
+}
+
+// Whether one of the sketch's lines should be engraved in this region. It's none where a leak
+// fades.
+fn should_be_inked(region: Region, line: Int) -> Bool? {
+  match region.verdicts().join(" ")[..] {
+    "sky_in_foot" => if line == 1 { false } else if line >= 7 { true } else { none }
+    "body_in_ground" => if line == 12 { false } else if line <= 6 { true } else { none }
+    else => region.marks.has('B') or region.marks.has('F')
+  }
+}
+
+test "a finished picture is engraved just where it's elephant" (feet: Plate, seed: u32) {
+  layout = random_board(feet, seed).layout
+  ink = strokes_of(layer(layout).path).flatten()
+  for region in Sketch(layout).regions() {
+    // Looks along the sides of the spaces, which no outline comes near.
+    for cell in region.cells.filter(
+      cell => 1 <= cell.y <= 12 and (cell.x / 2 + (cell.y - 1) / 3) % 2 == 0 and cell.x % 2 == 0
+    ) {
+      expected = should_be_inked(region, cell.y) else continue
+      (x, y) = (column_x(cell.x), line_y(cell.y))
+      is_seen = ink.any(point => (point.x - x).abs() < 8.0 and (point.y - y).abs() < 4.0)
+      expect (cell, is_seen) == (cell, expected)
+    }
+  }
 }

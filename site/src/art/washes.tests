@@ -1,4 +1,7 @@
-import ../rules/helpers { board_drawn, leaky_rows }
+import ../rules/helpers { board_drawn, leaky_rows, random_boards }
+import ../rules/plate { Plate }
+import ../rules/sketch { Cell, Region, Sketch }
+import ./shapes { column_x, covers, line_y, strokes_of }
 
 fn paints(layout: Layout) -> Text { layers(layout)[1..].map(layer => layer.fill.name).join(" ") }
 
@@ -25,4 +28,48 @@ test "a margin is left white until a tile decides whether it has an outline" {
   left_of_b1 = "M294 490h48v66h-48Z"
   expect blank(board_drawn(:four_feet, []).layout).contains(left_of_b1)
   expect not blank(board_drawn(:four_feet, ["|."]).layout).contains(left_of_b1)
+}
+
+fn tint_for(region: Region) -> Text {
+  if region.marks.has('s') and region.marks.has('F') { return "sky_in_foot" }
+  if region.marks.has('B') and region.marks.has('g') { return "body_in_ground" }
+  if region.marks.has('B') or region.marks.has('F') { return "hide" }
+  if region.marks.has('s') or region.marks.has('g') { "open_air" } else { "paper" }
+}
+
+// The tint that should show between each cell and the next on its right, unless both are outlines.
+// Beside a `?` the paper is left blank, unless a strip that has scored passes there.
+fn expected_tints(picture: Sketch) -> Map<Cell, Text> {
+  var tints = Map<Cell, Text>()
+  for y in 1..=12 {
+    for x in 0..sketch.width - 1 {
+      if picture.at(x, y) == '?' { tints[Cell { x, y }] = "paper" }
+    }
+  }
+
+  for region in picture.regions() {
+    (tint, has_scored) = (tint_for(region), not region.verdicts().is_empty())
+    for cell in region.cells.filter(cell => 1 <= cell.y <= 12) {
+      for x in max(cell.x - 1, 0)..min(cell.x + 1, sketch.width - 1) {
+        is_undrawn = picture.at(x, cell.y) == '?' or picture.at(x + 1, cell.y) == '?'
+        tints[Cell { x, y: cell.y }] = if is_undrawn and not has_scored { "paper" } else { tint }
+      }
+    }
+  }
+
+  tints
+}
+
+test "at every stage, each part of the grid has the tint of what it touches" (
+  feet: Plate,
+  seed: u32,
+) {
+  for board in random_boards(feet, seed) {
+    painted = layers(board.layout).map(layer => (layer.fill.name, strokes_of(layer.path)))
+    for cell, tint in expected_tints(Sketch(board.layout)) {
+      point = Point { x: column_x(cell.x) + 12.0, y: line_y(cell.y) }
+      uppermost = painted.last_where(((_, strokes)) => covers(strokes, point))
+      expect (cell, uppermost.map(layer => Text(layer.0))) == (cell, some(tint))
+    }
+  }
 }
