@@ -1,7 +1,10 @@
 // What the page tests have in common.
+import json
 import test_tabs { BrowserTab, css, open_tab }
+import ./rules/board { Move }
+import ./rules/contest { Setup }
 import ./rules/grid
-import ./rules/helpers { moves_listed }
+import ./rules/helpers { contest_of, moves_listed }
 
 // Starts a game with the choices that have these labels.
 pub fn start_game(tab: BrowserTab, choices: [Str]) {
@@ -15,6 +18,11 @@ pub fn open_for_two() -> BrowserTab {
   tab = open_tab("/")
   start_game(tab, ["A friend"])
   tab
+}
+
+// Puts a game on the page, as another tab would by saving it.
+pub fn load_game(tab: BrowserTab, setup: Setup, moves: [Move]) {
+  tab.store(:local, "how-many-legs", json.encode(contest_of(setup, moves)))
 }
 
 // Plays moves such as "A1 |., A2 ||", by picking each space and then its tile.

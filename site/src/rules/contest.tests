@@ -1,13 +1,6 @@
-import ./helpers { move_at, moves_listed }
+import ./helpers { contest_of, move_at, moves_listed }
 
-fn contest_after(setup: Setup, list: Str) -> Contest {
-  var contest = Contest(setup)
-  for move in moves_listed(list) {
-    contest = contest.after(move) else panic("a move was refused")
-  }
-
-  contest
-}
+fn contest_after(setup: Setup, list: Str) -> Contest { contest_of(setup, moves_listed(list)) }
 
 fn moves_after_undo(setup: Setup, list: Str) -> Int? {
   contest_after(setup, list).undone().map(earlier => earlier.moves.size)

@@ -1,5 +1,6 @@
 import random
 import ./board { Board, Move }
+import ./contest { Contest, Setup }
 import ./game { Game }
 import ./grid { Space, space_count }
 import ./plate { Plate }
@@ -61,6 +62,21 @@ pub fn random_boards(plate: Plate, seed: u32) -> List<Board> {
 }
 
 pub fn random_board(plate: Plate, seed: u32) -> Board { random_boards(plate, seed)[space_count] }
+
+// The moves of a whole game, each of them any that's legal.
+pub fn random_moves(plate: Plate, seed: u32) -> List<Move> {
+  var rng = random.new(seed), game = Game(plate), moves = List<Move>()
+  while rng.choice(game.legal_moves()) is some(move) and game.play(move) { moves.push(move) }
+
+  moves
+}
+
+pub fn contest_of(setup: Setup, moves: [Move]) -> Contest {
+  var contest = Contest(setup)
+  for move in moves { contest = contest.after(move) else panic("a move was refused") }
+
+  contest
+}
 
 // Reads moves such as "A1 |., A2 ||".
 pub fn moves_listed(list: Str) -> List<Move> {
