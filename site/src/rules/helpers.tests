@@ -73,7 +73,9 @@ pub fn random_moves(plate: Plate, seed: u32) -> List<Move> {
 
 pub fn contest_of(setup: Setup, moves: [Move]) -> Contest {
   var contest = Contest(setup)
-  for move in moves { contest = contest.after(move) else panic("a move was refused") }
+  for move in moves {
+    contest = contest.after(move) else panic("a move was refused")
+  }
 
   contest
 }

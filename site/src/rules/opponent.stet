@@ -45,6 +45,11 @@ fn search(game: Game, effort: Int, seed: Int) -> Move {
 
 // They're shuffled, so that a short search doesn't favor the top left corner.
 fn branches_of(game: Game, edit rng: Rng) -> List<Branch> {
+  // No move is overlooked, for either side. That includes every join.
+  claim every move: Move {
+    result.any(branch => branch.move == move) == game.allows(move)
+  }
+
   var branches = game.legal_moves().map(move => Branch { move })
   rng.shuffle(edit branches)
   branches
