@@ -1,5 +1,8 @@
 import test_tabs { css, open_tab, wait }
-import ./steps { news, open_for_two, play_moves, prompt, tiles_placed }
+import ./rules/contest { Setup }
+import ./rules/helpers { game_after, masters_puzzle, moves_listed }
+import ./rules/perfect_play { is_winning }
+import ./steps { load_game, news, open_for_two, play_moves, prompt, saved_game, tiles_placed }
 
 with test_tabs
 
@@ -44,6 +47,15 @@ test "a hint tries a move, and leaves it to the player to make" {
   expect prompt(tab).starts_with("Try the marked tile at ") and tiles_placed(tab) == 18
   tab.click(css(".tile.hinted"))
   expect tiles_placed(tab) == 19 and tab.count(css(".hinted")) == 0
+}
+
+test "a hint is the Master's move, even in a game against the Apprentice" {
+  tab = open_tab("/")
+  load_game(tab, Setup { plate: :three_feet, rival: :apprentice }, moves_listed(masters_puzzle))
+  tab.click("Hint")
+  wait(5s)
+  tab.click(css(".tile.hinted"))
+  expect is_winning(game_after(:three_feet, masters_puzzle), saved_game(tab).moves[14])
 }
 
 test "a hint is dropped when another space is picked" {

@@ -1,6 +1,9 @@
 import test_tabs { BrowserTab, css, open_tab, wait }
+import ./rules/helpers { game_after, journeymans_puzzle, masters_puzzle, moves_listed }
+import ./rules/perfect_play { is_winning }
 import ./steps {
-  news, open_for_two, open_spaces, play_moves, prompt, scores, start_game, tiles_placed,
+  load_game, news, open_for_two, open_spaces, play_moves, prompt, saved_game, scores, start_game,
+  tiles_placed,
 }
 
 with test_tabs
@@ -22,6 +25,32 @@ test "the page goes first when it's the Illusionist" {
   expect tab.texts(css(".player small")) == ["Journeyman", "You"]
   wait(5s)
   expect tiles_placed(tab) == 1
+}
+
+// Sets the page a position several times, and says whether it finds a winning move every time.
+fn always_solves(tab: BrowserTab, puzzle: Str, tries: Int) -> Bool {
+  var answers = Set<Move>()
+  for _ in 0..tries {
+    load_game(tab, saved_game(tab).setup, moves_listed(puzzle))
+    wait(5s)
+    answers.add(saved_game(tab).moves[14])
+  }
+
+  answers.keys().all(move => is_winning(game_after(:three_feet, puzzle), move))
+}
+
+test "the page plays at the strength that was chosen" {
+  set_time_limit(2m)
+  (level, puzzle, tries, is_solved) = each(
+    ("Apprentice", journeymans_puzzle, 8, false),
+    ("Journeyman", journeymans_puzzle, 8, true),
+    ("Journeyman", masters_puzzle, 2, false),
+    ("Master", masters_puzzle, 2, true),
+  )
+
+  tab = open_tab("/")
+  start_game(tab, ["Three feet", level, "The Anatomist"])
+  expect always_solves(tab, puzzle, tries) == is_solved
 }
 
 test "a new game that's started while the page thinks doesn't get its tile" {

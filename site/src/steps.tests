@@ -2,7 +2,7 @@
 import json
 import test_tabs { BrowserTab, css, open_tab }
 import ./rules/board { Move }
-import ./rules/contest { Setup }
+import ./rules/contest { Contest, Setup }
 import ./rules/grid
 import ./rules/helpers { contest_of, moves_listed }
 
@@ -23,6 +23,10 @@ pub fn open_for_two() -> BrowserTab {
 // Puts a game on the page, as another tab would by saving it.
 pub fn load_game(tab: BrowserTab, setup: Setup, moves: [Move]) {
   tab.store(:local, "how-many-legs", json.encode(contest_of(setup, moves)))
+}
+
+pub fn saved_game(tab: BrowserTab) -> Contest {
+  json.decode<Contest>(tab.stored(:local, "how-many-legs") else panic("nothing has been saved"))
 }
 
 // Plays moves such as "A1 |., A2 ||", by picking each space and then its tile.

@@ -104,3 +104,11 @@ pub const leaky_rows: [Str; 4] = [
   `.| .| .| .| .| |.`,
   `|. |. |. |. |/ //`,
 ]
+
+// On three feet, with ten spaces left. The Illusionist can win, but it takes the Master to see how.
+pub const masters_puzzle = `A6 |., D6 //, D1 |., D4 |., D3 |., B5 .|, A1 |., D5 |/, A5 //, B6 /|, `
+  + `C4 \\, C3 \\, B2 /|, A2 |/`
+
+// Another, which the Journeyman sees every time, and the Apprentice less than half the time.
+pub const journeymans_puzzle = `A4 //, B6 //, D4 //, A5 //, D1 |., B4 //, A6 |., D3 //, B5 //, `
+  + `B3 //, C4 //, C6 .|, A3 //, C5 /|`

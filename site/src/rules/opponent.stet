@@ -15,6 +15,11 @@ pub table Level | label: Str   | effort: Int {
   master        | "Master"     | 20_000
 }
 
+// Each strength looks several times as hard as the one before.
+claim 1 < Level.apprentice.effort
+  and 5 * Level.apprentice.effort <= Level.journeyman.effort
+  and 5 * Level.journeyman.effort <= Level.master.effort
+
 // A position gets branches of its own once it has been played out this often.
 const visits_before_branching = 4
 

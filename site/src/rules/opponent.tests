@@ -1,4 +1,7 @@
-import ./helpers { game_after, moves_listed }
+import ./contest { Setup }
+import ./helpers {
+  contest_of, game_after, journeymans_puzzle, masters_puzzle, moves_listed, random_moves,
+}
 import ./perfect_play { lanes_between, played, winning_moves }
 import ./plate { Plate }
 import ./regions
@@ -39,13 +42,25 @@ test "with four or five spaces left, it plays as well as trying every ending wou
   expect game.after(move).map(next => outcome(next)) == outcome(game)
 }
 
+test "over a series of games, each of the weaker strengths beats the one below it" {
+  set_time_limit(2m)
+  (stronger, weaker) =
+    each((Level.apprentice.effort, 1), (Level.journeyman.effort, Level.apprentice.effort))
+
+  // The stronger player's lead in each game, with each side of each plate played twice.
+  leads = [0, 1, 2, 3, 4, 5].flat_map(seed => {
+    plate = Plate.all[seed % 3]
+    [lead_after(plate, stronger, weaker, seed), -lead_after(plate, weaker, stronger, seed)]
+  })
+
+  expect leads.count(lead => lead > 0) >= 2 * leads.count(lead => lead < 0) and leads.sum() > 0
+}
+
 // The positions below were found by a search, and each test works out again which moves win there.
 
-// How many of five seeds lead the Journeyman to one of these moves.
-fn times_chosen(game: Game, moves: [Move]) -> Int {
-  [0, 1, 2, 3, 4].count(
-    seed => choose(game, Level.journeyman.effort, seed) is some(move) and moves.has(move)
-  )
+// How many of five seeds lead to one of these moves.
+fn times_chosen(game: Game, moves: [Move], level: Level = :journeyman) -> Int {
+  [0, 1, 2, 3, 4].count(seed => choose(game, level.effort, seed) is some(move) and moves.has(move))
 }
 
 const join_wins_with_7_left = `A2 ||, B2 ||, A3 /|, B3 ||, A1 \\, C2 ||, B1 ||, A4 //, D6 .|, `
@@ -148,4 +163,30 @@ test "it avoids the moves that would lose only to a join" {
 
   wins = winning_moves(game)
   expect traps.size == 6 and wins.size == 1 and times_chosen(game, wins) == 5
+}
+
+test "each strength finds a win that the one below it misses" {
+  set_time_limit(2m)
+  (puzzle, stronger, weaker) = each(
+    (masters_puzzle, Level.master, Level.journeyman),
+    (journeymans_puzzle, Level.journeyman, Level.apprentice),
+  )
+
+  game = game_after(:three_feet, puzzle)
+  wins = winning_moves(game)
+  expect times_chosen(game, wins, level: stronger) == 5
+  expect times_chosen(game, wins, level: weaker) < 5
+}
+
+test "a win is worth more to the search than a draw, and a draw more than a loss" (
+  plate: Plate,
+  seed: u32,
+) {
+  game = contest_of(Setup { plate }, random_moves(plate, seed)).game()
+  reward = reward_for_anatomist(game)
+  expect match game.leader() {
+    some(:anatomist) => 0.75 < reward
+    some(:illusionist) => reward < 0.25
+    none => reward == 0.5
+  }
 }
