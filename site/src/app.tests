@@ -1,6 +1,8 @@
 import test_tabs { css, open_tab, role }
+import ./rules/contest { Setup }
+import ./rules/helpers { moves_listed }
 import ./steps {
-  news, open_for_two, open_spaces, play_moves, prompt, scores, tiles_placed, whole_game,
+  load_game, news, open_for_two, open_spaces, play_moves, prompt, scores, tiles_placed, whole_game,
 }
 
 with test_tabs
@@ -60,6 +62,18 @@ test "joins run out" {
   play_moves(tab, "A3 /|, A1 |., A4 /|, A6 |., A5 /|")
   expect scores(tab) == "0, 0 leaks, 0 joins left, 0, 0 legs, 2 joins left"
   expect news(tab) == "You have no joins left." and tiles_placed(tab) == 4
+}
+
+test "a tile that has nowhere to go says why, and isn't picked up" {
+  tab = open_for_two()
+  play_moves(tab, "A3 /|, A1 |., A4 /|, A6 |.")
+  tab.click("Fork from the right")
+  expect news(tab) == "You have no joins left."
+  expect prompt(tab) == "The Illusionist's turn. Pick a dotted space."
+
+  load_game(tab, Setup { rival: none }, moves_listed(whole_game)[..23])
+  tab.click("Continue both")
+  expect news(tab) == "That tile can't go anywhere just now."
 }
 
 test "a whole game is scored, and then shaded" {

@@ -36,6 +36,13 @@ test "the print that's saved is the picture that's shown" {
     expect svg.contains(tab.attribute(part, "d") else "missing")
   }
 
+  for nth in 1..=tab.count(css(".washes path")) {
+    wash = css(".washes path:nth-child({nth})")
+    expect svg.contains(
+      "d='{tab.attribute(wash, "d") else "?"}' fill='{tab.attribute(wash, "fill") else "?"}'"
+    )
+  }
+
   expect svg.contains("fill='url(#sky-in-foot)'") and svg.contains(">Elephas bipes</text>")
 }
 

@@ -1,4 +1,6 @@
-import ./rules/helpers { game_after, move_at }
+import ./rules/helpers { contest_of, game_after, move_at, random_moves }
+import ./rules/plate { Plate }
+import ./rules/sketch { Sketch }
 
 test "a tile that finishes two strips tells of both" {
   // The bend sends the second stump down to the ground, and the sky beside it to the third foot.
@@ -17,3 +19,52 @@ test "a join that's free says so" {
 
 expect answer(game_after(:five_feet, "A1 |., C1 |."))
   == "4 if you count at the top, 5 at the bottom, and 1 if you follow them all the way down."
+
+// The numbers of legs and of leaks in a flooded picture.
+fn counted(game: Game) -> (Int, Int) {
+  verdicts = Sketch(game.board.layout).verdicts()
+  (verdicts.count(it => it == "leg"), verdicts.count(it => it != "leg"))
+}
+
+test "the ending tells of the picture that was drawn" (setup: Setup, seed: u32) {
+  game = contest_of(setup, random_moves(setup.plate, seed)).game()
+  (legs, leaks) = counted(game)
+  expect species(game) == "Elephas {["levitans", "monopus", "bipes", "tripes", "quadrupes"][legs]}"
+  expect answer(game).ends_with("and {legs} if you follow them all the way down.")
+
+  (high, low) = (max(3 * legs, 2 * leaks), min(3 * legs, 2 * leaks))
+  winner: Player = if 3 * legs > 2 * leaks { :anatomist } else { :illusionist }
+  expect result(game, setup)
+    == if high == low {
+      "It's a draw, at {high} each."
+    } else if setup.rival is not none and setup.side == winner {
+      "You win, {high} to {low}."
+    } else {
+      "The {winner.title} wins, {high} to {low}."
+    }
+}
+
+// The legs and leaks that a sentence about a move announces.
+fn announced(sentence: Str) -> (Int, Int) {
+  if sentence.ends_with(" Body meets foot: 3 to the Anatomist.") { return (1, 0) }
+  if sentence.ends_with(": 2 to the Illusionist.") { return (0, 1) }
+  words = (sentence.cut_text(" That makes ").1 else "").words().list()
+  counts = ["leg", "leak"].map(noun => {
+    words.find_where(word => word.starts_with(noun)).map(at => words[at - 1].to_int() else -1)
+      else 0
+  })
+
+  (counts[0], counts[1])
+}
+
+test "each move's forecast and report announce just what it scores" (plate: Plate, seed: u32) {
+  var game = Game(plate)
+  for move in random_moves(plate, seed) {
+    (before, sentences) = (counted(game), [forecast(game, move), report(game, move)])
+    expect game.play(move)
+    after = counted(game)
+    for sentence in sentences {
+      expect announced(sentence) == (after.0 - before.0, after.1 - before.1)
+    }
+  }
+}
