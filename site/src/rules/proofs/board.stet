@@ -47,8 +47,6 @@ proof fn meeting_agrees(layout: Layout) {
   prove every seam: Seam, lane: Lane {
     layout.from_above(seam, lane) == rulebook.drawn_above(layout, seam, lane)
       and layout.from_below(seam, lane) == rulebook.drawn_below(layout, seam, lane)
-  } by {
-    reads_what_is_drawn(layout, seam, lane)
   }
 }
 

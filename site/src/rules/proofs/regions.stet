@@ -36,8 +36,6 @@ proof fn neighbors_share_a_name(board: Board, from: Patch, to: Patch) {
     // that tile's bare lane, to the side of its space.
     is_left = board.layout.tiles[rulebook.space_over(from.seam, from.gap)] == some(:straight_right)
     lane = if is_left { from.gap - 1 } else { from.gap }
-    bare_lane_is_seen(board, from.seam, lane)
-    bare_lane_is_seen(board, to.seam, lane)
     bare_lane_divides_nothing(board, from.seam, lane)
     bare_lane_divides_nothing(board, to.seam, lane)
   }
@@ -86,10 +84,6 @@ pub proof fn each_patch_reaches_its_name(layout: Layout, patch: Patch) {
 proof fn step_crosses_no_outline(layout: Layout, patch: Patch, back: Patch) {
   require step_back(layout, patch) == some(back)
   claim opens_onto(layout, patch, back) or opens_onto(layout, back, patch)
-
-  if back.seam == patch.seam {
-    reads_what_is_drawn(layout, patch.seam, min(patch.gap, back.gap))
-  }
 }
 
 spec fn way_back(layout: Layout, patch: Patch) -> [Patch] {
