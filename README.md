@@ -42,39 +42,63 @@ The brief left these open, so they're this page's choices:
 
 ## What's proved
 
-These hold for every position, on the grid of lanes that site/src/rules/grid.stet describes.
+These hold for every position. site/src/rules/rulebook.stet says what a legal move and a way between two
+places are, without the helpers that the code uses, and the code is proved to agree with it.
 
 - Outlines meet at every edge, including those of the body and the feet, and every empty space has a
-  tile that fits. The board refuses a tile exactly when its space is taken or it would break one of
-  those two rules.
-- Nobody is ever stuck: there's a legal move until the last space is filled.
+  tile that fits.
+- A move is allowed exactly when its space is empty, it keeps those two rules, it extends an outline,
+  and it isn't a paid join by a player who has none left. A join is paid for exactly when another kind
+  of tile could go there. The reason for which a move is refused is true.
+- Nobody is ever stuck. There's a legal move until the last space is filled, and there's one in every
+  empty space that an outline has reached.
+- A game starts with an empty board and two joins each, and ends after 24 moves, of which the
+  Illusionist makes the first and the Anatomist the last.
 - A move places just its own tile, passes the turn, and takes a join only from the player who made it.
   Nobody's joins go below zero. A move that's refused changes nothing.
+- The remembered game gains just the move that was made, and keeps its setup. Undo goes back to just
+  before the latest move that a person made, and is refused only if there's none. Neither can panic.
 - Two places are counted as one region exactly when there's a way between them that crosses no
   outline. Until the board is full, that way has to keep to what's been drawn and to the sides of
   spaces, where no outline can go.
 - The regions that are scored are exactly the legs and leaks, each once, for 3 and 2 points. No region
-  qualifies in two ways, and no later move takes its score away.
+  qualifies in two ways, no later move takes its score away, and nobody's points ever fall. There are
+  at most four legs. The leader is whoever has more points.
+- Where the opponent lists a position's moves, for either side, it lists every legal one, including
+  every join. Each strength's effort is set at five or more times that of the one before.
 
-The opponent's move is checked against the legal moves on every call, and a saved game is replayed
-through the rules before it's used.
+The proofs stop at rules/. They take the tables of tiles and of plates as given, and say nothing of
+what the page passes to the rules, or does with their answers, or of how well the opponent chooses.
+
+Two things are checked at run time. The opponent's move is checked against the legal moves on every
+call, and a saved game is replayed through the rules before it's used.
 
 ## What's only tested
 
-- That the grid of lanes matches what's drawn. On generated boards, the drawn outlines run unbroken
-  from body to feet, and the scores agree with flooding a pixel picture of the board.
-- That a tile must extend an outline, and when a join is free or refused.
-- The opponent's skill. It plays games out at random, and traces all the regions afresh in each, so it
-  sees the distant effects of every join. It beats a player who guesses, and in 30 endgames it does as
-  well as perfect play.
-- Everything on the page: the tints, the shading, the figures and messages, touch and keys, Undo, hints,
-  saving, two tabs at once, and the print.
+Many of the tests compare with a sketch, which is a plain drawing of the board in characters that has
+its own tiles, body and feet, and finds regions by flooding them (site/src/rules/sketch.tests).
+
+- That the rulebook and those tables describe the game that's drawn. At every stage of generated games
+  and boards, the legal moves, their cost, the regions and the scores agree with the sketch.
+- That what a player sees is what was scored. On generated boards, the outlines and tints at every
+  stage, and the shading at the end, are read back from their paths and compared with the sketch. So
+  are the page's points and medals in some generated games, and what it says of each move and ending.
+- The opponent's skill. It plays games out at random, and traces all the regions afresh in each. In 30
+  endgames it does as well as perfect play. In nine chosen positions with seven to ten spaces left, it
+  pays for a join when nothing else wins, answers one from far across the board, and avoids moves that
+  lose to one. Nothing checks that the games it plays out at random include paid joins.
+- The strengths. Over 12 games each, the Apprentice beats a player who guesses, and the Journeyman
+  beats the Apprentice. The Master plays no whole games in the tests, but finds a win that the
+  Journeyman misses. Such positions also show that the page plays at the strength that was chosen, and
+  that a hint is the Master's. Thinking without a worker, if the browser gives none, isn't tested.
+- The rest of the page: its other messages, touch and keys, the Undo button, saving, two tabs at once,
+  and the print.
 
 ## The code
 
 | In site/src | What's there |
 |-|-|
-| rules/ | The game, its claims and the opponent, with no vars or views. The longer proofs are in rules/proofs/ |
+| rules/ | The game, its claims and the opponent, with no vars or views. rulebook.stet has the words that the claims use, and rules/proofs/ the longer proofs |
 | art/ | The picture, as plain functions that return paths. pen.stet cuts the swelling lines |
 | play.stet, hand.stet, commands.stet | The state: the game, the move that's being put together, and the open dialog |
 | words.stet | What the page says about moves and scores |
