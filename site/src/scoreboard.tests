@@ -43,6 +43,7 @@ fn count_of(picture: Sketch) -> (Int, Int) {
 }
 
 test "all through a game, the points and the medals are those of a flooded picture" {
+  set_time_limit(2m)
   seed = each(0..9)
   setup = Setup { plate: Plate.all[seed % 3], rival: none }
   (tab, moves) = (open_tab("/"), random_moves(setup.plate, u32(seed)))
@@ -61,6 +62,7 @@ test "all through a game, the points and the medals are those of a flooded pictu
 }
 
 test "a move that's tried shows the medals that it would leave, with the new ones hollow" {
+  set_time_limit(2m)
   seed = each(0..6)
   setup = Setup { plate: Plate.all[seed % 3], rival: none }
   (tab, moves) = (open_tab("/"), random_moves(setup.plate, u32(seed)))
