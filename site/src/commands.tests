@@ -30,6 +30,15 @@ test "a digit picks up a tile, the focus tries it, and Escape drops it" {
   expect prompt(tab) == "Your turn. Pick a dotted space."
 }
 
+test "holding U takes back one move, and not the whole game" {
+  tab = open_for_two()
+  play_moves(tab, late_game)
+  tab.key_down("u")
+  for _ in 0..30 { tab.key_repeat("u") }
+
+  expect tiles_placed(tab) == 17
+}
+
 test "the keys do nothing behind a dialog" {
   tab = open_for_two()
   play_moves(tab, "A1 |.")
