@@ -39,6 +39,30 @@ test "holding U takes back one move, and not the whole game" {
   expect tiles_placed(tab) == 17
 }
 
+test "a shortcut acts once, however long its key is held" {
+  keys = general.map(command => Text(command.keys)) + Tile.all.map(tile => "{Int(tile) + 1}")
+  key = keys[each(0..keys.size)]
+  tab = open_tab("/")
+  load_game(tab, Setup { rival: none }, moves_listed(late_game))
+  if each(false, true) { tab.click("D2") }
+  tab.key_down(key)
+  wait(5s)
+  after_one = tab.screen()
+  for _ in 0..3 {
+    tab.key_repeat(key)
+    expect tab.screen() == after_one
+  }
+}
+
+test "an arrow that's held goes on through the spaces" {
+  tab = open_tab("/")
+  tab.focus("A1")
+  tab.key_down("right")
+  for _ in 0..2 { tab.key_repeat("right") }
+
+  expect tab.is_focused("A4")
+}
+
 test "the keys do nothing behind a dialog" {
   tab = open_for_two()
   play_moves(tab, "A1 |.")
