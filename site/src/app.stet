@@ -16,10 +16,12 @@ import ./words
 view Page() {
   var listener = shortcuts.Listener()
 
-  <main
-    class="light turn-{play.game.to_move.name}"
-    on.keydown={if @listener.press(event, commands.all) is some(action) { commands.run(action) }}
-  >
+  // A key that's held acts only once, since there's no way to redo a run of Undos.
+  fn press(key: KeyEvent) {
+    if @listener.press(key, commands.all) is some(action) and not key.repeat { commands.run(action) }
+  }
+
+  <main class="light turn-{play.game.to_move.name}" on.keydown={press(event)}>
     <header>
       <h1>"How Many Legs"</h1>
       <p>"Take turns drawing the missing outlines. Is each strip a leg, or the gap between two?"</p>
