@@ -131,6 +131,14 @@ test "two tabs show one game, and the page answers only once" {
   expect prompt(other) == "Your turn. Pick a dotted space."
 }
 
+test "a tab that missed some moves doesn't save its old game over them" {
+  tab = open_for_two()
+  play_moves(tab, "A1 |.")
+  load_game(tab, Setup { rival: none }, moves_listed("A1 |., A2 ||, A3 .|, A4 .|"), is_heard: false)
+  play_moves(tab, "A6 |.")
+  expect saved_game(tab).moves == moves_listed("A1 |., A2 ||, A3 .|, A4 .|")
+}
+
 test "a saved game that breaks the rules is ignored" {
   tab = open_for_two()
   play_moves(tab, "A1 |.")

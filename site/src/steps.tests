@@ -20,9 +20,10 @@ pub fn open_for_two() -> BrowserTab {
   tab
 }
 
-// Puts a game on the page, as another tab would by saving it.
-pub fn load_game(tab: BrowserTab, setup: Setup, moves: [Move]) {
-  tab.store(:local, "how-many-legs", json.encode(contest_of(setup, moves)))
+// Puts a game on the page, as another tab would by saving it. A tab that's frozen or busy may not
+// have heard of that yet.
+pub fn load_game(tab: BrowserTab, setup: Setup, moves: [Move], is_heard: Bool = true) {
+  tab.store(:local, "how-many-legs", json.encode(contest_of(setup, moves)), is_heard: is_heard)
 }
 
 pub fn saved_game(tab: BrowserTab) -> Contest {
