@@ -1,9 +1,12 @@
 import test_tabs { BrowserTab, css, open_tab, wait }
-import ./rules/helpers { game_after, journeymans_puzzle, masters_puzzle, moves_listed }
+import ./rules/helpers {
+  contest_of, game_after, journeymans_puzzle, masters_puzzle, moves_listed, random_moves,
+}
 import ./rules/perfect_play { is_winning }
+import ./rules/plate { Plate }
 import ./steps {
   load_game, news, open_for_two, open_spaces, play_moves, prompt, saved_game, scores, start_game,
-  tiles_placed,
+  tiles_placed, whole_game,
 }
 
 with test_tabs
@@ -137,6 +140,48 @@ test "a tab that missed some moves doesn't save its old game over them" {
   load_game(tab, Setup { rival: none }, moves_listed("A1 |., A2 ||, A3 .|, A4 .|"), is_heard: false)
   play_moves(tab, "A6 |.")
   expect saved_game(tab).moves == moves_listed("A1 |., A2 ||, A3 .|, A4 .|")
+}
+
+type Change = move | answer | undo | play_again | new_game
+
+// Shows a game to which this change can be made.
+fn set_up_for(tab: BrowserTab, change: Change) {
+  setup = if change == :answer { Setup {} } else { Setup { rival: none } }
+  load_game(tab, setup, moves_listed(if change == :play_again { whole_game } else { "A1 |." }))
+}
+
+fn make(tab: BrowserTab, change: Change) {
+  match change {
+    :move => play_moves(tab, "A2 ||")
+    :answer => wait(5s)
+    :undo => tab.click("Undo")
+    :play_again => tab.click("Play again")
+    :new_game => start_game(tab, [])
+  }
+}
+
+test "however the game is changed, a tab that's behind catches up, and saves nothing" {
+  change = Change.all[each(0..Change.all.size)]
+  (plate, count) = each((Plate.four_feet, 1), (Plate.four_feet, 20), (Plate.five_feet, 0))
+  newer = contest_of(Setup { plate, rival: none }, random_moves(plate, 7)[..count])
+  tab = open_tab("/")
+  set_up_for(tab, change)
+  load_game(tab, newer.setup, newer.moves, is_heard: false)
+  make(tab, change)
+  expect saved_game(tab) == newer and tiles_placed(tab) == count
+}
+
+test "however the game is changed, a tab that's up to date shows it, even if it can't save it" {
+  (change, count) =
+    each((Change.move, 2), (:answer, 2), (:undo, 0), (:play_again, 0), (:new_game, 0))
+  tab = open_tab("/")
+  set_up_for(tab, change)
+  tab.set_storage_full(each(false, true))
+  make(tab, change)
+  expect tiles_placed(tab) == count
+  start_game(tab, ["A friend", "Five feet"])
+  play_moves(tab, "A1 |., C1 |.")
+  expect tiles_placed(tab) == 2
 }
 
 test "a saved game that breaks the rules is ignored" {
