@@ -22,16 +22,22 @@ pub live news = match @last_move {
 pub live can_move = not @game.is_over() and @contest.setup.is_person(@game.to_move)
 pub live is_rivals_turn = not @game.is_over() and not @can_move
 
-pub fn start(setup: Setup) { @saved.set(Contest(setup)) }
+// If another tab has changed the game since this one last heard, this one catches up instead.
+fn save(next: Contest) {
+  shown = @contest
+  @saved.change(newest => if newest == shown { newest = next })
+}
+
+pub fn start(setup: Setup) { save(Contest(setup)) }
 
 pub fn make_move(move: Move) {
-  if @contest.after(move) is some(next) { @saved.set(next) }
+  if @contest.after(move) is some(next) { save(next) }
 }
 
 pub live can_undo = @contest.undone() is not none
 
 pub fn undo() {
-  if @contest.undone() is some(earlier) { @saved.set(earlier) }
+  if @contest.undone() is some(earlier) { save(earlier) }
 }
 
 task answer {

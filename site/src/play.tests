@@ -191,14 +191,20 @@ test "a saved game that breaks the rules is ignored" {
   tab.store(:local, "how-many-legs", text.replace("straight_left", "pair"))
   tab.reload()
   expect tiles_placed(tab) == 0 and prompt(tab) == "Your turn. Pick a dotted space."
+  play_moves(tab, "A6 |.")
+  expect saved_game(tab).moves == moves_listed("A6 |.")
 }
 
-test "the game goes on when it can't be saved" {
+test "the game goes on when it can't be saved, and is saved again once there's room" {
   tab = open_tab("/")
   tab.set_storage_full(true)
   play_moves(tab, "A1 |.")
   wait(5s)
   expect tiles_placed(tab) == 2
+  tab.set_storage_full(false)
+  tab.click("Undo")
+  play_moves(tab, "A6 |.")
+  expect saved_game(tab).moves == moves_listed("A6 |.")
 }
 
 test "the picture has the feet that were chosen" {
