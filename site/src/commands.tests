@@ -91,6 +91,14 @@ test "a hint is the Master's move, even in a game against the Apprentice" {
   expect is_winning(game_after(:three_feet, masters_puzzle), saved_game(tab).moves[14])
 }
 
+test "a hint shows its own tile, even if the focus was left on another" {
+  tab = open_tab("/")
+  load_game(tab, Setup { rival: none }, moves_listed(late_game))
+  tab.press_in("Fork from the left", "h")
+  wait(5s)
+  expect news(tab).starts_with("{tab.name_of(css(".hinted"))} at ")
+}
+
 test "a hint is dropped when another space is picked" {
   tab = open_for_two()
   play_moves(tab, late_game)
