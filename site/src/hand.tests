@@ -1,5 +1,9 @@
-import test_tabs { BrowserTab, css, open_blank_tab, open_tab }
-import ./steps { news, open_for_two, play_moves, prompt, scores, tiles_placed }
+import test_tabs { BrowserTab, css, open_blank_tab, open_tab, wait }
+import ./rules/contest { Setup }
+import ./rules/helpers { move_at, moves_listed }
+import ./steps {
+  load_game, news, open_for_two, play_moves, prompt, saved_game, scores, tiles_placed, whole_game,
+}
 
 with test_tabs
 
@@ -54,6 +58,46 @@ test "tapping another space drops the move that was being tried" {
   tab.tap("Bend left")
   tab.tap("A4")
   expect prompt(tab) == "Now pick a tile for A4." and not shows(tab, bend_at_a3)
+}
+
+type Gesture = hover | focus | tap | hint
+
+// Returns the tile that's meant, which for a hint is the page's choice.
+fn indicate(tab: BrowserTab, gesture: Gesture, tile: Tile) -> Tile {
+  match gesture {
+    :hover => tab.hover(tile.label)
+    :focus => tab.focus(tile.label)
+    :tap => tab.tap(tile.label)
+    :hint => {
+      tab.press("h")
+      wait(5s)
+      label = tab.name_of(css(".hinted"))
+      return Tile.all.first_where(it => it.label == label) else panic("there's no such tile")
+    }
+  }
+
+  tile
+}
+
+test "the move that's tried is the latest that was indicated, in whatever way" {
+  (first, second) = (Gesture.all[each(0..Gesture.all.size)], Gesture.all[each(0..Gesture.all.size)])
+  tab = open_tab("/")
+  load_game(tab, Setup { rival: none }, moves_listed(whole_game)[..18])
+  tab.click("D1")
+  _ = indicate(tab, first, :straight_left)
+  tile = indicate(tab, second, :fork_left)
+  space = tab.name_of(css(".space[aria-pressed=true]"))
+  expect news(tab) == words.forecast(saved_game(tab).game(), move_at(space, tile))
+}
+
+test "nothing is still pointed at after the ending has taken the buttons away" {
+  tab = open_tab("/")
+  load_game(tab, Setup { rival: none }, moves_listed(whole_game)[..23])
+  tab.press("3")
+  if each(false, true) { tab.click("D6") } else { tab.press_in("D6", "enter") }
+  tab.press_in("Play again", "enter")
+  tab.press("3")
+  expect news(tab).starts_with("Each tile carries the outlines")
 }
 
 test "a tile in the tray shows the outline that it will draw" {
