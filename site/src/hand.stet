@@ -12,7 +12,7 @@ pub type Pick = space(Space) | tile(Tile)
 // The half of the move that has been picked.
 pub var held: Pick? = none
 
-// What the mouse or the keyboard's focus is on.
+// What the mouse or the keyboard's focus has come to, since the latest tap or hint.
 var pointed: Pick? = none
 
 // A finger can't hover, so its first tap only tries a move, and the second makes it.
@@ -27,8 +27,8 @@ pub var complaint = ""
 pub live held_space: Space? = if @held is some(:space(space)) { space } else { none }
 pub live held_tile: Tile? = if @held is some(:tile(tile)) { tile } else { none }
 
-// The move that's being tried, which may not be allowed.
-pub live trial: Move? = [@tapped, @pointed_move, @hint].filter_map(move => move).first()
+// The move that's being tried, which is the latest that was indicated. It may not be allowed.
+pub live trial: Move? = [@pointed_move, @tapped, @hint].filter_map(move => move).first()
 live pointed_move = move_with(try @pointed)
 
 // The game as it would be after that move.
@@ -73,7 +73,10 @@ pub fn choose(pick: Pick, is_touch: Bool = false) {
 
   @complaint = ""
   match move_with(pick) {
-    some(move) if is_touch and @tapped != move => @tapped = move
+    some(move) if is_touch and @tapped != move => {
+      point_away()
+      @tapped = move
+    }
     some(move) => play.make_move(move)
     none => {
       was_held = @held == pick
@@ -105,6 +108,7 @@ pub action suggest() {
   if not play.can_move { return }
   move = await play.think(play.game, :master) else return
   clear()
+  point_away()
   @held = :space(move.space)
   @hint = move
 }
@@ -115,6 +119,9 @@ task clear_on_change {
 
   suggest.stop()
   clear()
+
+  // The ending removes the buttons, and they don't hear the pointer or the focus leave.
+  if play.game.is_over() { point_away() }
 }
 
 // A button for one half of a move.
