@@ -118,6 +118,16 @@ test "a hint that's still being worked out is dropped if the position changes" {
   expect prompt(tab) == "The Anatomist's turn. Pick a dotted space."
 }
 
+test "a tile goes in the space that was picked, even if a hint was on its way" {
+  tab = open_tab("/")
+  load_game(tab, Setup { rival: none }, moves_listed(late_game))
+  tab.click("Hint")
+  tab.click("D5")
+  wait(5s)
+  tab.click("Continue both")
+  expect news(tab).starts_with("The Illusionist continued two outlines at D5.")
+}
+
 test "the rules can be read without disturbing the game" {
   tab = open_tab("/")
   tab.click("A1")
