@@ -128,6 +128,29 @@ test "a tile goes in the space that was picked, even if a hint was on its way" {
   expect news(tab).starts_with("The Illusionist continued two outlines at D5.")
 }
 
+test "a player who goes on without a hint sees just what they would if they hadn't asked" {
+  (held, next) = each(
+    ("D1", "D5"),
+    ("D1", "D1"),
+    ("D1", "Continue on the left"),
+    ("Continue both", "Continue on the left"),
+    ("Continue both", "escape"),
+  )
+
+  screens = ["asked", "other"].map(name => {
+    tab = open_tab("/", browser: name)
+    load_game(tab, Setup { rival: none }, moves_listed(late_game))
+    tab.click(held)
+    if name == "asked" { tab.press("h") }
+    if next == "escape" { tab.press(next) } else { tab.click(next) }
+    at_once = tab.screen()
+    wait(5s)
+    (at_once, tab.screen())
+  })
+
+  expect screens[0] == screens[1]
+}
+
 test "the rules can be read without disturbing the game" {
   tab = open_tab("/")
   tab.click("A1")
