@@ -71,6 +71,7 @@ pub fn choose(pick: Pick, is_touch: Bool = false) {
     return
   }
 
+  suggest.stop()
   @complaint = ""
   match move_with(pick) {
     some(move) if is_touch and @tapped != move => {
@@ -80,7 +81,7 @@ pub fn choose(pick: Pick, is_touch: Bool = false) {
     some(move) => play.make_move(move)
     none => {
       was_held = @held == pick
-      clear()
+      drop_picks()
       if not was_held { @held = pick }
     }
   }
@@ -94,20 +95,26 @@ fn objection_to(pick: Pick) -> Text {
   }
 }
 
+// Drops what's picked, and any hint that's on its way.
 pub fn clear() {
+  suggest.stop()
+  drop_picks()
+}
+
+fn drop_picks() {
   @held = none
   @tapped = none
   @hint = none
   @complaint = ""
 }
 
-// Picks the space that the Master would, and tries its tile there.
+// Picks the space that the Master would, and tries its tile there, unless the player picks first.
 pub action suggest() {
   skip if running
 
   if not play.can_move { return }
   move = await play.think(play.game, :master) else return
-  clear()
+  drop_picks()
   point_away()
   @held = :space(move.space)
   @hint = move
@@ -117,7 +124,6 @@ pub action suggest() {
 task clear_on_change {
   restart on play.contest
 
-  suggest.stop()
   clear()
 
   // The ending removes the buttons, and they don't hear the pointer or the focus leave.
