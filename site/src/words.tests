@@ -68,3 +68,15 @@ test "each move's forecast and report announce just what it scores" (plate: Plat
     }
   }
 }
+
+test "a join that fits nowhere isn't blamed on having no joins" {
+  // The Illusionist has no joins, but D3 takes a merge for free, and no space would take a fork.
+  game = game_after(
+    :four_feet,
+    `A1 \\, A2 ||, A3 .|, A4 .|, A5 .|, A6 |., B1 |/, B2 |., B3 |., B4 |., B5 ||, B6 .|, `
+      + `C1 .|, C2 .|, C3 /|, C4 /|, C5 .|, C6 |., D1 |., D2 ||, D4 |., D5 ||`,
+  )
+
+  expect game.joins_left(:illusionist) == 0 and game.allows(move_at("D3", :merge_right))
+  expect why_unplayable(game, :fork_left) == "That tile can't go anywhere just now."
+}
