@@ -18,7 +18,9 @@ view Page() {
 
   // A key that's held acts only once, since there's no way to redo a run of Undos.
   fn press(key: KeyEvent) {
-    if @listener.press(key, commands.all) is some(action) and not key.repeat { commands.run(action) }
+    if @listener.press(key, commands.all) is some(action) and not key.repeat {
+      commands.run(action)
+    }
   }
 
   <main class="light turn-{play.game.to_move.name}" on.keydown={press(event)}>
