@@ -3,6 +3,7 @@ import ./rules/board { Move }
 import ./rules/contest { Setup }
 import ./rules/game { Game, Refusal }
 import ./rules/grid { Space }
+import ./rules/rulebook
 import ./rules/score { Player, Strip, Verdict }
 import ./rules/tile { Tile }
 
@@ -25,6 +26,14 @@ pub fn why_closed(game: Game, space: Space) -> Text {
 }
 
 pub fn why_unplayable(game: Game, tile: Tile) -> Text {
+  // Joins are blamed exactly when they're all that keeps the tile out of some space.
+  claim (result == no_joins) == any space: Space {
+    rulebook.lacks_only_a_join(game.board.layout, game.joins_left(game.to_move), Move {
+      space,
+      tile,
+    })
+  }
+
   if tile.is_join() and game.joins_left(game.to_move) == 0 { return no_joins }
   "That tile can't go anywhere just now."
 }

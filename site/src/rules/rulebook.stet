@@ -99,6 +99,10 @@ pub spec fn is_legal(layout: Layout, joins_left: Int, move: Move) -> Bool {
     and (joins_left > 0 or not is_paid_join(layout, move))
 }
 
+pub spec fn lacks_only_a_join(layout: Layout, joins_left: Int, move: Move) -> Bool {
+  not is_legal(layout, joins_left, move) and is_legal(layout, joins_left + 1, move)
+}
+
 // Whether the tiles show that no outline crosses a seam in this lane.
 pub spec fn is_bare(layout: Layout, seam: Seam, lane: Lane) -> Bool {
   drawn_above(layout, seam, lane) == some(false) or drawn_below(layout, seam, lane) == some(false)
