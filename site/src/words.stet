@@ -1,7 +1,7 @@
 // What the page says about moves and scores.
 import ./rules/board { Move }
 import ./rules/contest { Setup }
-import ./rules/game { Game, Refusal }
+import ./rules/game { Game, Refusal, joins_are_blamed_when_lacking }
 import ./rules/grid { Space }
 import ./rules/rulebook
 import ./rules/score { Player, Strip, Verdict }
@@ -34,7 +34,11 @@ pub fn why_unplayable(game: Game, tile: Tile) -> Text {
     })
   }
 
-  if tile.is_join() and game.joins_left(game.to_move) == 0 { return no_joins }
+  for space in 0..grid.space_count {
+    proof joins_are_blamed_when_lacking(game, Move { space, tile })
+    if game.refusal(Move { space, tile }) is some(:no_joins_left) { return no_joins }
+  }
+
   "That tile can't go anywhere just now."
 }
 

@@ -49,6 +49,15 @@ pub proof fn refusal_is_true(game: Game, move: Move) {
   open_spaces_are_those_reached(game, move.space)
 }
 
+pub proof fn joins_are_blamed_when_lacking(game: Game, move: Move) {
+  claim (game.refusal(move) is some(:no_joins_left))
+    == rulebook.lacks_only_a_join(game.board.layout, game.joins_left(game.to_move), move)
+
+  board.board_takes_what_the_rules_allow(game.board, move)
+  open_spaces_are_those_reached(game, move.space)
+  only_a_chosen_join_is_paid_for(game, move)
+}
+
 // An open space is never a dead end, even for a player who has no joins left.
 pub proof fn open_space_has_a_move(game: Game, space: Space) {
   require game.is_open(space)
