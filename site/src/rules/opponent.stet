@@ -70,7 +70,7 @@ fn explore(edit branches: List<Branch>, visits: Int, game: Game, edit rng: Rng) 
   if branch.visits == visits_before_branching { branch.replies = branches_of(next, edit rng) }
 
   reward = if branch.replies.is_empty() {
-    play_out(next, edit rng)
+    reward_for_anatomist(play_out(next, edit rng))
   } else {
     explore(edit branch.replies, branch.visits, next, edit rng)
   }
@@ -85,8 +85,8 @@ fn Branch.promise(self, log_visits: F64) -> F64 {
   @reward / F64(@visits) + curiosity * (log_visits / F64(@visits)).sqrt()
 }
 
-// Guessing moves until one is allowed is much quicker than listing them all.
-fn play_out(start: Game, edit rng: Rng) -> F64 {
+// Finishes a game at random. Guessing moves until one is allowed is much quicker than listing them.
+fn play_out(start: Game, edit rng: Rng) -> Game {
   var game = copy start
   var empty = List<Space>()
   for space, tile in game.board.layout.tiles {
@@ -100,7 +100,7 @@ fn play_out(start: Game, edit rng: Rng) -> F64 {
     }
   }
 
-  reward_for_anatomist(game)
+  game
 }
 
 // Winning matters most, but the margin counts too, so that it plays on when the game is decided.

@@ -1,3 +1,4 @@
+import ./board { Layout }
 import ./contest { Setup }
 import ./helpers {
   contest_of, game_after, journeymans_puzzle, masters_puzzle, moves_listed, random_moves,
@@ -56,6 +57,16 @@ test "over a series of games, each of the weaker strengths beats the one below i
   expect leads.count(lead => lead > 0) >= 2 * leads.count(lead => lead < 0) and leads.sum() > 0
 }
 
+test "the Master plays a whole game, and beats the Apprentice from either side" {
+  set_time_limit(3m)
+  (master, apprentice) = (Level.master.effort, Level.apprentice.effort)
+  if each(false, true) {
+    expect lead_after(:five_feet, master, apprentice, 0) > 0
+  } else {
+    expect lead_after(:four_feet, apprentice, master, 0) < 0
+  }
+}
+
 // The positions below were found by a search, and each test works out again which moves win there.
 
 // How many of five seeds lead to one of these moves.
@@ -88,6 +99,23 @@ test "it pays for a join when nothing else would win, well before the end" {
 
   wins = winning_moves(game)
   expect wins.all(move => game.costs_a_join(move)) and times_chosen(game, wins) == 5
+}
+
+// The finished picture at the end of every way of playing on.
+fn endings(game: Game) -> List<Layout> {
+  if game.is_over() { return [game.board.layout] }
+  game.legal_moves().flat_map(move => endings(played(game, move)))
+}
+
+test "the games that it plays out reach every ending, including those that need a paid join" {
+  game = game_after(:four_feet, join_wins_with_7_left)
+  expect game.legal_moves().any(move => game.costs_a_join(move))
+
+  var rng = random.new(1), reached = Set<Layout>()
+  for _ in 0..2000 { reached.add(play_out(game, edit rng).board.layout) }
+
+  possible = Set.of(endings(game))
+  expect reached.size == possible.size and reached.keys().all(ending => possible.has(ending))
 }
 
 // Plays on to the end, and says whether a strip that scores comes down in this gap.
