@@ -7,7 +7,12 @@ and you can save it as an SVG print.
 
 Pick a dotted space and a tile, in either order. Pointing at a move tries it first, and on a touch
 screen the first tap does. "How to play" has an example and the keys. "New game" offers three, four or
-five feet, and three strengths of opponent. The game is kept in the browser.
+five feet, and three strengths of opponent. A hint takes a few seconds, and is dropped if you pick
+something first. A shortcut acts once, however long its key is held.
+
+The game is kept in the browser, and every tab shows the same one. A tab that has missed a change
+catches up when you next try to change the game there, and drops that attempt. If two tabs save within
+a few milliseconds, the later one may still replace the other's move.
 
 It's written in Stet, whose pages are experimental, and has been tried only in Chromium.
 
@@ -15,6 +20,19 @@ It's written in Stet, whose pages are experimental, and has been tried only in C
     stet test           # runs the tests, a few of them in Chromium
     stet prove          # proves the claims
     stet release        # writes the site to site/dist
+
+## Questions for the owner
+
+- **Should a finished engraving be kept when the next game starts?** "Play again" rubs it out at once,
+  and Undo can't bring it back. That button appears where the join tiles were, so a stray click can hit
+  it, though the second half of a double click doesn't. It could ask first, or Undo could go back to
+  the last game.
+- **Should the sides be more even?** When the Master played itself six times on each plate, the
+  Anatomist won five on three feet, all six on four feet and two on five feet, mostly by a point or two.
+  A newcomer starts as the Illusionist on four feet. The points, the joins or that default could change.
+- **Do joins reach far enough?** The brief has the opponent recheck distant connections after a join,
+  and it does. But searches of late positions have found none in which a join wins by its distant effect
+  alone. More rows would give a join more room, and make the game longer.
 
 ## The rules
 
@@ -49,7 +67,8 @@ places are, without the helpers that the code uses, and the code is proved to ag
   tile that fits.
 - A move is allowed exactly when its space is empty, it keeps those two rules, it extends an outline,
   and it isn't a paid join by a player who has none left. A join is paid for exactly when another kind
-  of tile could go there. The reason for which a move is refused is true.
+  of tile could go there. The reason for which a move is refused is true, and a tile that has nowhere
+  to go is blamed on a lack of joins only if one more would let it be played.
 - Nobody is ever stuck. There's a legal move until the last space is filled, and there's one in every
   empty space that an outline has reached.
 - A game starts with an empty board and two joins each, and ends after 24 moves, of which the
@@ -67,8 +86,9 @@ places are, without the helpers that the code uses, and the code is proved to ag
 - Where the opponent lists a position's moves, for either side, it lists every legal one, including
   every join. Each strength's effort is set at five or more times that of the one before.
 
-The proofs stop at rules/. They take the tables of tiles and of plates as given, and say nothing of
-what the page passes to the rules, or does with their answers, or of how well the opponent chooses.
+Apart from that one message, the proofs stop at rules/. They take the tables of tiles and of plates as
+given, and say nothing of what the page passes to the rules, or does with their answers, or of how well
+the opponent chooses.
 
 Two things are checked at run time. The opponent's move is checked against the legal moves on every
 call, and a saved game is replayed through the rules before it's used.
@@ -86,13 +106,16 @@ its own tiles, body and feet, and finds regions by flooding them (site/src/rules
 - The opponent's skill. It plays games out at random, and traces all the regions afresh in each. In 30
   endgames it does as well as perfect play. In nine chosen positions with seven to ten spaces left, it
   pays for a join when nothing else wins, answers one from far across the board, and avoids moves that
-  lose to one. Nothing checks that the games it plays out at random include paid joins.
+  lose to one. In one of those, its random games reach every ending, even those that need a paid join.
 - The strengths. Over 12 games each, the Apprentice beats a player who guesses, and the Journeyman
-  beats the Apprentice. The Master plays no whole games in the tests, but finds a win that the
+  beats the Apprentice. The Master beats the Apprentice once from each side, and finds a win that the
   Journeyman misses. Such positions also show that the page plays at the strength that was chosen, and
-  that a hint is the Master's. Thinking without a worker, if the browser gives none, isn't tested.
-- The rest of the page: its other messages, touch and keys, the Undo button, saving, two tabs at once,
-  and the print.
+  that a hint is the Master's.
+- The rest of the page: its other messages, touch and keys, hints, the Undo button, saving, two tabs at
+  once, and the print.
+
+Thinking without a worker, if the browser gives none, has only been tried by hand. It works, but the
+page freezes for about two seconds at each of the Master's early moves.
 
 ## The code
 
