@@ -113,9 +113,9 @@ its own tiles, body and feet, and finds regions by flooding them (site/src/rules
   that a hint is the Master's.
 - The rest of the page: its other messages, touch and keys, hints, the Undo button, saving, two tabs at
   once, and the print.
-
-Thinking without a worker, if the browser gives none, has only been tried by hand. It works, but the
-page freezes for about two seconds at each of the Master's early moves.
+- That the opponent moves, at the chosen strength, and a hint arrives, even with no worker. The page then
+  freezes for about two seconds at each of the Master's early moves. The tests refuse the worker through
+  worker_supply.stet, since their browser never does.
 
 ## The code
 

@@ -12,6 +12,9 @@ import ./scoreboard { Medals, Scoreboard }
 import ./spaces { Spaces }
 import ./tray { Tray }
 import ./words
+import ./worker_supply { AlwaysOpen, WorkerSupply }
+
+with WorkerSupply = AlwaysOpen {}
 
 view Page() {
   var listener = shortcuts.Listener()

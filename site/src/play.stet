@@ -6,6 +6,7 @@ import ./rules/contest { Contest, Setup }
 import ./rules/game { Game }
 import ./rules/opponent { Level }
 import ./words
+import ./worker_supply { WorkerSupply }
 
 live saved = storage.slot("how-many-legs", Contest(Setup {}))
 
@@ -54,6 +55,11 @@ task answer {
 // Chooses a move on another core, so that the page stays responsive, or here if it can't get one.
 pub fn think(position: Game, level: Level) -> Move? {
   seed = Random.below(1_000_000_000)
-  found = await worker.run(() => opponent.choose(position, level.effort, seed))
+  found = if WorkerSupply.is_open() {
+    await worker.run(() => opponent.choose(position, level.effort, seed))
+  } else {
+    none
+  }
+
   found else opponent.choose(position, level.effort, seed)
 }

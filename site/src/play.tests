@@ -56,6 +56,32 @@ test "the page plays at the strength that was chosen" {
   expect always_solves(tab, puzzle, tries) == is_solved
 }
 
+data NoWorkers {}
+
+NoWorkers is WorkerSupply {
+  fn is_open(self) -> Bool { false }
+}
+
+test "with no worker, the page answers, and a hint arrives" with WorkerSupply = NoWorkers {} {
+  set_time_limit(2m)
+  tab = open_tab("/")
+  play_moves(tab, `A1 \\`)
+  wait(5s)
+  expect tiles_placed(tab) == 2 and prompt(tab) == "Your turn. Pick a dotted space."
+  tab.click("Hint")
+  wait(5s)
+  expect prompt(tab).starts_with("Try the marked tile at ")
+  tab.click(css(".tile.hinted"))
+  expect tiles_placed(tab) == 3
+}
+
+test "with no worker, the page plays as well as ever" with WorkerSupply = NoWorkers {} {
+  set_time_limit(2m)
+  tab = open_tab("/")
+  start_game(tab, ["Three feet", "Master", "The Anatomist"])
+  expect always_solves(tab, masters_puzzle, 2)
+}
+
 test "a new game that's started while the page thinks doesn't get its tile" {
   tab = open_tab("/")
   play_moves(tab, "A1 |.")
