@@ -51,6 +51,10 @@ pub fn open_spaces(tab: BrowserTab) -> Text {
 
 pub fn tiles_placed(tab: BrowserTab) -> Int { tab.count(css(".space:not(.empty-space)")) }
 
+pub fn offers_last_game(tab: BrowserTab) -> Bool {
+  tab.is_visible("Undo brings back your last game.")
+}
+
 // A whole game on four feet. From the left it has a stump that's pinched off, sky in a foot, a
 // stump that drains into the ground, a foot that's pinched off, and two legs.
 pub const whole_game = `A1 \\, A2 ||, A3 .|, A4 .|, A5 .|, A6 |., `
