@@ -1,0 +1,121 @@
+// Plays random sessions of several games in two tabs, beside a plain model of what Undo promises.
+import random { Rng }
+import test_tabs { BrowserTab, css, open_tab, wait }
+import ./rules/board { Move }
+import ./rules/contest { Contest, Setup }
+import ./rules/grid
+import ./rules/helpers { contest_of, random_moves }
+import ./rules/plate { Plate }
+import ./rules/score { Player }
+import ./steps { load_game, offers_last_game, saved_game, start_game, tiles_placed }
+
+with test_tabs
+
+type Placed { move: Move, is_by_a_person: Bool }
+type Sheet { setup: Setup, tiles: List<Placed> = [] }
+
+fn Sheet.contest(self) -> Contest { contest_of(@setup, @tiles.map(tile => tile.move)) }
+
+fn Sheet.last_by_a_person(self) -> Size? { @tiles.find_last_where(tile => tile.is_by_a_person) }
+
+fn Sheet.is_a_persons_turn(self) -> Bool {
+  @setup.rival is none or (@tiles.size % 2 == 0) == (@setup.side == :illusionist)
+}
+
+fn Sheet.place(edit self, move: Move) {
+  @tiles.push(Placed { move, is_by_a_person: @is_a_persons_turn() })
+}
+
+// A game is set aside along with how the page looked at that moment.
+type Model { sheet: Sheet, set_aside: (Sheet, Text)? = none }
+
+fn look_of(tab: BrowserTab) -> Text {
+  tab.screen() + (tab.attribute(css(".outlines path"), "d") else panic("there's no picture"))
+}
+
+fn Model.replace(edit self, tab: BrowserTab, setup: Setup) {
+  if @sheet.last_by_a_person() is not none { @set_aside = (@sheet, look_of(tab)) }
+  @sheet = Sheet { setup }
+}
+
+fn Model.start(edit self, tab: BrowserTab, edit rng: Rng) {
+  (plate, side) = (Plate.all[rng.below(3)], Player.all[rng.below(2)])
+  setup = Setup { plate, side, rival: if rng.below(3) == 0 { none } else { :apprentice } }
+  @replace(tab, setup)
+
+  // A side can only be chosen against the page.
+  rival = setup.rival?.label else "A friend"
+  start_game(tab, [plate.label, "Apprentice", "The {side.title}", rival])
+}
+
+// Has the next tile placed, by whoever's turn it is, or plays again if the game is over.
+fn Model.go_on(edit self, tab: BrowserTab, edit rng: Rng) {
+  setup = @sheet.setup
+  match rng.choice(@sheet.contest().game().legal_moves()) {
+    some(move) if @sheet.is_a_persons_turn() => {
+      tab.click(grid.name_of(move.space))
+      tab.click(move.tile.label)
+      @sheet.place(move)
+    }
+    some(_) => {
+      wait(5s)
+      @sheet.place(saved_game(tab).moves.get(@sheet.tiles.size) else panic("the page didn't move"))
+    }
+    none => {
+      @replace(tab, Setup { ..setup, side: setup.side.other() })
+      tab.click(if setup.rival is none { "Play again" } else { "Play the other side" })
+    }
+  }
+}
+
+fn Model.undo(edit self, tab: BrowserTab, is_by_key: Bool) {
+  if is_by_key or tab.is_disabled("Undo") { tab.press("u") } else { tab.click("Undo") }
+  if @sheet.last_by_a_person() is some(turn) {
+    @sheet.tiles.truncate(turn)
+  } else if @set_aside.take() is some((sheet, look)) {
+    @sheet = sheet
+    expect look_of(tab) == look
+  }
+}
+
+fn Model.check(self, tab: BrowserTab) {
+  has_a_move = @sheet.last_by_a_person() is not none
+  expect saved_game(tab) == @sheet.contest()
+  expect if @sheet.tiles.size == 24 {
+    tab.is_visible("Save the print")
+  } else {
+    tiles_placed(tab) == @sheet.tiles.size
+  }
+
+  expect tab.is_enabled("Undo") == (has_a_move or @set_aside is not none)
+  expect offers_last_game(tab) == (not has_a_move and @set_aside is not none)
+}
+
+test "in any session, Undo takes back moves, and then brings back the last game as it was" {
+  set_time_limit(3m)
+  (seed, tile_count) = (each(0..6), each(1, 23, 24))
+  var rng = random.new(100 * seed + tile_count)
+  setup = Setup {
+    plate: Plate.all[seed % 3],
+    rival: if seed < 2 { none } else { :apprentice },
+    side: Player.all[seed % 2],
+  }
+
+  var model = Model { sheet: Sheet { setup } }
+  for move in random_moves(setup.plate, u32(seed))[..tile_count] { model.sheet.place(move) }
+
+  first = open_tab("/")
+  load_game(first, setup, model.sheet.contest().moves)
+  tabs = [first, open_tab("/")]
+  for _ in 0..20 {
+    tab = tabs[rng.below(2)]
+    match rng.below(10) {
+      0..=3 => model.go_on(tab, edit rng)
+      4..=5 => model.start(tab, edit rng)
+      6..=8 => model.undo(tab, rng.below(2) == 0)
+      else => tab.reload()
+    }
+
+    for shown in tabs { model.check(shown) }
+  }
+}
