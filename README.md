@@ -21,18 +21,19 @@ It's written in Stet, whose pages are experimental, and has been tried only in C
     stet prove          # proves the claims
     stet release        # writes the site to site/dist
 
-## Questions for the owner
+## Undo and new games
 
-- **Should a finished engraving be kept when the next game starts?** "Play again" rubs it out at once,
-  and Undo can't bring it back. That button appears where the join tiles were, so a stray click can hit
-  it, though the second half of a double click doesn't. It could ask first, or Undo could go back to
-  the last game.
-- **Should the sides be more even?** When the Master played itself six times on each plate, the
-  Anatomist won five on three feet, all six on four feet and two on five feet, mostly by a point or two.
-  A newcomer starts as the Illusionist on four feet. The points, the joins or that default could change.
-- **Do joins reach far enough?** The brief has the opponent recheck distant connections after a join,
-  and it does. But searches of late positions have found none in which a join wins by its distant effect
-  alone. More rows would give a join more room, and make the game longer.
+- Undo takes back the latest move that a person made, along with the page's answer.
+- "Play again", "Play the other side" and "Start" begin at once. They set aside the game that they
+  replace, finished or not, if it has a tile that a person placed. Only one game is set aside, so it
+  replaces any earlier one. If it has no such tile, whatever was already set aside stays.
+- When there's no person's move to take back, Undo brings back the game that's set aside, just as it
+  was, and the page goes on to move if it was its turn. Exactly while the next Undo would do that, the
+  page says "Undo brings back your last game."
+- The newer game is then dropped, with any opening tile, pick, hint or move that was on its way. Nothing
+  is set aside any more, and the next Undo takes back a move.
+- The game that's set aside outlasts a reload, and is the same in every tab. If it's damaged or breaks
+  the rules, it's ignored, and the current game is kept.
 
 ## The rules
 

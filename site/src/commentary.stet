@@ -1,4 +1,4 @@
-// Two lines under the scores: what to do next, and what has just happened or would happen.
+// The lines under the scores: what to do next, and what has just happened or would happen.
 import ./hand
 import ./play
 import ./rules/grid
@@ -33,5 +33,8 @@ pub view Commentary() {
   <div class="commentary" role="status">
     <p class="prompt" class.result={play.game.is_over()}>{@prompt}</p>
     <p class="news" class.complaint={not hand.complaint.is_empty()}>{@news}</p>
+    if play.session.undo_brings_back_a_game() {
+      <p class="last-game">"Undo brings back your last game."</p>
+    }
   </div>
 }

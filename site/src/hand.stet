@@ -122,7 +122,7 @@ pub action suggest() {
 
 // What was picked for one position means nothing in another, even one that came from another tab.
 task clear_on_change {
-  restart on play.contest
+  restart on play.session
 
   clear()
 

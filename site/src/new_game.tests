@@ -1,5 +1,10 @@
-import test_tabs
-import ./steps { open_for_two, play_moves, prompt, tiles_placed, offers_last_game, whole_game }
+import test_tabs { css, open_tab, wait }
+import ./rules/contest { Setup }
+import ./rules/helpers { contest_of, moves_listed }
+import ./steps {
+  load_game, offers_last_game, open_for_two, open_spaces, play_moves, prompt, saved_game, scores,
+  start_game, tiles_placed, whole_game,
+}
 
 with test_tabs
 
@@ -20,4 +25,92 @@ test "Undo brings back the engraving that Play again replaced, even after a relo
 
   tab.click("Undo")
   expect tiles_placed(tab) == 23 and prompt(tab) == "The Anatomist's turn. Pick a dotted space."
+}
+
+test "Undo brings back a game against the page, before or after the next one's opening tile" {
+  tab = open_tab("/")
+  load_game(tab, Setup {}, moves_listed(whole_game))
+  ending = tab.screen()
+  tab.click("Play the other side")
+
+  // The page is pausing, is thinking, or has moved.
+  (delay, count) = each((0ms, 0), (705ms, 0), (5s, 1))
+  wait(delay)
+  expect tiles_placed(tab) == count and offers_last_game(tab)
+  tab.click("Undo")
+  expect tab.screen() == ending and tab.texts(css(".player small")) == ["You", "Apprentice"]
+  wait(5s)
+  expect tab.screen() == ending
+}
+
+test "a game in which no person has moved doesn't replace the one that's set aside" {
+  tab = open_tab("/")
+  moves = moves_listed(whole_game)
+  load_game(tab, Setup { rival: none }, moves[..23])
+  start_game(tab, ["Three feet"])
+  start_game(tab, ["Five feet"])
+  tab.press("u")
+  expect saved_game(tab) == contest_of(Setup { rival: none }, moves[..23])
+  expect tiles_placed(tab) == 23 and open_spaces(tab) == "D6"
+  expect scores(tab) == "4, 2 leaks, 0 joins left, 6, 2 legs, 1 join left"
+}
+
+test "Undo takes back the new game's moves before it brings back the last game" {
+  tab = open_tab("/")
+  load_game(tab, Setup { rival: none }, moves_listed(whole_game))
+  tab.click("Play again")
+  play_moves(tab, `A1 \\`)
+  expect not offers_last_game(tab)
+  tab.click("Undo")
+  expect tiles_placed(tab) == 0 and offers_last_game(tab)
+  tab.click("Undo")
+  expect prompt(tab) == "The Anatomist wins, 6 to 4."
+}
+
+test "only one game is set aside" {
+  tab = open_tab("/")
+  load_game(tab, Setup { rival: none }, moves_listed(whole_game))
+  tab.click("Play again")
+  play_moves(tab, `A1 \\`)
+  start_game(tab, [])
+  tab.click("Undo")
+  expect tiles_placed(tab) == 1 and tab.is_visible("A1: Bend right")
+  tab.click("Undo")
+  expect tiles_placed(tab) == 0 and tab.is_disabled("Undo") and not offers_last_game(tab)
+}
+
+test "if a game comes back on the page's turn, the page answers once" {
+  tab = open_tab("/")
+  play_moves(tab, `A1 \\`)
+  wait(each(0ms, 705ms))
+  start_game(tab, ["A friend"])
+  wait(each(0s, 5s))
+  expect tiles_placed(tab) == 0
+  tab.click("Undo")
+  expect tiles_placed(tab) == 1
+  wait(5s)
+  expect tiles_placed(tab) == 2 and prompt(tab) == "Your turn. Pick a dotted space."
+}
+
+test "no pick, hint or move for the newer game reaches the one that's brought back" {
+  set_time_limit(2m)
+  (side, button, delay) = each(
+    ("The Illusionist", "A2", 0ms),
+    ("The Illusionist", "Hint", 0ms),
+    ("The Illusionist", "Hint", 5s),
+    ("The Anatomist", "A2", 0ms),
+    ("The Anatomist", "A2", 705ms),
+  )
+
+  tab = open_for_two()
+  play_moves(tab, "A1 |.")
+  before = tab.screen()
+  undoing_tab = if each(false, true) { open_tab("/") } else { tab }
+  start_game(tab, ["Apprentice", side])
+  tab.click(button)
+  wait(delay)
+  undoing_tab.press("u")
+  expect tab.screen() == before
+  wait(5s)
+  expect tab.screen() == before
 }

@@ -1,16 +1,19 @@
-// The game that's being played. It's kept in the browser, so it outlasts a reload.
+// The game that's being played, and any that's set aside. They're kept in the browser, so they
+// outlast a reload.
 import storage
 import worker
 import ./rules/board { Move }
 import ./rules/contest { Contest, Setup }
 import ./rules/game { Game }
 import ./rules/opponent { Level }
+import ./rules/session { Session }
 import ./words
 import ./worker_supply { WorkerSupply }
 
-live saved = storage.slot("how-many-legs", Contest(Setup {}))
+live saved = storage.slot("how-many-legs", Session(Contest(Setup {})), from_text: Session.from_text)
 
-pub live contest = @saved.value
+pub live session = @saved.value
+pub live contest = @session.current()
 pub live game = @contest.game()
 pub live last_move = @contest.moves.last()
 
@@ -23,27 +26,28 @@ pub live news = match @last_move {
 pub live can_move = not @game.is_over() and @contest.setup.is_person(@game.to_move)
 pub live is_rivals_turn = not @game.is_over() and not @can_move
 
-// If another tab has changed the game since this one last heard, this one catches up instead.
-fn save(next: Contest) {
-  shown = @contest
+// If another tab has changed either game since this one last heard, this one catches up instead.
+fn save(next: Session) {
+  shown = @session
   @saved.change(newest => if newest == shown { newest = next })
 }
 
-pub fn start(setup: Setup) { save(Contest(setup)) }
+pub fn start(setup: Setup) { save(@session.with_new_game(setup)) }
 
 pub fn make_move(move: Move) {
-  if @contest.after(move) is some(next) { save(next) }
+  if @session.after(move) is some(next) { save(next) }
 }
 
-pub live can_undo = @contest.undone() is not none
+pub live can_undo = @session.undone() is not none
 
 pub fn undo() {
-  if @contest.undone() is some(earlier) { save(earlier) }
+  if @session.undone() is some(earlier) { save(earlier) }
 }
 
+// A move is dropped if this tab was behind on either game, so a change to either starts it again.
 task answer {
   run while @is_rivals_turn
-  restart on @contest
+  restart on @session
 
   level = @contest.setup.rival else return
 

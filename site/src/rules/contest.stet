@@ -71,6 +71,12 @@ pub fn Contest.after(self, move: Move) -> Contest? {
   Contest { setup: @setup, moves: @moves + [move] }
 }
 
+pub fn Contest.has_a_persons_tile(self) -> Bool {
+  claim result == any turn in 0..@moves.size { is_by_a_person(@setup, turn) }
+
+  @undone() is not none
+}
+
 // Takes back the latest move that a person made, and the page's answer to it. Returns none if no
 // person has moved yet.
 pub fn Contest.undone(self) -> Contest? {

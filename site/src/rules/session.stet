@@ -1,0 +1,69 @@
+// All that the page remembers: the game that's being played, and one that was set aside.
+import format { Flat }
+import json { Json }
+import ./board { Move }
+import ./contest { Contest, Setup }
+
+// Both games are saved as one value, so that no save can move one without the other. The current
+// game's fields are written at the top, so a Contest that was saved alone is a Session too.
+pub type Session { playing: Flat<Contest>, pub readonly set_aside: Contest? = none }
+  where if set_aside is some(last) { last.has_a_persons_tile() } else { true }
+
+pub Session is Json
+
+pub fn Session.new(current: Contest) -> Session {
+  claim result.current() == current and result.set_aside is none
+
+  Session { playing: Flat(current) }
+}
+
+// A set-aside game that can't be read is left out, and doesn't take the current one with it.
+pub fn Session.from_text(text: Str) -> Session? {
+  json.try_decode<Session>(text) else Session(try json.try_decode<Contest>(text))
+}
+
+pub fn Session.current(self) -> Contest { @playing.value }
+
+pub fn Session.with_new_game(self, setup: Setup) -> Session {
+  claim result.current().setup == setup and result.current().moves.is_empty()
+  claim if @current().has_a_persons_tile() {
+    result.set_aside == some(@current())
+  } else {
+    result.set_aside == @set_aside
+  }
+
+  set_aside = if @current().has_a_persons_tile() { some(@current()) } else { @set_aside }
+  Session { playing: Flat(Contest(setup)), set_aside }
+}
+
+// Returns none if the move isn't allowed.
+pub fn Session.after(self, move: Move) -> Session? {
+  claim result?.current() == @current().after(move)
+  claim if result is some(next) { next.set_aside == @set_aside }
+
+  Session { ..self, playing: Flat(try @current().after(move)) }
+}
+
+pub fn Session.undo_brings_back_a_game(self) -> Bool {
+  @set_aside is not none and not @current().has_a_persons_tile()
+}
+
+// Takes back a person's move, or else brings back the game that's set aside. Returns none if
+// there's neither.
+pub fn Session.undone(self) -> Session? {
+  claim (result is none) == (@set_aside is none and not @current().has_a_persons_tile())
+  claim if result is some(earlier) {
+    if @undo_brings_back_a_game() {
+      some(earlier.current()) == @set_aside and earlier.set_aside is none
+    } else {
+      some(earlier.current()) == @current().undone() and earlier.set_aside == @set_aside
+    }
+  }
+
+  claim never panics
+
+  match @current().undone() {
+    some(earlier) => Session { ..self, playing: Flat(earlier) }
+    none => Session(try @set_aside)
+  }
+}
