@@ -5,8 +5,8 @@ import ./rules/helpers {
 import ./rules/perfect_play { is_winning }
 import ./rules/plate { Plate }
 import ./steps {
-  load_game, news, open_for_two, open_spaces, play_moves, prompt, saved_game, scores, start_game,
-  tiles_placed, whole_game,
+  load_game, news, offers_last_game, open_for_two, open_spaces, play_moves, prompt, saved_game,
+  scores, start_game, tiles_placed, whole_game,
 }
 
 with test_tabs
@@ -219,6 +219,44 @@ test "a saved game that breaks the rules is ignored" {
   expect tiles_placed(tab) == 0 and prompt(tab) == "Your turn. Pick a dotted space."
   play_moves(tab, "A6 |.")
   expect saved_game(tab).moves == moves_listed("A6 |.")
+}
+
+// whole_game, as the page saved it before any game could be set aside.
+const old_save = `{"setup":{"plate":"four_feet","rival":null,"side":"illusionist"},"moves":[`
+  + `{"space":0,"tile":"bend_right"},{"space":1,"tile":"pair"},`
+  + `{"space":2,"tile":"straight_right"},{"space":3,"tile":"straight_right"},`
+  + `{"space":4,"tile":"straight_right"},{"space":5,"tile":"straight_left"},`
+  + `{"space":6,"tile":"merge_left"},{"space":7,"tile":"straight_left"},`
+  + `{"space":8,"tile":"straight_left"},{"space":9,"tile":"straight_left"},`
+  + `{"space":10,"tile":"pair"},{"space":11,"tile":"straight_right"},`
+  + `{"space":12,"tile":"straight_right"},{"space":13,"tile":"straight_right"},`
+  + `{"space":14,"tile":"fork_right"},{"space":15,"tile":"fork_right"},`
+  + `{"space":16,"tile":"straight_right"},{"space":17,"tile":"straight_left"},`
+  + `{"space":18,"tile":"straight_left"},{"space":19,"tile":"pair"},`
+  + `{"space":20,"tile":"merge_right"},{"space":21,"tile":"straight_left"},`
+  + `{"space":22,"tile":"pair"},{"space":23,"tile":"straight_right"}]}`
+
+test "a game that the earlier page saved opens, with nothing set aside" {
+  tab = open_tab("/")
+  tab.store(:local, "how-many-legs", old_save)
+  tab.reload()
+  expect prompt(tab) == "The Anatomist wins, 6 to 4." and tab.is_visible("Elephas bipes")
+  for _ in 0..24 { tab.click("Undo") }
+
+  expect tiles_placed(tab) == 0 and tab.is_disabled("Undo") and not offers_last_game(tab)
+}
+
+test "a set-aside game that breaks the rules is ignored, and the current one goes on" {
+  tab = open_for_two()
+  play_moves(tab, "A1 |., A6 |.")
+  start_game(tab, ["Five feet"])
+  text = tab.stored(:local, "how-many-legs") else ""
+  tab.store(:local, "how-many-legs", text.replace(`"space":5`, `"space":0`))
+  tab.reload()
+  expect tab.count(css(`.footing path[stroke-width="3"]`)) == 5
+  expect tab.is_disabled("Undo") and not offers_last_game(tab)
+  play_moves(tab, "C1 |.")
+  expect saved_game(tab).moves == moves_listed("C1 |.")
 }
 
 test "the game goes on when it can't be saved, and is saved again once there's room" {

@@ -19,7 +19,11 @@ pub fn Session.new(current: Contest) -> Session {
 
 // A set-aside game that can't be read is left out, and doesn't take the current one with it.
 pub fn Session.from_text(text: Str) -> Session? {
-  json.try_decode<Session>(text) else Session(try json.try_decode<Contest>(text))
+  if json.try_decode<Session>(text) is some(session) { return session }
+  if json.try_decode<Contest>(text) is some(current) { return Session(current) }
+
+  // It's written last, so it can be cut off even if it's no longer JSON.
+  Session(try json.try_decode<Contest>(text.cut_text(`,"set_aside":`).0 + "}"))
 }
 
 pub fn Session.current(self) -> Contest { @playing.value }
