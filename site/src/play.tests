@@ -1,3 +1,4 @@
+import json
 import test_tabs { BrowserTab, css, open_tab, wait }
 import ./rules/helpers {
   contest_of, game_after, journeymans_puzzle, masters_puzzle, moves_listed, random_moves,
@@ -195,6 +196,66 @@ test "however the game is changed, a tab that's behind catches up, and saves not
   load_game(tab, newer.setup, newer.moves, is_heard: false)
   make(tab, change)
   expect saved_game(tab) == newer and tiles_placed(tab) == count
+  expect saved_session(tab).set_aside is none
+}
+
+fn saved_session(tab: BrowserTab) -> Session {
+  json.decode<Session>(tab.stored(:local, "how-many-legs") else panic("nothing has been saved"))
+}
+
+// Another tab sets a game aside, and plays a new one to the very position that this tab shows.
+fn replay_elsewhere(tab: BrowserTab, is_heard: Bool) -> Session {
+  shown = saved_game(tab)
+  var newer = Session(contest_of(Setup {}, moves_listed("A6 |."))).with_new_game(shown.setup)
+  for move in shown.moves { newer = newer.after(move) else panic("a move was refused") }
+
+  tab.store(:local, "how-many-legs", json.encode(newer), is_heard: is_heard)
+  newer
+}
+
+test "a tab that's behind only on what's set aside drops a person's change too" {
+  change = each(Change.move, :undo, :play_again, :new_game)
+  tab = open_tab("/")
+  set_up_for(tab, change)
+  newer = replay_elsewhere(tab, is_heard: false)
+  make(tab, change)
+  expect saved_session(tab) == newer
+}
+
+test "the page still takes its turn, after it finds that it was behind only on what's set aside" {
+  tab = open_tab("/")
+  set_up_for(tab, :answer)
+  newer = replay_elsewhere(tab, is_heard: false)
+  wait(5s)
+  expect tiles_placed(tab) == 2 and saved_session(tab).set_aside == newer.set_aside
+}
+
+test "a hint doesn't reach another game, even one in the same position" {
+  tab = open_tab("/")
+  load_game(tab, Setup { rival: none }, moves_listed(whole_game)[..20])
+  tab.click("Hint")
+  _ = replay_elsewhere(tab, is_heard: true)
+  wait(5s)
+  expect prompt(tab) == "The Illusionist's turn. Pick a dotted space."
+}
+
+test "a tab that's behind doesn't bring back a game over a newer one" {
+  tab = open_for_two()
+  play_moves(tab, "A1 |.")
+  start_game(tab, [])
+  load_game(tab, Setup { rival: none }, moves_listed("A1 |., A2 ||"), is_heard: false)
+  tab.click("Undo")
+  expect tiles_placed(tab) == 2 and saved_game(tab).moves == moves_listed("A1 |., A2 ||")
+}
+
+test "Undo brings back the last game, even if nothing can be saved" {
+  tab = open_for_two()
+  tab.set_storage_full(true)
+  play_moves(tab, "A1 |.")
+  start_game(tab, ["Five feet"])
+  expect tiles_placed(tab) == 0
+  tab.click("Undo")
+  expect tab.is_visible("A1: Continue on the left")
 }
 
 test "however the game is changed, a tab that's up to date shows it, even if it can't save it" {
