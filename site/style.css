@@ -50,8 +50,9 @@ figcaption { margin: 0; color: var(--ink); font-size: .85rem; font-style: italic
 .commentary { min-height: 5.1rem; line-height: 1.3 }
 .prompt { color: var(--side); font-weight: 700 }
 .prompt.result { color: var(--ink); font-size: 1.4rem }
-.news, .last-game { margin-top: 2px; color: var(--soft-ink); font-size: .93rem }
-.news.complaint, .last-game { color: var(--ink); font-style: italic }
+.news { margin-top: 2px; color: var(--soft-ink); font-size: .93rem }
+.news.complaint { color: var(--ink); font-style: italic }
+.last-game { font-size: .93rem; font-style: italic }
 
 main > footer { display: flex; gap: 6px; margin-top: 4px }
 main > footer button { flex: auto; padding-inline: 6px; white-space: nowrap }

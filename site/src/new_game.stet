@@ -5,6 +5,7 @@ import ./play
 import ./rules/opponent { Level }
 import ./rules/plate { Plate }
 import ./rules/score { Player }
+import ./words
 
 pub view NewGame(on.close) {
   var setup = play.contest.setup
@@ -59,9 +60,7 @@ pub view NewGame(on.close) {
       </fieldset>
       <p>
         "The Illusionist places the first tile, and the Anatomist the last."
-        if not play.contest.moves.is_empty() {
-          " Starting will rub out the elephant that you have now."
-        }
+        if words.new_game_warning(play.session) is some(warning) { " {warning}" }
       </p>
       <footer>
         <button type="button" on.click={on.close()}>"Cancel"</button>

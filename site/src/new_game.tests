@@ -1,4 +1,4 @@
-import test_tabs { css, open_tab, wait }
+import test_tabs { BrowserTab, css, open_tab, wait }
 import ./rules/contest { Setup }
 import ./rules/helpers { contest_of, moves_listed }
 import ./steps {
@@ -113,4 +113,44 @@ test "no pick, hint or move for the newer game reaches the one that's brought ba
   expect tab.screen() == before
   wait(5s)
   expect tab.screen() == before
+}
+
+// Starts a game, and returns what the dialog warned of.
+fn warning_on_starting(tab: BrowserTab, side: Str) -> Text {
+  tab.press("n")
+  tab.click(side)
+  text = tab.texts(css("dialog p")).join("")
+  tab.click("Start")
+  (text.cut_text("the Anatomist the last.").1 else panic("the dialog has changed")).trim()
+}
+
+test "the dialog says what Start will do to each game" {
+  stays = "Starting will drop this elephant, but your last game will stay set aside."
+  tab = open_tab("/")
+  expect warning_on_starting(tab, "The Anatomist") == ""
+  wait(5s)
+  expect warning_on_starting(tab, "The Illusionist")
+    == "Starting will rub out the page's opening tile."
+  play_moves(tab, "A1 |.")
+  expect warning_on_starting(tab, "The Illusionist")
+    == "Starting will set aside the elephant that you have now. Undo can bring it back."
+  expect warning_on_starting(tab, "The Anatomist") == stays
+  wait(5s)
+  expect warning_on_starting(tab, "The Illusionist") == stays
+  play_moves(tab, "A1 |.")
+  expect warning_on_starting(tab, "The Illusionist")
+    == "Starting will set aside this elephant, and rub out the one that was set aside before."
+}
+
+test "the offer of the last game doesn't move the tiles or the Undo button" {
+  set_time_limit(2m)
+  (width, height) = each((360, 740), (900, 700), (1280, 800))
+  tab = open_for_two()
+  tab.resize(width, height)
+  places = (tab.bounding_box(css(".tray")), tab.bounding_box("Undo"))
+  load_game(tab, Setup { rival: none }, moves_listed("A1 |."))
+  tab.press("n")
+  tab.press("enter")
+  expect offers_last_game(tab)
+  expect (tab.bounding_box(css(".tray")), tab.bounding_box("Undo")) == places
 }

@@ -1,10 +1,11 @@
-// What the page says about moves and scores.
+// What the page says about moves, scores and new games.
 import ./rules/board { Move }
 import ./rules/contest { Setup }
 import ./rules/game { Game, Refusal, joins_are_blamed_when_lacking }
 import ./rules/grid { Space }
 import ./rules/rulebook
 import ./rules/score { Player, Strip, Verdict }
+import ./rules/session { Session }
 import ./rules/tile { Tile }
 
 fn refusal(why: Refusal, space: Space) -> Text {
@@ -128,5 +129,17 @@ pub fn species(game: Game) -> Str {
     2 => "Elephas bipes"
     3 => "Elephas tripes"
     else => "Elephas quadrupes"
+  }
+}
+
+// What starting a new game would do to the games that there are.
+pub fn new_game_warning(session: Session) -> Str? {
+  current = session.current()
+  match (current.has_a_persons_tile(), session.set_aside) {
+    (true, none) => "Starting will set aside the elephant that you have now. Undo can bring it back."
+    (true, some(_)) => "Starting will set aside this elephant, and rub out the one that was set aside before."
+    (false, some(_)) => "Starting will drop this elephant, but your last game will stay set aside."
+    (false, none) if current.moves.is_empty() => none
+    (false, none) => "Starting will rub out the page's opening tile."
   }
 }
