@@ -77,7 +77,13 @@ places are, without the helpers that the code uses, and the code is proved to ag
 - A move places just its own tile, passes the turn, and takes a join only from the player who made it.
   Nobody's joins go below zero. A move that's refused changes nothing.
 - The remembered game gains just the move that was made, and keeps its setup. Undo goes back to just
-  before the latest move that a person made, and is refused only if there's none. Neither can panic.
+  before the latest move that a person made, whenever there's one. Neither can panic, or changes what's
+  set aside.
+- A new game sets the old one aside exactly when a person has placed a tile in it, and otherwise keeps
+  what was set aside. With no person's move to take back, Undo brings that game back and leaves nothing
+  set aside. It's refused only if there's neither a move nor a game.
+- So starting a game and then undoing gives back exactly the game in which a person had moved, even
+  after the page's opening tile or a second start. Saving and reading the games is only tested.
 - Two places are counted as one region exactly when there's a way between them that crosses no
   outline. Until the board is full, that way has to keep to what's been drawn and to the sides of
   spaces, where no outline can go.
@@ -112,6 +118,10 @@ its own tiles, body and feet, and finds regions by flooding them (site/src/rules
   beats the Apprentice. The Master beats the Apprentice once from each side, and finds a win that the
   Journeyman misses. Such positions also show that the page plays at the strength that was chosen, and
   that a hint is the Master's.
+- That the page keeps the rules for Undo and new games. Random sessions in two tabs, with reloads, agree
+  with a plain model (site/src/sessions.tests). In chosen cases, no pick, hint or move reaches another
+  game, the page takes its turn in a game that's brought back, an older save opens, and a damaged
+  set-aside game is ignored.
 - The rest of the page: its other messages, touch and keys, hints, the Undo button, saving, two tabs at
   once, and the print.
 - That the opponent moves, at the chosen strength, and a hint arrives, even with no worker. The page then
@@ -124,8 +134,9 @@ its own tiles, body and feet, and finds regions by flooding them (site/src/rules
 |-|-|
 | rules/ | The game, its claims and the opponent, with no vars or views. rulebook.stet has the words that the claims use, and rules/proofs/ the longer proofs |
 | art/ | The picture, as plain functions that return paths. pen.stet cuts the swelling lines |
-| play.stet, hand.stet, commands.stet | The state: the game, the move that's being put together, and the open dialog |
-| words.stet | What the page says about moves and scores |
+| play.stet, hand.stet, commands.stet | The state: the two games, the move that's being put together, and the open dialog |
+| words.stet | What the page says about moves, scores and new games |
+| worker_supply.stet | The port by which a test takes the worker away |
 | The rest | The views, starting from app.stet |
 
 It uses Stet's look, dialogs and shortcuts, and leaves three parts that might have fitted. extra/undo
@@ -134,4 +145,5 @@ widgets/list_keys moves along one axis, and the spaces are a grid. widgets/toolt
 picture and can't be seen by touch, so a move is described in a fixed line beside it.
 
 A saved game is valid only if the rules allow its moves. So after a change in rules/, `stet check` may
-ask you to confirm, with `stet accept`, that old games can still be read.
+ask you to confirm, with `stet accept`, that old games can still be read. Both games are saved as one
+value (rules/session.stet), so no save can change one and miss the other.

@@ -71,3 +71,22 @@ pub fn Session.undone(self) -> Session? {
     none => Session(try @set_aside)
   }
 }
+
+// Starting a game never loses a person's work. Undo gives it back exactly, even after the page's
+// opening tile, or after another start.
+pub proof fn undo_gives_back_the_replaced_game(
+  session: Session,
+  setup: Setup,
+  other: Setup,
+  opening: Move,
+) {
+  require session.current().has_a_persons_tile()
+
+  spec started = session.with_new_game(setup)
+  spec restored = some(Session(session.current()))
+  claim started.undone() == restored
+  claim started.with_new_game(other).undone() == restored
+  claim if not setup.is_person(:illusionist) and started.after(opening) is some(opened) {
+    opened.undone() == restored
+  }
+}
