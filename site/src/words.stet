@@ -136,8 +136,10 @@ pub fn species(game: Game) -> Str {
 pub fn new_game_warning(session: Session) -> Str? {
   current = session.current()
   match (current.has_a_persons_tile(), session.set_aside) {
-    (true, none) => "Starting will set aside the elephant that you have now. Undo can bring it back."
-    (true, some(_)) => "Starting will set aside this elephant, and rub out the one that was set aside before."
+    (true, none) =>
+      "Starting will set aside the elephant that you have now. Undo can bring it back."
+    (true, some(_)) =>
+      "Starting will set aside this elephant, and rub out the one that was set aside before."
     (false, some(_)) => "Starting will drop this elephant, but your last game will stay set aside."
     (false, none) if current.moves.is_empty() => none
     (false, none) => "Starting will rub out the page's opening tile."
