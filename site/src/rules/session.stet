@@ -44,11 +44,14 @@ pub fn Session.with_new_game(self, setup: Setup) -> Session {
 pub fn Session.after(self, move: Move) -> Session? {
   claim result?.current() == @current().after(move)
   claim if result is some(next) { next.set_aside == @set_aside }
+  claim never panics
 
   Session { ..self, playing: Flat(try @current().after(move)) }
 }
 
 pub fn Session.undo_brings_back_a_game(self) -> Bool {
+  claim result == (@undone() is some(earlier) and earlier.set_aside != @set_aside)
+
   @set_aside is not none and not @current().has_a_persons_tile()
 }
 
@@ -57,7 +60,7 @@ pub fn Session.undo_brings_back_a_game(self) -> Bool {
 pub fn Session.undone(self) -> Session? {
   claim (result is none) == (@set_aside is none and not @current().has_a_persons_tile())
   claim if result is some(earlier) {
-    if @undo_brings_back_a_game() {
+    if not @current().has_a_persons_tile() {
       some(earlier.current()) == @set_aside and earlier.set_aside is none
     } else {
       some(earlier.current()) == @current().undone() and earlier.set_aside == @set_aside
