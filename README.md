@@ -23,10 +23,11 @@ It's written in Stet, whose pages are experimental, and has been tried only in C
 
 ## Undo and new games
 
-- Undo takes back the latest move that a person made, along with the page's answer.
-- "Play again", "Play the other side" and "Start" begin at once. They set aside the game that they
-  replace, finished or not, if it has a tile that a person placed. Only one game is set aside, so it
-  replaces any earlier one. If it has no such tile, whatever was already set aside stays.
+- Undo takes back the latest move that a person made, along with the page's answer. "Finish the
+  picture" is one such move, and the tiles that "Play on from here" inherits are nobody's.
+- "Play again", "Play the other side", "Play on from here" and "Start" begin at once. They set aside the
+  game that they replace, finished or not, if it has a tile that a person placed. Only one game is set
+  aside, so it replaces any earlier one. If it has no such tile, whatever was already set aside stays.
 - When there's no person's move to take back, Undo brings back the game that's set aside, just as it
   was, and the page goes on to move if it was its turn. Exactly while the next Undo would do that, the
   page says "Undo brings back your last game."
@@ -34,6 +35,33 @@ It's written in Stet, whose pages are experimental, and has been tried only in C
   is set aside any more, and the next Undo takes back a move.
 - The game that's set aside outlasts a reload, and is the same in every tab. If it's damaged or breaks
   the rules, it's ignored, and the current game is kept.
+
+## Finishing a settled game
+
+- A score is settled when every legal way of filling the board gives the same final points, counting
+  the joins that each player has left. Some of those points may be still to come.
+- From ten tiles on, on a person's turn, the page says so and offers "Finish the picture". You can still
+  play on by hand.
+- That fills the remaining spaces with legal moves, in turn, and ends with the score that was announced.
+  One Undo takes back exactly those tiles, also after a reload or being set aside.
+
+## Looking back
+
+- A finished game offers "Look back", which opens at the last tile. First, Back, Forward, Last and the
+  left and right arrows step between 0 and 24 tiles. Nothing can be placed, and nothing is saved.
+- It closes by its button, Esc, a reload, or any change to the game, such as an Undo, a new game or a
+  change in another tab.
+- From ten tiles on, an unfinished position has an exact verdict: who wins with best play, or a draw.
+  Earlier ones are "Too early to be sure."
+- From the eleventh on, a tile that worsened the verdict for its player is a slip, and the page names a
+  move that would have kept it. Winning by less isn't a slip.
+- Hint shows a move for whoever was to play. Before ten tiles it's the Master's, and from then on it
+  keeps the verdict, as any move does for a player who has already lost.
+- At an unfinished position, "Play on from here" starts a game with the same feet, opponent and side,
+  and those tiles, joins and turn. Undo stops at those tiles, and then brings back the game that's set
+  aside.
+- Verdicts and slips never show during play. They and settled scores are worked out on another core, so
+  they hold up no move or step, unless the browser has no worker to give.
 
 ## The rules
 
