@@ -3,7 +3,7 @@ import ./board { Board, Misfit, Move, Needs }
 import ./grid { Space, space_count }
 import ./plate { Plate }
 import ./rulebook
-import ./score { Player, Strip }
+import ./score { Player, Strip, Totals }
 import ./tile { Edge, Tile }
 
 part proofs/game
@@ -124,13 +124,19 @@ pub fn Game.strips(self) -> List<Strip> { score.strips(@board.layout) }
 
 pub fn Game.points(self, player: Player) -> Int { score.points_for(player, @strips()) }
 
+pub fn Game.totals(self) -> Totals {
+  claim every player: Player { result.points(player) == @points(player) }
+
+  Totals(@board.layout)
+}
+
 // Returns none if the scores are level.
 pub fn Game.leader(self) -> Player? {
   claim every player: Player {
     (result == player) == (@points(player) > @points(player.other()))
   }
 
-  Player.all.first_where(player => @points(player) > @points(player.other()))
+  @totals().leader()
 }
 
 // The strips that a move would be the first to score. There are none if it isn't allowed.

@@ -2,7 +2,7 @@
 import ./board { Move }
 import ./game { Game }
 import ./grid
-import ./score { Player }
+import ./score { Player, Totals }
 
 pub fn played(game: Game, move: Move) -> Game { game.after(move) else panic("a move was refused") }
 
@@ -20,6 +20,23 @@ pub fn is_winning(game: Game, move: Move) -> Bool { can_win(played(game, move), 
 
 pub fn winning_moves(game: Game) -> List<Move> {
   game.legal_moves().filter(move => is_winning(game, move))
+}
+
+// Returns none for a draw.
+pub fn winner_of(game: Game) -> Player? { Player.all.first_where(player => can_win(game, player)) }
+
+// Each score with which the game could end.
+pub fn final_scores(game: Game) -> List<Totals> {
+  var positions = Set.of([game])
+  while not positions.keys()[0].is_over() {
+    positions =
+      Set.of(positions.keys().flat_map(it => it.legal_moves().map(move => played(it, move))))
+  }
+
+  Set.of(positions.keys().map(ending => Totals {
+    anatomist: ending.points(:anatomist),
+    illusionist: ending.points(:illusionist),
+  })).keys()
 }
 
 // How far apart two moves are from left to right. A space is two lanes wide.

@@ -104,3 +104,23 @@ pub fn points_for(player: Player, scored: [Strip]) -> Int {
 
   scored.sum(strip => if strip.verdict.player == player { strip.verdict.points } else { 0 })
 }
+
+// Both players' points.
+pub data Totals { anatomist: Int, illusionist: Int }
+
+pub fn Totals.new(layout: Layout) -> Totals {
+  scored = strips(layout)
+  Totals {
+    anatomist: points_for(:anatomist, scored),
+    illusionist: points_for(:illusionist, scored),
+  }
+}
+
+pub fn Totals.points(self, player: Player) -> Int {
+  if player == :anatomist { @anatomist } else { @illusionist }
+}
+
+// Returns none if the points are level.
+pub fn Totals.leader(self) -> Player? {
+  Player.all.first_where(player => @points(player) > @points(player.other()))
+}
