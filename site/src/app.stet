@@ -9,6 +9,7 @@ import ./new_game { NewGame }
 import ./picture { Picture }
 import ./play
 import ./scoreboard { Medals, Scoreboard }
+import ./settled { Settled }
 import ./spaces { Spaces }
 import ./tray { Tray }
 import ./words
@@ -63,6 +64,7 @@ view Plate() {
       />
       if not play.game.is_over() { <Spaces/> }
       <Medals game={hand.preview}/>
+      <Settled/>
     </div>
     <figcaption>{words.species(play.game)}</figcaption>
   </figure>

@@ -1,14 +1,13 @@
 // The game that's being played, and any that's set aside. They're kept in the browser, so they
 // outlast a reload.
 import storage
-import worker
 import ./rules/board { Move }
 import ./rules/contest { Contest, Setup }
 import ./rules/game { Game }
 import ./rules/opponent { Level }
 import ./rules/session { Session }
 import ./words
-import ./worker_supply { WorkerSupply }
+import ./worker_supply
 
 live saved = storage.slot("how-many-legs", Session(Contest(Setup {})), from_text: Session.from_text)
 
@@ -23,7 +22,7 @@ pub live news = match @last_move {
   none => "Each tile carries the outlines through one space. Fill all 24, and count the legs."
 }
 
-pub live can_move = not @game.is_over() and @contest.setup.is_person(@game.to_move)
+pub live can_move = @contest.is_a_persons_turn()
 pub live is_rivals_turn = not @game.is_over() and not @can_move
 
 // If another tab has changed either game since this one last heard, this one catches up instead.
@@ -36,6 +35,10 @@ pub fn start(setup: Setup) { save(@session.with_new_game(setup)) }
 
 pub fn make_move(move: Move) {
   if @session.after(move) is some(next) { save(next) }
+}
+
+pub fn finish() {
+  if @session.finished() is some(next) { save(next) }
 }
 
 pub live can_undo = @session.undone() is not none
@@ -56,14 +59,7 @@ task answer {
   if await think(@game, level) is some(move) { make_move(move) }
 }
 
-// Chooses a move on another core, so that the page stays responsive, or here if it can't get one.
 pub fn think(position: Game, level: Level) -> Move? {
   seed = Random.below(1_000_000_000)
-  found = if WorkerSupply.is_open() {
-    await worker.run(() => opponent.choose(position, level.effort, seed))
-  } else {
-    none
-  }
-
-  found else opponent.choose(position, level.effort, seed)
+  await worker_supply.work_out(() => opponent.choose(position, level.effort, seed))
 }

@@ -6,9 +6,10 @@ import ./rules/helpers {
 import ./rules/perfect_play { is_winning }
 import ./rules/plate { Plate }
 import ./steps {
-  load_game, news, offers_last_game, open_for_two, open_spaces, play_moves, prompt, saved_game,
-  scores, start_game, tiles_placed, whole_game,
+  NoWorkers, load_game, news, offers_last_game, open_for_two, open_spaces, play_moves, prompt,
+  saved_game, scores, start_game, tiles_placed, whole_game,
 }
+import ./worker_supply { WorkerSupply }
 
 with test_tabs
 
@@ -55,12 +56,6 @@ test "the page plays at the strength that was chosen" {
   tab = open_tab("/")
   start_game(tab, ["Three feet", level, "The Anatomist"])
   expect always_solves(tab, puzzle, tries) == is_solved
-}
-
-data NoWorkers {}
-
-NoWorkers is WorkerSupply {
-  fn is_open(self) -> Bool { false }
 }
 
 test "with no worker, the page answers, and a hint arrives" with WorkerSupply = NoWorkers {} {

@@ -5,6 +5,13 @@ import ./rules/board { Move }
 import ./rules/contest { Contest, Setup }
 import ./rules/grid
 import ./rules/helpers { contest_of, moves_listed }
+import ./worker_supply { WorkerSupply }
+
+pub data NoWorkers {}
+
+pub NoWorkers is WorkerSupply {
+  fn is_open(self) -> Bool { false }
+}
 
 // Starts a game with the choices that have these labels.
 pub fn start_game(tab: BrowserTab, choices: [Str]) {
@@ -24,6 +31,12 @@ pub fn open_for_two() -> BrowserTab {
 // have heard of that yet.
 pub fn load_game(tab: BrowserTab, setup: Setup, moves: [Move], is_heard: Bool = true) {
   tab.store(:local, "how-many-legs", json.encode(contest_of(setup, moves)), is_heard: is_heard)
+}
+
+pub fn open_game(contest: Contest) -> BrowserTab {
+  tab = open_tab("/")
+  load_game(tab, contest.setup, contest.moves)
+  tab
 }
 
 pub fn saved_game(tab: BrowserTab) -> Contest {
@@ -54,6 +67,9 @@ pub fn tiles_placed(tab: BrowserTab) -> Int { tab.count(css(".space:not(.empty-s
 pub fn offers_last_game(tab: BrowserTab) -> Bool {
   tab.is_visible("Undo brings back your last game.")
 }
+
+// What the page says of a settled score, if anything.
+pub fn settled_news(tab: BrowserTab) -> Text { tab.texts(css(".settled p")).join("") }
 
 // A whole game on four feet. From the left it has a stump that's pinched off, sky in a foot, a
 // stump that drains into the ground, a foot that's pinched off, and two legs.

@@ -4,7 +4,7 @@ import ./rules/contest { Setup }
 import ./rules/game { Game, Refusal, joins_are_blamed_when_lacking }
 import ./rules/grid { Space }
 import ./rules/rulebook
-import ./rules/score { Player, Strip, Verdict }
+import ./rules/score { Player, Strip, Totals, Verdict }
 import ./rules/session { Session }
 import ./rules/tile { Tile }
 
@@ -111,6 +111,16 @@ pub fn result(game: Game, setup: Setup) -> Text {
   }
 
   "{who}, {game.points(winner)} to {game.points(winner.other())}."
+}
+
+pub fn settled(totals: Totals) -> Text {
+  ending = match totals.leader() {
+    some(winner) =>
+      "the {winner.title} will win, {totals.points(winner)} to {totals.points(winner.other())}"
+    none => "it will be a draw, at {totals.anatomist} each"
+  }
+
+  "The score is settled: {ending}."
 }
 
 fn leg_count(game: Game) -> Int { game.strips().count(strip => strip.verdict == :leg) }

@@ -80,3 +80,9 @@ test "a join that fits nowhere isn't blamed on having no joins" {
   expect game.joins_left(:illusionist) == 0 and game.allows(move_at("D3", :merge_right))
   expect why_unplayable(game, :fork_left) == "That tile can't go anywhere just now."
 }
+
+expect settled(Totals { anatomist: 6, illusionist: 6 })
+  == "The score is settled: it will be a draw, at 6 each."
+
+expect settled(Totals { anatomist: 3, illusionist: 8 })
+  == "The score is settled: the Illusionist will win, 8 to 3."

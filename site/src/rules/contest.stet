@@ -2,6 +2,7 @@
 import json { Json }
 import ./board { Move }
 import ./game { Game }
+import ./grid { space_count }
 import ./opponent { Level }
 import ./plate { Plate }
 import ./score { Player }
@@ -18,8 +19,22 @@ pub data Setup is Json {
 
 pub fn Setup.is_person(self, player: Player) -> Bool { @rival is none or player == @side }
 
-pub type Contest { pub readonly setup: Setup, pub readonly moves: List<Move> }
+fn player_at(turn: Size) -> Player {
+  if turn % 2 == 0 { :illusionist } else { :anatomist }
+}
+
+pub type Contest {
+  pub readonly setup: Setup,
+  pub readonly moves: List<Move>,
+  // How many tiles there were when a person had the rest filled in, which counts as one move.
+  pub readonly finished_at: Size? = none,
+}
   where replay(setup.plate, moves) is not none
+    and if finished_at is some(turn) {
+      turn < moves.size and moves.size == space_count and setup.is_person(player_at(turn))
+    } else {
+      true
+    }
 
 pub Contest is Json
 
@@ -68,7 +83,24 @@ pub fn Contest.after(self, move: Move) -> Contest? {
   claim never panics
 
   if not @game().allows(move) { return none }
-  Contest { setup: @setup, moves: @moves + [move] }
+  Contest { ..self, moves: @moves + [move] }
+}
+
+pub fn Contest.is_a_persons_turn(self) -> Bool {
+  game = @game()
+  not game.is_over() and @setup.is_person(game.to_move)
+}
+
+// Fills the remaining spaces with legal moves. Returns none unless it's a person's turn.
+pub fn Contest.finished(self) -> Contest? {
+  if not @is_a_persons_turn() { return none }
+  var game = @game(), moves = copy @moves
+  while game.legal_moves().first() is some(move) {
+    _ = game.play(move)
+    moves.push(move)
+  }
+
+  Contest { ..self, moves, finished_at: @moves.size }
 }
 
 pub fn Contest.has_a_persons_tile(self) -> Bool {
@@ -84,17 +116,25 @@ pub fn Contest.undone(self) -> Contest? {
   claim if result is some(earlier) {
     kept = earlier.moves.size
     earlier.setup == @setup
+      and earlier.finished_at is none
       and kept < @moves.size
       and earlier.moves == @moves[..kept]
       and is_by_a_person(@setup, kept)
-      and every turn in kept + 1..@moves.size { not is_by_a_person(@setup, turn) }
+      and match @finished_at {
+        some(turn) => kept == turn
+        none => every turn in kept + 1..@moves.size { not is_by_a_person(@setup, turn) }
+      }
   }
 
   claim never panics
 
+  if @finished_at is some(count) {
+    return Contest { ..self, moves: @moves[..count], finished_at: none }
+  }
+
   for count in reverse 0..@moves.size {
     if @setup.is_person(@game_after(count).to_move) {
-      return Contest { setup: @setup, moves: @moves[..count] }
+      return Contest { ..self, moves: @moves[..count] }
     }
   }
 

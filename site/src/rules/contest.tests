@@ -1,4 +1,4 @@
-import ./helpers { contest_of, move_at, moves_listed }
+import ./helpers { contest_of, game_g, game_s, move_at, moves_listed, random_moves }
 
 fn contest_after(setup: Setup, list: Str) -> Contest { contest_of(setup, moves_listed(list)) }
 
@@ -30,4 +30,22 @@ test "a game that an earlier release saved is read as it was" {
 test "a saved game isn't read if a move is off the board, on another, or out of reach" {
   space = each("24", "-1", "0", "14")
   expect json.try_decode<Contest>(saved_game.replace(`"space":1`, `"space":` + space)) is none
+}
+
+test "finishing fills the board, as one move that Undo takes back" (setup: Setup, seed: u32) {
+  contest = contest_of(setup, random_moves(setup.plate, seed)[..10 + seed % 15])
+  is_my_turn = setup.rival is none or (contest.moves.size % 2 == 0) == (setup.side == :illusionist)
+  expect (contest.finished() is not none) == (is_my_turn and contest.moves.size < 24)
+  whole = contest.finished() else return
+  expect contest_of(setup, whole.moves).game().is_over()
+  expect json.decode<Contest>(json.encode(whole)).undone() == contest
+}
+
+test "a saved game isn't read if it couldn't have been finished where it says" {
+  text = json.encode(game_s().finished() else panic("it wasn't finished"))
+  expect text.ends_with(`"finished_at":10}`)
+  turn = each("-2", "11", "24", "99")
+  expect json.try_decode<Contest>(text.replace(`_at":10`, `_at":` + turn)) is none
+  unfinished = json.encode(game_g(20)).replace("]}", `],"finished_at":18}`)
+  expect json.try_decode<Contest>(unfinished) is none
 }

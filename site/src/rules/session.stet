@@ -49,6 +49,14 @@ pub fn Session.after(self, move: Move) -> Session? {
   Session { ..self, playing: Flat(try @current().after(move)) }
 }
 
+// Returns none unless it's a person's turn.
+pub fn Session.finished(self) -> Session? {
+  claim result?.current() == @current().finished()
+  claim if result is some(next) { next.set_aside == @set_aside }
+
+  Session { ..self, playing: Flat(try @current().finished()) }
+}
+
 pub fn Session.undo_brings_back_a_game(self) -> Bool {
   claim result == (@undone() is some(earlier) and earlier.set_aside != @set_aside)
 

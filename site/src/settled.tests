@@ -1,0 +1,103 @@
+import test_tabs { css, wait }
+import ./rules/contest { Setup }
+import ./rules/helpers { contest_of, game_g, game_h, game_s, moves_numbered }
+import ./steps {
+  load_game, open_game, play_moves, prompt, saved_game, settled_news, start_game, tiles_placed,
+}
+import ./worker_supply { WorkerSupply }
+
+with test_tabs
+
+const six_to_four = "The score is settled: the Anatomist will win, 6 to 4."
+
+test "a settled game is finished with one press, which one Undo takes back after a reload" {
+  tab = open_game(game_g(17))
+  wait(2s)
+  expect settled_news(tab) == "" and not tab.is_visible("Finish the picture")
+  play_moves(tab, "C6 |.")
+  wait(2s)
+  expect tab.texts(css(".points")) == ["2", "6"] and settled_news(tab) == six_to_four
+  tab.click("Finish the picture")
+  expect prompt(tab) == "The Anatomist wins, 6 to 4." and settled_news(tab) == ""
+  tab.reload()
+  tab.click("Undo")
+  wait(2s)
+  expect saved_game(tab) == game_g(18) and tab.is_visible("Finish the picture")
+  tab.click("Undo")
+  expect tiles_placed(tab) == 17 and settled_news(tab) == ""
+  wait(2s)
+  expect settled_news(tab) == ""
+}
+
+test "nothing is called settled while a last join could stop a leak" {
+  (count, expected) = each((18, ""), (19, ""), (20, six_to_four))
+  tab = open_game(game_h(count))
+  wait(2s)
+  expect settled_news(tab) == expected
+}
+
+test "against the page, Undo takes back just the filled tiles, and the page places none" {
+  tab = open_game(game_s())
+  wait(2s)
+  expect settled_news(tab) == "The score is settled: the Anatomist will win, 3 to 2."
+  tab.click("Finish the picture")
+  expect prompt(tab) == "The Anatomist wins, 3 to 2."
+  if each(false, true) {
+    start_game(tab, [])
+    tab.click("Undo")
+  }
+
+  tab.click("Undo")
+  wait(5s)
+  expect saved_game(tab) == game_s() and prompt(tab) == "Your turn. Pick a dotted space."
+  tab.click("Undo")
+  expect tiles_placed(tab) == 8
+}
+
+test "a settled game can be played on by hand, and nothing is offered on the page's turn" {
+  tab = open_game(contest_of(Setup {}, game_g(18).moves))
+  wait(2s)
+  play_moves(tab, "D1 |.")
+  wait(500ms)
+  expect tiles_placed(tab) == 19 and settled_news(tab) == ""
+  wait(2s)
+  expect tiles_placed(tab) == 20 and settled_news(tab) == six_to_four
+}
+
+test "a score is never shown for another position than its own" {
+  tab = open_game(game_h(20))
+  wait(each(0ms, 5ms, 2s))
+  tab.click("Undo")
+  expect settled_news(tab) == ""
+  wait(2s)
+  play_moves(tab, "B2 /|")
+  expect settled_news(tab) == ""
+  wait(2s)
+  expect settled_news(tab) == "The score is settled: the Anatomist will win, 6 to 2."
+}
+
+test "a tab that's behind doesn't finish its old game over a newer one" {
+  tab = open_game(game_g(18))
+  wait(2s)
+  load_game(tab, game_g().setup, game_g(17).moves, is_heard: false)
+  tab.click("Finish the picture")
+  expect saved_game(tab) == game_g(17) and tiles_placed(tab) == 17 and settled_news(tab) == ""
+}
+
+test "a settled score is found with no worker" with WorkerSupply = steps.NoWorkers {} {
+  tab = open_game(game_g(18))
+  wait(2s)
+  expect settled_news(tab) == six_to_four
+}
+
+test "the offer moves nothing, and covers no space" {
+  (width, height) = each((1280, 800), (360, 740))
+  tab = open_game(game_g(17))
+  tab.resize(width, height)
+  before = tab.bounding_boxes(css(".tray, .space"))
+  play_moves(tab, "C6 |.")
+  wait(2s)
+  offer = tab.bounding_box(css(".settled"))
+  expect tab.bounding_boxes(css(".tray, .space")) == before
+  expect not before.any(box => box.overlaps(offer))
+}
