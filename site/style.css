@@ -78,7 +78,7 @@ dialog h2 { font-size: 1.5rem; font-weight: 500; font-variant: small-caps; lette
   main > header p { display: block }
   main > .scoreboard { grid-row: 3; margin-block: 14px }
   main > .commentary { grid-row: 4; margin-bottom: 4px }
-  main > :is(.tray, .ending) { grid-row: 5 }
+  main > :is(.tray, .ending, .look-back) { grid-row: 5 }
   main > footer { grid-row: 6; margin-top: 18px }
   main > figure { grid-area: 1 / 1 / -1; align-self: center; padding: 16px 16px 0 }
   figcaption { font-size: 1.15rem; line-height: 44px }

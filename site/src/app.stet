@@ -5,12 +5,14 @@ import ./commentary { Commentary }
 import ./ending { Ending }
 import ./hand
 import ./help { Help }
+import ./hindsight
+import ./look_back { LookBack }
 import ./new_game { NewGame }
 import ./picture { Picture }
 import ./play
 import ./scoreboard { Medals, Scoreboard }
 import ./settled { Settled }
-import ./spaces { Spaces }
+import ./spaces { PastSpaces, Spaces }
 import ./tray { Tray }
 import ./words
 import ./worker_supply { AlwaysOpen, WorkerSupply }
@@ -20,14 +22,14 @@ with WorkerSupply = AlwaysOpen {}
 view Page() {
   var listener = shortcuts.Listener()
 
-  // A key that's held acts only once, since there's no way to redo a run of Undos.
+  // A key that's held acts only once, since there's no way to redo a run of Undos. Steps through
+  // a finished game change nothing, so those go on.
   fn press(key: KeyEvent) {
-    if @listener.press(key, commands.all) is some(action) and not key.repeat {
-      commands.run(action)
-    }
+    action = @listener.press(key, commands.all) else return
+    if not key.repeat or action is :step(_) { commands.run(action) }
   }
 
-  <main class="light turn-{play.game.to_move.name}" on.keydown={press(event)}>
+  <main class="light turn-{hindsight.shown_game.to_move.name}" on.keydown={press(event)}>
     <header>
       <h1>"How Many Legs"</h1>
       <p>"Take turns drawing the missing outlines. Is each strip a leg, or the gap between two?"</p>
@@ -35,7 +37,7 @@ view Page() {
     <Scoreboard/>
     <Plate/>
     <Commentary/>
-    if play.game.is_over() { <Ending/> } else { <Tray/> }
+    if hindsight.is_open { <LookBack/> } else if play.game.is_over() { <Ending/> } else { <Tray/> }
     <Toolbar/>
     match commands.popup {
       some(:new_game) => <NewGame on.close={commands.close_popup()}/>
@@ -55,17 +57,20 @@ view Toolbar() {
 }
 
 view Plate() {
+  live game = hindsight.shown_game
+  live preview = if hindsight.is_open { @game } else { hand.preview }
+
   <figure>
     <div class="sheet">
       <Picture
-        layout={hand.preview.board.layout}
-        is_finished={play.game.is_over()}
-        description={words.description(play.game)}
+        layout={@preview.board.layout}
+        is_finished={@game.is_over()}
+        description={words.description(@game)}
       />
-      if not play.game.is_over() { <Spaces/> }
-      <Medals game={hand.preview}/>
+      if hindsight.is_open { <PastSpaces/> } else if not @game.is_over() { <Spaces/> }
+      <Medals game={@preview}/>
       <Settled/>
     </div>
-    <figcaption>{words.species(play.game)}</figcaption>
+    <figcaption>{words.species(@game)}</figcaption>
   </figure>
 }

@@ -1,10 +1,11 @@
 // What the toolbar and the keyboard can do, and which dialog is open.
 import widgets/shortcuts
 import ./hand
+import ./hindsight { Step }
 import ./play
 import ./rules/tile { Tile }
 
-pub type Action = hint | undo | new_game | help | put_down | pick(Tile)
+pub type Action = hint | undo | new_game | help | put_down | pick(Tile) | step(Step) | stop_looking
 pub type Popup = new_game | help
 
 pub var popup: Popup? = none
@@ -17,9 +18,18 @@ pub const general: List<shortcuts.Command<Action>> = [
   shortcuts.Command { id: :put_down, label: "Drop what's picked", keys: "escape" },
 ]
 
-pub live all = general + Tile.all.map(tile => {
+live picks = Tile.all.map(tile => {
   shortcuts.Command { id: Action.pick(tile), label: tile.label, keys: "{Int(tile) + 1}" }
 })
+
+const looking_back: List<shortcuts.Command<Action>> = [
+  shortcuts.Command { id: :step(:back), label: "Back", keys: "left" },
+  shortcuts.Command { id: :step(:forward), label: "Forward", keys: "right" },
+  shortcuts.Command { id: :stop_looking, label: "Close", keys: "escape" },
+]
+
+// The earlier of two commands gets a key that both want.
+pub live all = if hindsight.is_open { looking_back + general } else { general + @picks }
 
 pub fn run(action: Action) {
   match action {
@@ -29,6 +39,11 @@ pub fn run(action: Action) {
     :help => @popup = :help
     :put_down => hand.clear()
     :pick(tile) => hand.choose(:tile(tile))
+    :step(step) => hindsight.take_step(step)
+    :stop_looking => {
+      hindsight.close()
+      Window.focus("look-back")
+    }
   }
 }
 

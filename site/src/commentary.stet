@@ -1,5 +1,6 @@
 // The lines under the scores: what to do next, and what has just happened or would happen.
 import ./hand
+import ./hindsight
 import ./play
 import ./rules/grid
 import ./words
@@ -11,6 +12,7 @@ live whose_turn = if play.contest.setup.rival is none {
 }
 
 live prompt = match hand.held {
+  _ if hindsight.is_open => "Tile {hindsight.shown_count} of {grid.space_count}"
   _ if play.game.is_over() => words.result(play.game, play.contest.setup)
   _ if play.is_rivals_turn => "The {play.game.to_move.title} is tracing the outlines…"
   _ if hand.suggest.running => "Looking for a good move…"
@@ -21,17 +23,23 @@ live prompt = match hand.held {
   some(:tile(_)) => "Now pick a space for that tile."
 }
 
+// What the latest move did, or else how to begin.
+live report = match hindsight.latest_move {
+  some(move) => words.report(play.contest.game_after(hindsight.shown_count - 1), move)
+  none => "Each tile carries the outlines through one space. Fill all 24, and count the legs."
+}
+
 live news = if not hand.complaint.is_empty() {
   hand.complaint
 } else if hand.trial is some(move) {
   words.forecast(play.game, move)
 } else {
-  play.news
+  @report
 }
 
 pub view Commentary() {
-  <div class="commentary" role="status">
-    <p class="prompt" class.result={play.game.is_over()}>{@prompt}</p>
+  <div class="commentary" class.looking-back={hindsight.is_open} role="status">
+    <p class="prompt" class.result={play.game.is_over() and not hindsight.is_open}>{@prompt}</p>
     <p class="news" class.complaint={not hand.complaint.is_empty()}>{@news}</p>
     if play.session.undo_brings_back_a_game() {
       <p class="last-game">"Undo brings back your last game."</p>

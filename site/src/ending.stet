@@ -1,6 +1,7 @@
 // What takes the tray's place when the picture is finished.
 import browser
 import ./art/print
+import ./hindsight
 import ./play
 import ./rules/contest { Setup }
 import ./words
@@ -13,6 +14,7 @@ pub view Ending() {
       <button class="primary" on.click={play_again()}>
         if play.contest.setup.rival is none { "Play again" } else { "Play the other side" }
       </button>
+      <button id="look-back" on.click={hindsight.open()}>"Look back"</button>
       <button on.click={save_print()}>"Save the print"</button>
     </div>
   </div>

@@ -6,7 +6,6 @@ import ./rules/contest { Contest, Setup }
 import ./rules/game { Game }
 import ./rules/opponent { Level }
 import ./rules/session { Session }
-import ./words
 import ./worker_supply
 
 live saved = storage.slot("how-many-legs", Session(Contest(Setup {})), from_text: Session.from_text)
@@ -14,13 +13,6 @@ live saved = storage.slot("how-many-legs", Session(Contest(Setup {})), from_text
 pub live session = @saved.value
 pub live contest = @session.current()
 pub live game = @contest.game()
-pub live last_move = @contest.moves.last()
-
-// What the latest move did, or else how to begin.
-pub live news = match @last_move {
-  some(move) => words.report(@contest.game_after(@contest.moves.size - 1), move)
-  none => "Each tile carries the outlines through one space. Fill all 24, and count the legs."
-}
 
 pub live can_move = @contest.is_a_persons_turn()
 pub live is_rivals_turn = not @game.is_over() and not @can_move

@@ -1,8 +1,9 @@
 // The buttons that lie over the picture, one for each space.
 import ./art/sheet
 import ./hand { PickButton }
-import ./play
+import ./hindsight
 import ./rules/grid { Space, columns, space_count }
+import ./rules/tile { Tile }
 
 // The one space that Tab stops at. The arrows reach the rest.
 var cursor: Space = 0
@@ -27,9 +28,26 @@ pub view Spaces() {
   </div>
 }
 
+fn tile_at(space: Space) -> Tile? { hindsight.shown_game.board.layout.tiles[space] }
+
+fn label_of(space: Space) -> Text {
+  name = grid.name_of(space)
+  if tile_at(space) is some(tile) { "{name}: {tile.label}" } else { name }
+}
+
+// Where a space lies, in hundredths of the picture.
+fn place_of(space: Space) -> sheet.Frame {
+  frame = sheet.frame_of(space)
+  sheet.Frame {
+    x: 100.0 * frame.x / sheet.width,
+    y: 100.0 * frame.y / sheet.height,
+    width: 100.0 * frame.width / sheet.width,
+    height: 100.0 * frame.height / sheet.height,
+  }
+}
+
 view SpaceButton(space: Space) {
-  live frame = sheet.frame_of(space)
-  live tile = play.game.board.layout.tiles[space]
+  live place = place_of(space)
 
   <PickButton
     pick={:space(space)}
@@ -37,16 +55,36 @@ view SpaceButton(space: Space) {
     class="plain space"
     tabindex={if @cursor == space { 0 } else { -1 }}
     on.focusin={@cursor = space}
-    class.empty-space={@tile is none}
-    class.latest={play.last_move?.space == space}
-    style.left="{100.0 * @frame.x / sheet.width}%"
-    style.top="{100.0 * @frame.y / sheet.height}%"
-    style.width="{100.0 * @frame.width / sheet.width}%"
-    style.height="{100.0 * @frame.height / sheet.height}%"
-    aria-label={
-      if @tile is some(tile) { "{grid.name_of(space)}: {tile.label}" } else { grid.name_of(space) }
-    }
+    class.empty-space={tile_at(space) is none}
+    class.latest={hindsight.latest_move?.space == space}
+    style.left="{@place.x}%"
+    style.top="{@place.y}%"
+    style.width="{@place.width}%"
+    style.height="{@place.height}%"
+    aria-label={label_of(space)}
   >
-    if @tile is none { {grid.name_of(space)} }
+    if tile_at(space) is none { {grid.name_of(space)} }
   </PickButton>
+}
+
+// While looking back, the spaces can be read but not picked.
+pub view PastSpaces() {
+  <div class="spaces" role="group" aria-label="Spaces">
+    for space in 0..space_count {
+      place = place_of(space)
+      <div
+        class="space"
+        role="img"
+        class.empty-space={tile_at(space) is none}
+        class.latest={hindsight.latest_move?.space == space}
+        style.left="{place.x}%"
+        style.top="{place.y}%"
+        style.width="{place.width}%"
+        style.height="{place.height}%"
+        aria-label={label_of(space)}
+      >
+        if tile_at(space) is none { {grid.name_of(space)} }
+      </div>
+    }
+  </div>
 }

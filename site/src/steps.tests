@@ -71,6 +71,20 @@ pub fn offers_last_game(tab: BrowserTab) -> Bool {
 // What the page says of a settled score, if anything.
 pub fn settled_news(tab: BrowserTab) -> Text { tab.texts(css(".settled p")).join("") }
 
+// Steps to this many tiles, while looking back.
+pub fn step_to(tab: BrowserTab, count: Int) {
+  for _ in count..tiles_placed(tab) { tab.press("left") }
+  for _ in tiles_placed(tab)..count { tab.press("right") }
+}
+
+// Opens a finished game, and looks back to this many tiles.
+pub fn look_back_at(contest: Contest, count: Int) -> BrowserTab {
+  tab = open_game(contest)
+  tab.click("Look back")
+  step_to(tab, count)
+  tab
+}
+
 // A whole game on four feet. From the left it has a stump that's pinched off, sky in a foot, a
 // stump that drains into the ground, a foot that's pinched off, and two legs.
 pub const whole_game = `A1 \\, A2 ||, A3 .|, A4 .|, A5 .|, A6 |., `

@@ -1,0 +1,119 @@
+import test_tabs { BrowserTab, css, open_tab, wait }
+import ./rules/helpers { game_g, game_h }
+import ./steps {
+  load_game, look_back_at, news, open_game, prompt, saved_game, scores, start_game, step_to,
+  tiles_placed,
+}
+
+with test_tabs
+
+const g_ending = "The Anatomist wins, 6 to 4."
+
+test "only a finished game can be looked back over, by the buttons or the arrows" {
+  tab = open_game(game_g(23))
+  expect not tab.is_visible("Look back")
+  load_game(tab, game_g().setup, game_g().moves)
+  tab.click("Look back")
+  expect prompt(tab) == "Tile 24 of 24"
+  for (control, count) in [
+    ("Forward", 24), ("Back", 23), ("left", 22), ("Forward", 23), ("First", 0), ("Back", 0),
+    ("left", 0), ("right", 1), ("Last", 24), ("right", 24),
+  ] {
+    if control is "left" | "right" { tab.press(control) } else { tab.click(control) }
+    expect prompt(tab) == "Tile {count} of 24" and tiles_placed(tab) == count
+  }
+}
+
+test "an arrow that's held goes on through the game" {
+  tab = look_back_at(game_g(), 24)
+  tab.key_down("left")
+  for _ in 0..3 { tab.key_repeat("left") }
+
+  expect prompt(tab) == "Tile 20 of 24"
+}
+
+fn position_shown(tab: BrowserTab) -> List<Text> {
+  paths = [".washes", ".outlines", ".loose-ends", ".shading"].flat_map(group => {
+    List.filled_by(tab.count(css("{group} path")), i => {
+      path = css("{group} path:nth-child({i + 1})")
+      "{tab.attribute(path, "d") else "?"} {tab.attribute(path, "fill") else "?"}"
+    })
+  })
+
+  paths
+    + tab.texts(css(".medal:not(.promised), .player[aria-current=true] h2, figcaption"))
+    + [scores(tab), news(tab), tab.name_of(css(".picture"))]
+}
+
+test "each position is shown as it was in play" {
+  set_time_limit(2m)
+  game = each(game_g(), game_h())
+  (past, playing) = (look_back_at(game, 24), open_tab("/", browser: "another"))
+  for count in reverse 0..=24 {
+    step_to(past, count)
+    load_game(playing, game.setup, game.moves[..count])
+    expect position_shown(past) == position_shown(playing)
+    if 0 < count < 24 {
+      expect past.name_of(css(".latest")) == playing.name_of(css(".latest"))
+    }
+  }
+
+  expect past.count(css(".latest")) == 0
+}
+
+test "looking back changes nothing, in this tab or another" {
+  tab = open_game(game_g())
+  other = open_tab("/")
+  (screen, saved) = (tab.screen(), tab.stored(:local, "how-many-legs"))
+  tab.click("Save the print")
+  tab.click("Look back")
+  step_to(tab, 16)
+  tab.click(css(".space[aria-label=C5]"))
+  tab.press("4")
+  tab.press("h")
+  wait(5s)
+  expect tiles_placed(tab) == 16
+  expect scores(tab) == "2, 1 leak, 0 joins left, 0, 0 legs, 1 join left"
+  expect other.screen() == screen and tab.stored(:local, "how-many-legs") == saved
+  tab.press("escape")
+  expect tab.screen() == screen and tab.is_focused("Look back")
+  tab.click("Save the print")
+  [before, after] = tab.downloads() else panic("there should be two files")
+  expect before.text() == after.text()
+}
+
+test "it closes by its button, Esc or a reload, and opens again at the end" {
+  tab = look_back_at(game_g(), 12)
+  match each(0..3) {
+    0 => tab.click("Close")
+    1 => tab.press("escape")
+    else => tab.reload()
+  }
+
+  expect prompt(tab) == g_ending
+  tab.press("left")
+  tab.click("Look back")
+  expect prompt(tab) == "Tile 24 of 24"
+}
+
+test "Esc in a dialog closes just the dialog" {
+  tab = look_back_at(game_g(), 12)
+  tab.click("How to play")
+  tab.press("left")
+  tab.press("escape")
+  expect prompt(tab) == "Tile 12 of 24"
+}
+
+test "any change to the game closes it, and it stays closed if the game comes back" {
+  tab = look_back_at(game_g(), 12)
+  match each(0..4) {
+    0 => tab.click("Undo")
+    1 => start_game(tab, [])
+    2 => open_tab("/").click("Undo")
+    else => load_game(tab, game_h().setup, game_h().moves)
+  }
+
+  expect not tab.is_visible("Forward") and saved_game(tab) != game_g()
+  load_game(tab, game_g().setup, game_g().moves)
+  expect prompt(tab) == g_ending
+}
