@@ -52,6 +52,8 @@ figcaption { margin: 0; color: var(--ink); font-size: .85rem; font-style: italic
 .prompt.result { color: var(--ink); font-size: 1.4rem }
 .news { margin-top: 2px; color: var(--soft-ink); font-size: .93rem }
 .news.complaint { color: var(--ink); font-style: italic }
+.commentary.looking-back { min-height: 8.8rem }
+.slip { font-size: .93rem; font-weight: 700 }
 .last-game { font-size: .93rem; font-style: italic }
 
 main > footer { display: flex; gap: 6px; margin-top: 4px }

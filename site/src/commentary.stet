@@ -23,6 +23,13 @@ live prompt = match hand.held {
   some(:tile(_)) => "Now pick a space for that tile."
 }
 
+live verdict = match hindsight.judgment {
+  :too_early => "Too early to be sure."
+  :pending => "Working out the best play…"
+  :sure(winner, _) => words.verdict(winner)
+  :finished => words.result(play.game, play.contest.setup)
+}
+
 // What the latest move did, or else how to begin.
 live report = match hindsight.latest_move {
   some(move) => words.report(play.contest.game_after(hindsight.shown_count - 1), move)
@@ -40,6 +47,10 @@ live news = if not hand.complaint.is_empty() {
 pub view Commentary() {
   <div class="commentary" class.looking-back={hindsight.is_open} role="status">
     <p class="prompt" class.result={play.game.is_over() and not hindsight.is_open}>{@prompt}</p>
+    if hindsight.is_open {
+      <p class="verdict">{@verdict}</p>
+      if hindsight.judgment is :sure(_, some(slip)) { <p class="slip">{words.slip(slip)}</p> }
+    }
     <p class="news" class.complaint={not hand.complaint.is_empty()}>{@news}</p>
     if play.session.undo_brings_back_a_game() {
       <p class="last-game">"Undo brings back your last game."</p>

@@ -1,9 +1,12 @@
 // Looking back over a finished game. None of this is saved.
 import ./play
 import ./rules/board { Move }
+import ./rules/foresight { Outlook, Slip, tiles_to_be_sure }
 import ./rules/game { Game }
 import ./rules/grid { space_count }
+import ./rules/score { Player }
 import ./rules/session { Session }
+import ./worker_supply
 
 pub type Step = first | back | forward | last
 
@@ -50,4 +53,34 @@ pub fn count_after(step: Step) -> Size? {
 
 pub fn take_step(step: Step) {
   if count_after(step) is some(count) { @visit = Visit { session: play.session, count } }
+}
+
+// Each is filed under its own position, so one that comes late can't be shown for another.
+var outlooks = Map<Game, Outlook>()
+
+// Works back from the end, as the person does. Stepping never interrupts it.
+task judge_the_game {
+  run while @is_open
+
+  @outlooks.clear()
+  contest = play.contest
+  for count in reverse tiles_to_be_sure..space_count {
+    game = contest.game_after(count)
+    outlook = await worker_supply.work_out(() => Outlook(game))
+    @outlooks[outlook.game] = outlook
+  }
+}
+
+pub type Judgment = too_early | pending | sure(winner: Player?, slip: Slip?) | finished
+
+pub live judgment = judge_shown_game()
+
+// A verdict waits for the one before it, or a slip would look like a good move in the meantime.
+fn judge_shown_game() -> Judgment {
+  if @shown_count == space_count { return :finished }
+  if @shown_count < tiles_to_be_sure { return :too_early }
+  now = @outlooks.get(@shown_game) else return :pending
+  if @shown_count == tiles_to_be_sure { return :sure(now.winner, none) }
+  before = @outlooks.get(play.contest.game_after(@shown_count - 1)) else return :pending
+  :sure(now.winner, foresight.slip_between(before, now))
 }

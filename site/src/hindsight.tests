@@ -1,9 +1,13 @@
 import test_tabs { BrowserTab, css, open_tab, wait }
-import ./rules/helpers { game_g, game_h }
+import ./rules/contest { Setup }
+import ./rules/helpers { contest_of, game_g, game_h, moves_numbered, random_moves }
+import ./rules/perfect_play { played, winner_of }
+import ./rules/plate { Plate }
 import ./steps {
   load_game, look_back_at, news, open_game, prompt, saved_game, scores, start_game, step_to,
   tiles_placed,
 }
+import ./worker_supply { WorkerSupply }
 
 with test_tabs
 
@@ -116,4 +120,95 @@ test "any change to the game closes it, and it stays closed if the game comes ba
   expect not tab.is_visible("Forward") and saved_game(tab) != game_g()
   load_game(tab, game_g().setup, game_g().moves)
   expect prompt(tab) == g_ending
+}
+
+fn verdict(tab: BrowserTab) -> Text { tab.texts(css(".verdict")).join("") }
+
+fn slip(tab: BrowserTab) -> Text { tab.texts(css(".slip")).join("") }
+
+fn slips(moves: [Move], outcome: Str) -> List<Text> {
+  moves.map(move => "A slip: {move.tile.label} at {grid.name_of(move.space)} would have {outcome}.")
+}
+
+table verdict_in_g(count: Int) -> Str {
+  0..=9                => "Too early to be sure."
+  10                   => "With best play, it's a draw."
+  12 or 14 or 15 or 16 => "With best play, the Illusionist wins."
+  24                   => g_ending
+  else                 => "With best play, the Anatomist wins."
+}
+
+fn expect_judgment_of_g() {
+  tab = look_back_at(game_g(), 24)
+  wait(2s)
+  for count in reverse 0..=24 {
+    step_to(tab, count)
+    expect (count, verdict(tab)) == (count, Text(verdict_in_g(count)))
+    expect match count {
+      11 => slips(moves_numbered("C3-4, C4-4, D3-3, D4-4"), "drawn").has(slip(tab))
+      12..=14 => slip(tab).ends_with(" would have won.")
+      17 => slips(moves_numbered("C5-4, C6-5"), "won").has(slip(tab))
+      else => slip(tab) == ""
+    }
+  }
+}
+
+test "game G has a verdict from ten tiles on, and five slips" { expect_judgment_of_g() }
+
+test "it's judged the same with no worker" with WorkerSupply = steps.NoWorkers {} {
+  expect_judgment_of_g()
+}
+
+test "a step doesn't wait for a verdict, and one that comes late isn't shown elsewhere" {
+  tab = look_back_at(game_g(), 10)
+  expect verdict(tab) == "Working out the best play…"
+  wait(5ms * each(0, 15, 27, 100))
+  step_to(tab, 16)
+  for _ in 0..40 {
+    expect verdict(tab) is "Working out the best play…" | "With best play, the Illusionist wins."
+    expect slip(tab) == ""
+    wait(5ms)
+  }
+
+  expect verdict(tab) == "With best play, the Illusionist wins."
+}
+
+test "a tile that was a slip is never shown with a verdict alone" {
+  tab = look_back_at(game_g(), 17)
+  for _ in 0..40 {
+    expect verdict(tab).starts_with("With best play") == slip(tab).starts_with("A slip")
+    wait(5ms)
+  }
+
+  expect slip(tab) != ""
+}
+
+test "one game's verdicts aren't shown for the next" {
+  tab = look_back_at(game_g(), 16)
+  wait(each(15ms, 2s))
+  load_game(tab, game_h().setup, game_h().moves)
+  tab.click("Look back")
+  step_to(tab, 16)
+  expect verdict(tab) == "Working out the best play…"
+}
+
+test "late in any game, the verdicts and slips are those of trying every ending" {
+  set_time_limit(2m)
+  seed = each(0..9)
+  setup = Setup { plate: Plate.all[seed % 3], rival: :master }
+  contest = contest_of(setup, random_moves(setup.plate, u32(seed)))
+  tab = look_back_at(contest, 24)
+  wait(2s)
+  for count in reverse 17..=24 {
+    step_to(tab, count)
+    before = contest.game_after(count - 1)
+    (was, is_now) = (winner_of(before), winner_of(contest.game_after(count)))
+    if count < 24 { expect verdict(tab).contains(is_now?.title else "draw") }
+    keepers = before.legal_moves().filter(move => winner_of(played(before, move)) == was)
+    expect if was == is_now {
+      slip(tab) == ""
+    } else {
+      slips(keepers, if was == before.to_move { "won" } else { "drawn" }).has(slip(tab))
+    }
+  }
 }

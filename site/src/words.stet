@@ -1,6 +1,7 @@
 // What the page says about moves, scores and new games.
 import ./rules/board { Move }
 import ./rules/contest { Setup }
+import ./rules/foresight { Slip }
 import ./rules/game { Game, Refusal, joins_are_blamed_when_lacking }
 import ./rules/grid { Space }
 import ./rules/rulebook
@@ -65,8 +66,10 @@ pub fn report(before: Game, move: Move) -> Text {
 // Tells what a move would do.
 pub fn forecast(game: Game, move: Move) -> Text {
   if game.refusal(move) is some(why) { return refusal(why, move.space) }
-  "{move.tile.label} at {grid.name_of(move.space)}{sequel(game, move)}"
+  name_of(move) + sequel(game, move)
 }
+
+fn name_of(move: Move) -> Text { "{move.tile.label} at {grid.name_of(move.space)}" }
 
 // Finishes a sentence about a move, with its cost and what it scores.
 fn sequel(game: Game, move: Move) -> Text {
@@ -121,6 +124,14 @@ pub fn settled(totals: Totals) -> Text {
   }
 
   "The score is settled: {ending}."
+}
+
+pub fn verdict(winner: Player?) -> Text {
+  "With best play, {winner.map(player => "the {player.title} wins") else "it's a draw"}."
+}
+
+pub fn slip(made: Slip) -> Text {
+  "A slip: {name_of(made.better)} would have {if made.would_have_won { "won" } else { "drawn" }}."
 }
 
 fn leg_count(game: Game) -> Int { game.strips().count(strip => strip.verdict == :leg) }

@@ -36,3 +36,13 @@ pub fn Outlook.new(game: Game) -> Outlook {
   move = opponent.choose(game, Level.apprentice.effort, 0) else panic("there's no move")
   Outlook { game, winner: other, move }
 }
+
+// A move that should have been made, and whether it would have won or only drawn.
+pub data Slip { better: Move, would_have_won: Bool }
+
+// Judges the move that led from one position to the next. No move can improve the verdict for its
+// own player, so any change is for the worse.
+pub fn slip_between(before: Outlook, after: Outlook) -> Slip? {
+  if after.winner == before.winner { return none }
+  Slip { better: before.move, would_have_won: before.winner is not none }
+}

@@ -42,3 +42,6 @@ test "the verdict is that of trying every ending, and its move keeps it" {
   expect outlook.winner == winner_of(game)
   expect winner_of(played(game, outlook.move)) == outlook.winner
 }
+
+// So there's no need to judge it.
+test "the last tile is never a choice" { expect position(each(0..30), 23).legal_moves().size == 1 }
