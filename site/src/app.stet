@@ -49,7 +49,7 @@ view Page() {
 
 view Toolbar() {
   <footer>
-    <button disabled={not play.can_move} on.click={commands.run(:hint)}>"Hint"</button>
+    <button disabled={not (play.can_move or hindsight.is_unfinished)} on.click={commands.run(:hint)}>"Hint"</button>
     <button disabled={not play.can_undo} on.click={commands.run(:undo)}>"Undo"</button>
     <button on.click={commands.run(:new_game)}>"New game"</button>
     <button on.click={commands.run(:help)}>"How to play"</button>
@@ -58,7 +58,7 @@ view Toolbar() {
 
 view Plate() {
   live game = hindsight.shown_game
-  live preview = if hindsight.is_open { @game } else { hand.preview }
+  live preview = if hindsight.is_open { hindsight.preview } else { hand.preview }
 
   <figure>
     <div class="sheet">

@@ -33,7 +33,7 @@ pub live all = if hindsight.is_open { looking_back + general } else { general + 
 
 pub fn run(action: Action) {
   match action {
-    :hint => hand.suggest()
+    :hint => if hindsight.is_open { hindsight.suggest() } else { hand.suggest() }
     :undo => play.undo()
     :new_game => @popup = :new_game
     :help => @popup = :help

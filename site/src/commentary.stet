@@ -36,7 +36,11 @@ live report = match hindsight.latest_move {
   none => "Each tile carries the outlines through one space. Fill all 24, and count the legs."
 }
 
-live news = if not hand.complaint.is_empty() {
+live news = if hindsight.suggest.running {
+  "Looking for a good move…"
+} else if hindsight.hint is some(move) {
+  "Hint: {words.forecast(hindsight.shown_game, move)}"
+} else if not hand.complaint.is_empty() {
   hand.complaint
 } else if hand.trial is some(move) {
   words.forecast(play.game, move)

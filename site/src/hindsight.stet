@@ -11,7 +11,7 @@ import ./worker_supply
 pub type Step = first | back | forward | last
 
 // It's kept with the games that it began on, so that it can't be shown over any others.
-data Visit { session: Session, count: Size }
+data Visit { session: Session, count: Size, hint: Move? = none }
 
 var visit: Visit? = none
 
@@ -30,7 +30,10 @@ pub fn open() {
   if play.game.is_over() { @visit = Visit { session: play.session, count: space_count } }
 }
 
-pub fn close() { @visit = none }
+pub fn close() {
+  suggest.stop()
+  @visit = none
+}
 
 // It stays closed, even if the change is undone.
 task close_on_change {
@@ -52,7 +55,34 @@ pub fn count_after(step: Step) -> Size? {
 }
 
 pub fn take_step(step: Step) {
-  if count_after(step) is some(count) { @visit = Visit { session: play.session, count } }
+  count = count_after(step) else return
+  suggest.stop()
+  @visit = Visit { session: play.session, count }
+}
+
+pub live is_unfinished = @is_open and @shown_count < space_count
+pub live hint: Move? = if @is_open { @visit?.hint } else { none }
+
+// The position as it would be after the hint.
+pub live preview: Game = if @hint is some(move) {
+  @shown_game.after(move) else panic("a hint isn't legal")
+} else {
+  @shown_game
+}
+
+// Finds a move for whoever was to play, unless the person steps away first.
+pub action suggest() {
+  skip if running
+
+  if not @is_unfinished { return }
+  (asked, game) = (@visit else return, @shown_game)
+  move = if asked.count < tiles_to_be_sure {
+    await play.think(game, :master)
+  } else {
+    some(await worker_supply.work_out(() => Outlook(game).move))
+  }
+
+  @visit = Visit { ..asked, hint: move }
 }
 
 // Each is filed under its own position, so one that comes late can't be shown for another.

@@ -1,4 +1,5 @@
 import test_tabs { BrowserTab, css, open_tab, wait }
+import ./art/outlines
 import ./rules/contest { Setup }
 import ./rules/helpers { contest_of, game_g, game_h, moves_numbered, random_moves }
 import ./rules/perfect_play { played, winner_of }
@@ -8,6 +9,7 @@ import ./steps {
   tiles_placed,
 }
 import ./worker_supply { WorkerSupply }
+import ./words
 
 with test_tabs
 
@@ -211,4 +213,54 @@ test "late in any game, the verdicts and slips are those of trying every ending"
       slips(keepers, if was == before.to_move { "won" } else { "drawn" }).has(slip(tab))
     }
   }
+}
+
+// The move that the page names, if it marks that space too.
+fn hinted_move(tab: BrowserTab, game: Game) -> Move? {
+  game.legal_moves().first_where(move => {
+    news(tab) == "Hint: {words.forecast(game, move)}"
+      and tab.name_of(css(".suggested")) == grid.name_of(move.space)
+  })
+}
+
+test "from ten tiles on, a hint keeps the verdict, and is drawn but not placed" {
+  (count, keepers) = each((10, "C3-4, C4-4, D3-3, D4-4"), (16, "C5-4, C6-5"))
+  (tab, game) = (look_back_at(game_g(), count), game_g(count).game())
+  tab.click("Hint")
+  wait(2s)
+  move = hinted_move(tab, game) else panic("there's no hint")
+  expect moves_numbered(keepers).has(move) and tiles_placed(tab) == count
+  expect tab.attribute(css(".outlines path"), "d")
+    == outlines.layer(game.board.layout.after(move)).path
+  expect saved_game(tab) == game_g()
+}
+
+test "there's a hint for either player at any unfinished position, and none at the end" {
+  set_time_limit(2m)
+  count = each(9, 17, 23)
+  tab = look_back_at(game_g(), 24)
+  expect tab.is_disabled("Hint")
+  tab.press("h")
+  step_to(tab, count)
+  tab.press("h")
+  expect news(tab) == "Looking for a good move…"
+  wait(2s)
+  expect hinted_move(tab, game_g(count).game()) is not none
+  expect verdict(tab) == verdict_in_g(count)
+}
+
+test "a step, closing or a change drops a hint, whether or not it has come" {
+  tab = look_back_at(game_g(), 16)
+  tab.click("Hint")
+  wait(each(0ms, 2s))
+  match each(0..3) {
+    0 => step_to(tab, 15)
+    1 => tab.press("escape")
+    else => load_game(tab, game_h().setup, game_h().moves)
+  }
+
+  shown = prompt(tab)
+  wait(2s)
+  expect prompt(tab) == shown and news(tab).starts_with("The ")
+  expect tab.count(css(".suggested, .promised")) == 0
 }

@@ -23,5 +23,7 @@
 .space[aria-pressed="true"]::after { border: max(2px, .35cqi) solid var(--side) }
 .space.tried { color: transparent }
 .space.tried::after { inset: 0; border-style: solid }
+.space.suggested { color: transparent }
+.space.suggested::after { inset: 0; border: max(2px, .35cqi) dashed var(--side) }
 .space.latest { box-shadow: inset 0 0 0 max(1.5px, .25cqi) #c08a12 }
 .space:focus-visible { z-index: 1; outline: 2px solid var(--ink); outline-offset: 0 }

@@ -75,6 +75,7 @@ pub view PastSpaces() {
       <div
         class="space"
         role="img"
+        class.suggested={hindsight.hint?.space == space}
         class.empty-space={tile_at(space) is none}
         class.latest={hindsight.latest_move?.space == space}
         style.left="{place.x}%"
