@@ -49,7 +49,12 @@ view Page() {
 
 view Toolbar() {
   <footer>
-    <button disabled={not (play.can_move or hindsight.is_unfinished)} on.click={commands.run(:hint)}>"Hint"</button>
+    <button
+      disabled={not (play.can_move or hindsight.is_unfinished)}
+      on.click={commands.run(:hint)}
+    >
+      "Hint"
+    </button>
     <button disabled={not play.can_undo} on.click={commands.run(:undo)}>"Undo"</button>
     <button on.click={commands.run(:new_game)}>"New game"</button>
     <button on.click={commands.run(:help)}>"How to play"</button>

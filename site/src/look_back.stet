@@ -1,6 +1,7 @@
 // What takes the ending's place while looking back.
 import ./commands
 import ./hindsight { Step }
+import ./play
 
 table label_of(step: Step) -> Str {
   :first   => "First"
@@ -21,6 +22,13 @@ pub view LookBack() {
         {label_of(step)}
       </button>
     }
+    <button
+      class="long primary"
+      disabled={not hindsight.is_unfinished}
+      on.click={play.play_on_from(hindsight.shown_count)}
+    >
+      "Play on from here"
+    </button>
     <button class="long" on.click={commands.run(:stop_looking)}>"Close"</button>
   </div>
 }

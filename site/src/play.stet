@@ -25,6 +25,8 @@ fn save(next: Session) {
 
 pub fn start(setup: Setup) { save(@session.with_new_game(setup)) }
 
+pub fn play_on_from(count: Size) { save(@session.played_on_from(count)) }
+
 pub fn make_move(move: Move) {
   if @session.after(move) is some(next) { save(next) }
 }

@@ -163,6 +163,8 @@ pub fn new_game_warning(session: Session) -> Str? {
       "Starting will set aside this elephant, and rub out the one that was set aside before."
     (false, some(_)) => "Starting will drop this elephant, but your last game will stay set aside."
     (false, none) if current.moves.is_empty() => none
+    (false, none) if current.inherited > 0 =>
+      "Starting will rub out this elephant, in which you haven't placed a tile."
     (false, none) => "Starting will rub out the page's opening tile."
   }
 }

@@ -26,12 +26,17 @@ fn player_at(turn: Size) -> Player {
 pub type Contest {
   pub readonly setup: Setup,
   pub readonly moves: List<Move>,
+  // How many of the first moves came from another game. Those aren't a person's.
+  pub readonly inherited: Size = 0,
   // How many tiles there were when a person had the rest filled in, which counts as one move.
   pub readonly finished_at: Size? = none,
 }
   where replay(setup.plate, moves) is not none
+    and inherited <= moves.size
     and if finished_at is some(turn) {
-      turn < moves.size and moves.size == space_count and setup.is_person(player_at(turn))
+      inherited <= turn < moves.size
+        and moves.size == space_count
+        and setup.is_person(player_at(turn))
     } else {
       true
     }
@@ -39,7 +44,7 @@ pub type Contest {
 pub Contest is Json
 
 pub fn Contest.new(setup: Setup) -> Contest {
-  claim result.setup == setup and result.moves.is_empty()
+  claim result.setup == setup and result.moves.is_empty() and result.inherited == 0
 
   Contest { setup, moves: [] }
 }
@@ -76,6 +81,7 @@ pub fn Contest.after(self, move: Move) -> Contest? {
   claim (result is none) == not @game().allows(move)
   claim if result is some(next) {
     next.setup == @setup
+      and next.inherited == @inherited
       and next.moves == @moves + [move]
       and @game().after(move) == some(next.game())
   }
@@ -103,8 +109,19 @@ pub fn Contest.finished(self) -> Contest? {
   Contest { ..self, moves, finished_at: @moves.size }
 }
 
+// A new game that begins with the first `count` moves of this one.
+pub fn Contest.branch_at(self, count: Size) -> Contest {
+  require count <= @moves.size
+  claim result.setup == @setup and result.game() == @game_after(count)
+  claim result.moves == @moves[..count] and result.inherited == count
+  claim never panics
+
+  proof each_step_is_legal(@setup.plate, @moves, count)
+  Contest { setup: @setup, moves: @moves[..count], inherited: count, finished_at: none }
+}
+
 pub fn Contest.has_a_persons_tile(self) -> Bool {
-  claim result == any turn in 0..@moves.size { is_by_a_person(@setup, turn) }
+  claim result == any turn in 0..@moves.size { @is_by_a_person(turn) }
 
   @undone() is not none
 }
@@ -112,17 +129,18 @@ pub fn Contest.has_a_persons_tile(self) -> Bool {
 // Takes back the latest move that a person made, and the page's answer to it. Returns none if no
 // person has moved yet.
 pub fn Contest.undone(self) -> Contest? {
-  claim (result is none) == every turn in 0..@moves.size { not is_by_a_person(@setup, turn) }
+  claim (result is none) == every turn in 0..@moves.size { not @is_by_a_person(turn) }
   claim if result is some(earlier) {
     kept = earlier.moves.size
     earlier.setup == @setup
+      and earlier.inherited == @inherited
       and earlier.finished_at is none
       and kept < @moves.size
       and earlier.moves == @moves[..kept]
-      and is_by_a_person(@setup, kept)
+      and @is_by_a_person(kept)
       and match @finished_at {
         some(turn) => kept == turn
-        none => every turn in kept + 1..@moves.size { not is_by_a_person(@setup, turn) }
+        none => every turn in kept + 1..@moves.size { not @is_by_a_person(turn) }
       }
   }
 
@@ -132,7 +150,7 @@ pub fn Contest.undone(self) -> Contest? {
     return Contest { ..self, moves: @moves[..count], finished_at: none }
   }
 
-  for count in reverse 0..@moves.size {
+  for count in reverse @inherited..@moves.size {
     if @setup.is_person(@game_after(count).to_move) {
       return Contest { ..self, moves: @moves[..count] }
     }

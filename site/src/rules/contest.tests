@@ -46,6 +46,29 @@ test "a saved game isn't read if it couldn't have been finished where it says" {
   expect text.ends_with(`"finished_at":10}`)
   turn = each("-2", "11", "24", "99")
   expect json.try_decode<Contest>(text.replace(`_at":10`, `_at":` + turn)) is none
-  unfinished = json.encode(game_g(20)).replace("]}", `],"finished_at":18}`)
+  unfinished = json.encode(game_g(20)).replace(":0}", `:0,"finished_at":18}`)
   expect json.try_decode<Contest>(unfinished) is none
+}
+
+test "Undo stops at the tiles that a game inherited" (setup: Setup, seed: u32) {
+  (moves, count) = (random_moves(setup.plate, seed), Int(seed % 24))
+  branch = contest_of(setup, moves).branch_at(count)
+  expect branch.game() == contest_of(setup, moves[..count]).game() and branch.undone() is none
+  var contest = copy branch
+  for move in moves[count..] {
+    contest = contest.after(move) else panic("a move was refused")
+  }
+
+  while contest.undone() is some(earlier) { contest = earlier }
+
+  // A move that the page made first isn't taken back either.
+  expect contest.moves.size == count + Int(not branch.is_a_persons_turn())
+}
+
+test "a saved game isn't read if it inherits more tiles than it had" {
+  text = json.encode(game_g().branch_at(18).finished() else panic("it wasn't finished"))
+  expect json.try_decode<Contest>(text)?.inherited == 18
+  count = each("-1", "19", "25")
+  expect json.try_decode<Contest>(text.replace(`ted":18`, `ted":` + count)) is none
+  expect json.try_decode<Contest>(json.encode(game_g(3)).replace(`ted":0`, `ted":4`)) is none
 }

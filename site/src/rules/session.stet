@@ -36,8 +36,21 @@ pub fn Session.with_new_game(self, setup: Setup) -> Session {
     result.set_aside == @set_aside
   }
 
+  @replaced_by(Contest(setup))
+}
+
+// Starts a game from the position after `count` of this one's moves.
+pub fn Session.played_on_from(self, count: Size) -> Session {
+  require count <= @current().moves.size
+  claim result.current() == @current().branch_at(count)
+  claim result.set_aside == @with_new_game(@current().setup).set_aside
+
+  @replaced_by(@current().branch_at(count))
+}
+
+fn Session.replaced_by(self, next: Contest) -> Session {
   set_aside = if @current().has_a_persons_tile() { some(@current()) } else { @set_aside }
-  Session { playing: Flat(Contest(setup)), set_aside }
+  Session { playing: Flat(next), set_aside }
 }
 
 // Returns none if the move isn't allowed.

@@ -6,8 +6,8 @@ spec fn player_of(turn: Int) -> Player {
   if turn % 2 == 0 { :illusionist } else { :anatomist }
 }
 
-spec fn is_by_a_person(setup: Setup, turn: Int) -> Bool {
-  setup.rival is none or player_of(turn) == setup.side
+spec fn Contest.is_by_a_person(self, turn: Int) -> Bool {
+  turn >= @inherited and (@setup.rival is none or player_of(turn) == @setup.side)
 }
 
 // The game after these moves, or none if one of them isn't allowed.
@@ -41,7 +41,7 @@ proof fn each_move_fills_a_space(plate: Plate, moves: [Move]) {
 
 // Undo puts back just what a person's move and the page's answer changed.
 pub proof fn undo_takes_back_a_move(contest: Contest, move: Move, answer: Move) {
-  require is_by_a_person(contest.setup, contest.moves.size)
+  require contest.is_by_a_person(contest.moves.size)
   claim if contest.after(move) is some(next) { next.undone() == some(contest) }
   claim if contest.setup.rival is not none and contest.after(move)?.after(answer) is some(next) {
     next.undone() == some(contest)

@@ -1,0 +1,95 @@
+import test_tabs { BrowserTab, css, open_tab, wait }
+import ./rules/contest { Setup }
+import ./rules/helpers { contest_of, game_g, game_s }
+import ./steps {
+  load_game, look_back_at, offers_last_game, open_game, play_moves, prompt, saved_game, scores,
+  start_game, step_to, tiles_placed,
+}
+
+with test_tabs
+
+fn outlines(tab: BrowserTab) -> Text? { tab.attribute(css(".outlines path"), "d") }
+
+test "playing on starts from the position shown, and Undo then brings back the finished game" {
+  tab = look_back_at(game_g(), 16)
+  wait(2s)
+  expect tab.count(css(".verdict")) == 1
+  tab.click("Play on from here")
+  wait(2s)
+  expect prompt(tab) == "The Illusionist's turn. Pick a dotted space." and tiles_placed(tab) == 16
+  expect scores(tab) == "2, 1 leak, 0 joins left, 0, 0 legs, 1 join left"
+  expect tab.count(css(".verdict, .slip")) == 0 and offers_last_game(tab)
+  play_moves(tab, "C5 //")
+  expect tab.texts(css(".points")) == ["4", "0"] and not offers_last_game(tab)
+  tab.reload()
+  tab.click("Undo")
+  expect tiles_placed(tab) == 16 and offers_last_game(tab)
+  tab.click("Undo")
+  expect saved_game(tab) == game_g() and prompt(tab) == "The Anatomist wins, 6 to 4."
+}
+
+test "the page plays on if it's its turn, and the game that comes back is still a finished one" {
+  tab = open_game(game_s())
+  wait(2s)
+  tab.click("Finish the picture")
+  picture = outlines(tab)
+  tab.click("Look back")
+  step_to(tab, 9)
+  tab.click("Play on from here")
+  wait(5s)
+  expect tiles_placed(tab) == 10 and offers_last_game(tab)
+  tab.click("Undo")
+  expect prompt(tab) == "The Anatomist wins, 3 to 2." and outlines(tab) == picture
+  tab.click("Undo")
+  expect saved_game(tab) == game_s()
+}
+
+test "a game can be played on from any position but the last, with the same setup" {
+  setup = Setup { rival: :journeyman, side: :anatomist }
+  tab = look_back_at(contest_of(setup, game_g().moves), 24)
+  expect tab.is_disabled("Play on from here")
+  count = each(0, 23)
+  step_to(tab, count)
+  tab.click("Play on from here")
+  expect saved_game(tab).setup == setup and saved_game(tab).moves == game_g(count).moves
+}
+
+test "a hint's tile isn't inherited" {
+  tab = look_back_at(game_g(), 16)
+  tab.click("Hint")
+  wait(each(0ms, 2s))
+  tab.click("Play on from here")
+  wait(2s)
+  expect tiles_placed(tab) == 16 and tab.count(css(".hinted, .suggested, .promised")) == 0
+}
+
+test "a game that only the page finished doesn't replace the one that a person played" {
+  played = contest_of(Setup {}, game_g().moves)
+  tab = look_back_at(played, 23)
+  tab.click("Play on from here")
+  wait(5s)
+  tab.click("Look back")
+  step_to(tab, 12)
+  tab.click("Play on from here")
+  tab.click("Undo")
+  expect saved_game(tab) == played
+}
+
+test "a tab that's behind doesn't play on over a newer game" {
+  tab = look_back_at(game_g(), 16)
+  load_game(tab, game_g().setup, game_g(3).moves, is_heard: false)
+  tab.click("Play on from here")
+  expect saved_game(tab) == game_g(3) and tiles_placed(tab) == 3 and not offers_last_game(tab)
+}
+
+test "the New game dialog doesn't call inherited tiles the page's opening" {
+  tab = look_back_at(game_g(), 16)
+  tab.click("Play on from here")
+  play_moves(tab, "C5 //")
+  start_game(tab, [])
+  for _ in 0..2 { tab.click("Undo") }
+
+  expect tiles_placed(tab) == 16 and tab.is_disabled("Undo")
+  tab.click("New game")
+  expect tab.has_text(css("dialog"), "Starting will rub out this elephant")
+}
