@@ -5,9 +5,10 @@ import ./rules/board { Move }
 import ./rules/contest { Contest, Setup }
 import ./rules/grid
 import ./rules/helpers { contest_of, random_moves }
+import ./rules/perfect_play { final_scores }
 import ./rules/plate { Plate }
 import ./rules/score { Player }
-import ./steps { load_game, offers_last_game, saved_game, start_game, tiles_placed }
+import ./steps { load_game, offers_last_game, saved_game, start_game, step_to, tiles_placed }
 
 with test_tabs
 
@@ -29,7 +30,11 @@ fn Sheet.place(edit self, move: Move) {
 // A game is set aside along with how the page looked at that moment.
 type Model { sheet: Sheet, set_aside: (Sheet, Text)? = none }
 
+// Long enough for a settled score to show, and far too short for the page to take its turn.
+const moment = 15ms
+
 fn look_of(tab: BrowserTab) -> Text {
+  wait(moment)
   tab.screen() + (tab.attribute(css(".outlines path"), "d") else panic("there's no picture"))
 }
 
@@ -68,6 +73,34 @@ fn Model.go_on(edit self, tab: BrowserTab, edit rng: Rng) {
   }
 }
 
+// Finishes the picture if that's offered. Only its first tile counts as a person's.
+fn Model.finish(edit self, tab: BrowserTab) {
+  count = @sheet.tiles.size
+  may_be_offered = 10 <= count < 24 and @sheet.is_a_persons_turn()
+  wait(moment)
+  is_offered = tab.is_visible("Finish the picture")
+  if not may_be_offered or count >= 16 {
+    expect is_offered == (may_be_offered and final_scores(@sheet.contest().game()).size == 1)
+  }
+
+  if not is_offered { return }
+  tab.click("Finish the picture")
+  for i, move in saved_game(tab).moves[count..] {
+    @sheet.tiles.push(Placed { move, is_by_a_person: i == 0 })
+  }
+
+  expect @sheet.tiles.size == 24
+}
+
+fn Model.play_on_from(edit self, tab: BrowserTab, count: Int) {
+  tiles = @sheet.tiles[..count].map(tile => Placed { ..tile, is_by_a_person: false })
+  @replace(tab, @sheet.setup)
+  @sheet.tiles = tiles
+  tab.click("Look back")
+  step_to(tab, count)
+  tab.click("Play on from here")
+}
+
 fn Model.undo(edit self, tab: BrowserTab, is_by_key: Bool) {
   if is_by_key or tab.is_disabled("Undo") { tab.press("u") } else { tab.click("Undo") }
   if @sheet.last_by_a_person() is some(turn) {
@@ -80,7 +113,7 @@ fn Model.undo(edit self, tab: BrowserTab, is_by_key: Bool) {
 
 fn Model.check(self, tab: BrowserTab) {
   has_a_move = @sheet.last_by_a_person() is not none
-  expect saved_game(tab) == @sheet.contest()
+  expect saved_game(tab).setup == @sheet.setup and saved_game(tab).moves == @sheet.contest().moves
   expect if @sheet.tiles.size == 24 {
     tab.is_visible("Save the print")
   } else {
@@ -107,13 +140,15 @@ test "in any session, Undo takes back moves, and then brings back the last game 
   first = open_tab("/")
   load_game(first, setup, model.sheet.contest().moves)
   tabs = [first, open_tab("/")]
-  for _ in 0..20 {
+  for _ in 0..24 {
     tab = tabs[rng.below(2)]
-    match rng.below(10) {
+    match rng.below(14) {
       0..=3 => model.go_on(tab, edit rng)
       4..=5 => model.start(tab, edit rng)
       6..=8 => model.undo(tab, rng.below(2) == 0)
-      else => tab.reload()
+      9 => tab.reload()
+      _ if model.sheet.tiles.size == 24 => model.play_on_from(tab, 18 + rng.below(6))
+      else => model.finish(tab)
     }
 
     for shown in tabs { model.check(shown) }
