@@ -37,7 +37,12 @@ main {
   color: var(--ink);
 }
 
-main > header { text-align: center }
+/* A settled score may come at any moment. It lies over the heading, so that it moves nothing. */
+main > .offer { grid-area: 1 / 1 / 4; align-self: start; position: sticky; top: 2px; z-index: 2; margin-top: -4px }
+main > header { grid-area: 1 / 1; text-align: center }
+main > .scoreboard { grid-area: 2 / 1 }
+main > figure { grid-area: 3 / 1 }
+
 main > header p { display: none; color: var(--soft-ink); font-style: italic; font-size: .9rem; line-height: 1.3 }
 h1 { font-size: 1.6rem; font-weight: 500; font-variant: small-caps; letter-spacing: .04em }
 
@@ -76,13 +81,38 @@ dialog h2 { font-size: 1.5rem; font-weight: 500; font-variant: small-caps; lette
   }
 
   main > * { grid-column: 2 }
-  main > header { grid-row: 2; text-align: start }
+  main > .offer { grid-area: 2 / 2; align-self: end; margin-block: 0 -4px }
+  main:has(.settled) > header p { visibility: hidden }
+  main > header { grid-area: 2 / 2; text-align: start }
   main > header p { display: block }
-  main > .scoreboard { grid-row: 3; margin-block: 14px }
+  main > .scoreboard { grid-area: 3 / 2; margin-block: 14px }
   main > .commentary { grid-row: 4; margin-bottom: 4px }
   main > :is(.tray, .ending, .look-back) { grid-row: 5 }
   main > footer { grid-row: 6; margin-top: 18px }
   main > figure { grid-area: 1 / 1 / -1; align-self: center; padding: 16px 16px 0 }
   figcaption { font-size: 1.15rem; line-height: 44px }
   h1 { font-size: 2.2rem; line-height: 1.15 }
+}
+
+/* A phone on its side has the picture on the left too, and everything in view without scrolling. */
+@media (max-height: 540px) and (orientation: landscape) {
+  main {
+    grid-template-columns: min((100dvh - 40px) * 1.25, 52vw) minmax(0, 26rem);
+    grid-template-rows: auto auto 1fr auto auto auto;
+    gap: 4px 12px;
+    justify-content: center;
+    align-content: stretch;
+    max-width: none;
+    min-height: 100dvh;
+    padding: 6px 8px;
+  }
+
+  main > :is(header, .scoreboard, .commentary, .offer, .tray, .ending, .look-back, footer) { grid-area: auto / 2; margin: 0 }
+  main > header p { display: none }
+  main > figure { grid-area: 1 / 1 / -1; align-self: center; padding: 4px 4px 0 }
+  figcaption { font-size: .85rem; line-height: 24px }
+  h1 { font-size: 1.2rem; line-height: 1.1 }
+  .commentary, .commentary.looking-back { min-height: 0; line-height: 1.2 }
+  .prompt.result { font-size: 1.15rem }
+  .news, .slip, .last-game { font-size: .85rem }
 }

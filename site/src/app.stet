@@ -37,6 +37,7 @@ view Page() {
     <Scoreboard/>
     <Plate/>
     <Commentary/>
+    <Settled/>
     if hindsight.is_open { <LookBack/> } else if play.game.is_over() { <Ending/> } else { <Tray/> }
     <Toolbar/>
     match commands.popup {
@@ -74,7 +75,6 @@ view Plate() {
       />
       if hindsight.is_open { <PastSpaces/> } else if not @game.is_over() { <Spaces/> }
       <Medals game={@preview}/>
-      <Settled/>
     </div>
     <figcaption>{words.species(@game)}</figcaption>
   </figure>

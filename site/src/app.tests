@@ -1,6 +1,7 @@
-import test_tabs { css, open_tab, role }
+import test_tabs { BrowserTab, css, open_blank_tab, open_tab, role, wait }
 import ./rules/contest { Setup }
-import ./rules/helpers { moves_listed }
+import ./rules/grid
+import ./rules/helpers { game_h, moves_listed }
 import ./steps {
   load_game, news, open_for_two, open_spaces, play_moves, prompt, scores, tiles_placed, whole_game,
 }
@@ -108,6 +109,41 @@ test "the page fits a phone, with the picture and the tiles in view together" {
   tab.resize(360, 740)
   tray = tab.bounding_box(css(".tray"))
   expect not tab.overflows_horizontally(css("html")) and tray.y + tray.height <= 740.0
+}
+
+fn expect_all_in_view(tab: BrowserTab, width: Int, height: Int) {
+  for box in tab.bounding_boxes(css("html, main, main > *, .picture, .commentary p, button")) {
+    expect box.x >= 0.0 and box.x + box.width <= F64(width)
+    expect box.y >= 0.0 and box.y + box.height <= F64(height)
+  }
+}
+
+test "on a phone on its side, a game is played and looked back over without scrolling" {
+  set_time_limit(3m)
+  (width, height) = each((844, 390), (932, 430))
+  tab = open_blank_tab()
+  tab.add_touch_screen()
+  tab.resize(width, height)
+  tab.visit("/")
+  load_game(tab, game_h().setup, [])
+  tray = tab.bounding_box(css(".tray"))
+  for move in game_h().moves {
+    wait(20ms)
+    expect_all_in_view(tab, width, height)
+    expect tab.bounding_box(css(".tray")) == tray
+    for target in [grid.name_of(move.space), move.tile.label, move.tile.label] { tab.tap(target) }
+  }
+
+  expect prompt(tab) == "The Anatomist wins, 6 to 4."
+  expect_all_in_view(tab, width, height)
+  tab.tap("Look back")
+  wait(200ms)
+  for _ in 0..24 {
+    expect_all_in_view(tab, width, height)
+    tab.tap("Back")
+  }
+
+  expect prompt(tab) == "Tile 0 of 24"
 }
 
 test "nothing that's pressed at random breaks the page" {

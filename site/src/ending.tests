@@ -1,8 +1,8 @@
 import test_tabs { css, open_tab, wait }
 import ./rules/game { Game }
-import ./rules/helpers { game_after }
+import ./rules/helpers { game_after, game_h }
 import ./rules/tile { Tile }
-import ./steps { open_for_two, play_moves, prompt, tiles_placed, whole_game }
+import ./steps { open_for_two, open_game, play_moves, prompt, tiles_placed, whole_game }
 
 with test_tabs
 
@@ -58,4 +58,13 @@ test "a game against the page can be played to its end, and then from the other 
   tab.click("Play the other side")
   wait(1s)
   expect tab.texts(css(".player small")) == ["Apprentice", "You"] and tiles_placed(tab) == 1
+}
+
+test "a region that touches nothing is tinted and engraved, on the page and in the print" {
+  tab = open_game(game_h())
+  tab.click("Save the print")
+  [download] = tab.downloads() else panic("there should be one file")
+  island = tab.attribute(css(`.washes path[fill="#d6cfd3"]`), "d") else panic("it has no tint")
+  expect download.text().contains("d='{island}' fill='#d6cfd3'")
+  expect download.text().contains(tab.attribute(css(".shading path"), "d") else "missing")
 }

@@ -21,23 +21,25 @@ h2 small { display: block; color: var(--ink); font-size: .8rem; font-weight: 400
 
 .medals { margin: 0; padding: 0; list-style: none }
 
+/* It hangs from just below the toenails, however large it is beside the picture. */
 .medal {
   position: absolute;
-  top: 97%;
+  top: 95.5%;
   display: grid;
   place-items: center;
-  width: max(16px, 3.8cqi);
+  width: max(15px, 3.2cqi);
   aspect-ratio: 1;
   margin: 0;
   border-radius: 50%;
   background: var(--side);
   box-shadow: 0 0 0 .3cqi var(--paper);
   color: var(--paper);
-  font-size: max(11px, 2.3cqi);
+  font-size: max(11px, 2.1cqi);
   font-variant-numeric: lining-nums;
   font-weight: 700;
   line-height: 1;
-  translate: -50% -50%;
+  translate: -50% 0;
+  transform-origin: top;
   animation: strike .35s ease-out;
 }
 
@@ -45,3 +47,10 @@ h2 small { display: block; color: var(--ink); font-size: .8rem; font-weight: 400
 
 @keyframes strike { from { scale: 2; opacity: 0 } }
 @media (prefers-reduced-motion: reduce) { .medal { animation: none } }
+
+@media (max-height: 540px) and (orientation: landscape) {
+  .player { grid-template: "name points" auto "tally joins" auto / 1fr auto; gap: 0 6px; padding: 2px 8px 3px }
+  h2 { font-size: .95rem }
+  .points { font-size: 1.7rem }
+  .goal { display: none }
+}

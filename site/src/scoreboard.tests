@@ -2,10 +2,10 @@ import test_tabs { BrowserTab, css, open_tab }
 import ./art/shapes { column_x }
 import ./rules/contest { Setup }
 import ./rules/grid
-import ./rules/helpers { contest_of, random_moves }
+import ./rules/helpers { contest_of, game_h, random_moves }
 import ./rules/plate { Plate }
 import ./rules/sketch { Sketch }
-import ./steps { load_game }
+import ./steps { load_game, open_game }
 
 with test_tabs
 
@@ -77,4 +77,18 @@ test "a move that's tried shows the medals that it would leave, with the new one
     (legs, leaks) = count_of(before)
     expect tab.texts(css(".points")) == ["{2 * leaks}", "{3 * legs}"]
   }
+}
+
+test "the medals hang below the toenails, on any screen" {
+  (width, height) = each((1920, 1080), (1280, 800), (844, 390), (320, 640))
+  tab = open_game(game_h())
+  tab.set_reduced_motion(true)
+  tab.resize(width, height)
+  toenails = tab.bounding_boxes(css(`.footing path[fill="#fbf6e9"]`))
+  hung = tab.bounding_boxes(css(".medal"))
+  expect toenails.size == 3 and hung.size == 4
+
+  // A medal's ring and a nail's line lie outside their boxes, and take four units between them.
+  margin = 4.0 * tab.bounding_box(css(".picture")).width / 1000.0
+  expect hung.all(medal => toenails.all(nails => nails.y + nails.height + margin <= medal.y))
 }

@@ -26,7 +26,7 @@ task look_ahead {
 }
 
 pub view Settled() {
-  <div role="status">
+  <div class="offer" role="status">
     if @final_score is some(totals) {
       <div class="settled">
         <p>{words.settled(totals)}</p>

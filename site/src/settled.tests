@@ -90,14 +90,14 @@ test "a settled score is found with no worker" with WorkerSupply = steps.NoWorke
   expect settled_news(tab) == six_to_four
 }
 
-test "the offer moves nothing, and covers no space" {
-  (width, height) = each((1280, 800), (360, 740))
+test "the offer moves nothing, and covers nothing of the game" {
+  (width, height) = each((1280, 800), (360, 740), (844, 390))
   tab = open_game(game_g(17))
   tab.resize(width, height)
-  before = tab.bounding_boxes(css(".tray, .space"))
+  before = tab.bounding_boxes(css(".picture, .scoreboard, .prompt, .tray, footer"))
   play_moves(tab, "C6 |.")
   wait(2s)
   offer = tab.bounding_box(css(".settled"))
-  expect tab.bounding_boxes(css(".tray, .space")) == before
+  expect tab.bounding_boxes(css(".picture, .scoreboard, .prompt, .tray, footer")) == before
   expect not before.any(box => box.overlaps(offer))
 }

@@ -25,3 +25,10 @@ h2 { margin-bottom: 6px; color: var(--soft-ink); font-size: .75rem; font-weight:
 
 .digit { position: absolute; inset: auto 3px 1px auto; color: var(--soft-ink); font-size: .7rem; line-height: 1 }
 @media (hover: none) { .digit { display: none } }
+
+@media (max-height: 540px) and (orientation: landscape) {
+  h2 { position: absolute; clip-path: inset(50%) }
+  .tray { display: grid; gap: 7px; padding-bottom: 4px }
+  .tiles { gap: 6px }
+  .tile svg { max-height: 12dvh }
+}

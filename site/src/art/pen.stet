@@ -15,6 +15,7 @@ pub table Paint  | css: Literal {
   paper          | "#fbf6e9"
   hide           | "#ebd0ab"
   ear            | "#e8c2a6"
+  island         | "#d6cfd3"
   open_air       | "url(#open-air)"
   sky_in_foot    | "url(#sky-in-foot)"
   body_in_ground | "url(#body-in-ground)"

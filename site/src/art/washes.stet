@@ -9,9 +9,9 @@ import ./pen { Layer, Paint, Point }
 import ./sheet
 
 // Whether the top of a region is the body, and whether its bottom is a foot, as far as that's
-// known.
+// known. An island touches nothing.
 table paint_between(is_body: Bool?, is_foot: Bool?) -> Paint {
-  none        | none        => :paper
+  none        | none        => :island
   some(true)  | some(false) => :body_in_ground
   some(false) | some(true)  => :sky_in_foot
   some(true)  | _           => :hide
@@ -22,7 +22,10 @@ table paint_between(is_body: Bool?, is_foot: Bool?) -> Paint {
 pub fn paint_of(layout: Layout, region: Patch) -> Paint {
   bottom = regions.gaps_at_bottom(layout, region).first()
   is_body: Bool? = if region.seam == 0 { plate.is_under_body(region.gap) } else { none }
-  paint_between(is_body, bottom.map(gap => layout.plate.is_over_foot(gap)))
+  paint = paint_between(is_body, bottom.map(gap => layout.plate.is_over_foot(gap)))
+
+  // Until the picture is finished, white says that a region touches nothing yet.
+  if paint == :island and layout.tiles.has(none) { :paper } else { paint }
 }
 
 // A piece of a region that lies in one space or margin. One in an empty space is sure to be there,

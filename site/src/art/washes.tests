@@ -30,11 +30,12 @@ test "a margin is left white until a tile decides whether it has an outline" {
   expect not blank(board_drawn(:four_feet, ["|."]).layout).contains(left_of_b1)
 }
 
-fn tint_for(region: Region) -> Text {
+fn tint_for(region: Region, is_finished: Bool) -> Text {
   if region.marks.has('s') and region.marks.has('F') { return "sky_in_foot" }
   if region.marks.has('B') and region.marks.has('g') { return "body_in_ground" }
   if region.marks.has('B') or region.marks.has('F') { return "hide" }
-  if region.marks.has('s') or region.marks.has('g') { "open_air" } else { "paper" }
+  if region.marks.has('s') or region.marks.has('g') { return "open_air" }
+  if is_finished { "island" } else { "paper" }
 }
 
 // The tint that should show between each cell and the next on its right, unless both are outlines.
@@ -47,8 +48,9 @@ fn expected_tints(picture: Sketch) -> Map<Cell, Text> {
     }
   }
 
+  is_finished = tints.is_empty()
   for region in picture.regions() {
-    (tint, has_scored) = (tint_for(region), not region.verdicts().is_empty())
+    (tint, has_scored) = (tint_for(region, is_finished), not region.verdicts().is_empty())
     for cell in region.cells.filter(cell => 1 <= cell.y <= 12) {
       for x in max(cell.x - 1, 0)..min(cell.x + 1, sketch.width - 1) {
         is_undrawn = picture.at(x, cell.y) == '?' or picture.at(x + 1, cell.y) == '?'
