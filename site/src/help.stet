@@ -54,9 +54,24 @@ pub view Help(on.close) {
     <p>
       "Watch the tints. Tan meeting tan makes a leg, and tan meeting open air makes a leak. One join can swap the legs and the gaps right across the picture."
     </p>
+    <h3>"Finishing"</h3>
+    <p>
+      "The score is settled once every legal way of filling the board gives the same final points. From ten tiles on, the page says so on your turn, and “Finish the picture” places the rest for you. One Undo takes them all back."
+    </p>
+    <h3>"Looking back"</h3>
+    <ul>
+      <li>"When a game is over, “Look back” steps through it, and changes nothing."</li>
+      <li>
+        "From ten tiles on, it says who wins with best play. A slip is a tile that made that worse for its player, and you're told of one that wouldn't have."
+      </li>
+      <li>"Hint shows a move for whoever was to play."</li>
+      <li>
+        "“Play on from here” starts a new game from that position. Undo stops there, and then brings back the game that you played."
+      </li>
+    </ul>
     <h3 class="wide-only">"Keys"</h3>
     <p class="wide-only">
-      "The arrows move among the spaces, Enter picks one, and 1 to 9 pick a tile."
+      "The arrows move among the spaces, Enter picks one, and 1 to 9 pick a tile. While you look back, the left and right arrows step, and Esc closes it."
     </p>
     <shortcuts.Sheet class="wide-only" commands={commands.general}/>
     <footer><button class="primary" on.click={on.close()}>"Back to the game"</button></footer>

@@ -1,4 +1,13 @@
+import test_tabs { css, open_tab }
 import ./rules/helpers { board_drawn, leaky_rows }
 
 // That board's verdicts are checked in the tests of the score.
 expect example == board_drawn(:three_feet, leaky_rows).layout
+
+test "the help explains finishing and looking back" with test_tabs {
+  tab = open_tab("/")
+  tab.click("How to play")
+  for term in ["settled", "Finish the picture", "Look back", "A slip", "Play on from here"] {
+    expect tab.has_text(css("dialog"), term)
+  }
+}
