@@ -1,11 +1,12 @@
 // One game as it's remembered: how it was set up, and the moves so far.
 import json { Json }
+import ./best_play { always_ends_with, spaces_left }
 import ./board { Move }
 import ./game { Game }
 import ./grid { space_count }
 import ./opponent { Level }
 import ./plate { Plate }
-import ./score { Player }
+import ./score { Player, Totals }
 
 part proofs/contest
 
@@ -89,23 +90,48 @@ pub fn Contest.after(self, move: Move) -> Contest? {
   claim never panics
 
   if not @game().allows(move) { return none }
+  proof turns_alternate_until_the_board_is_full(self)
   Contest { ..self, moves: @moves + [move] }
 }
 
 pub fn Contest.is_a_persons_turn(self) -> Bool {
+  claim result == (@moves.size < 24 and @is_by_a_person(@moves.size))
+
+  proof turns_alternate_until_the_board_is_full(self)
   game = @game()
   not game.is_over() and @setup.is_person(game.to_move)
 }
 
 // Fills the remaining spaces with legal moves. Returns none unless it's a person's turn.
 pub fn Contest.finished(self) -> Contest? {
+  claim (result is none) == not @is_a_persons_turn()
+  claim if result is some(whole) { whole.game().is_over() and whole.undone() == self }
+
+  // It ends with the score that was announced.
+  claim every totals: Totals {
+    if result is some(whole) and always_ends_with(@game(), totals) {
+      whole.game().totals() == totals
+    }
+  }
+
+  claim never panics
+  claim terminates
+
   if not @is_a_persons_turn() { return none }
   var game = @game(), moves = copy @moves
   while game.legal_moves().first() is some(move) {
-    _ = game.play(move)
+    decreases spaces_left(game)
+    invariant position(@setup.plate, moves) == some(game)
+    invariant @moves.size <= moves.size and moves[..@moves.size] == @moves
+    invariant every totals: Totals {
+      if always_ends_with(@game(), totals) { always_ends_with(game, totals) }
+    }
+
+    game = game.after(move) else panic("a listed move isn't legal")
     moves.push(move)
   }
 
+  proof each_move_fills_a_space(@setup.plate, moves)
   Contest { ..self, moves, finished_at: @moves.size }
 }
 
@@ -147,6 +173,7 @@ pub fn Contest.undone(self) -> Contest? {
   claim never panics
 
   if @finished_at is some(count) {
+    proof each_step_is_legal(@setup.plate, @moves, count)
     return Contest { ..self, moves: @moves[..count], finished_at: none }
   }
 

@@ -58,6 +58,7 @@ pub fn Session.after(self, move: Move) -> Session? {
   claim result?.current() == @current().after(move)
   claim if result is some(next) { next.set_aside == @set_aside }
   claim never panics
+  claim terminates
 
   Session { ..self, playing: Flat(try @current().after(move)) }
 }
@@ -112,5 +113,17 @@ pub proof fn undo_gives_back_the_replaced_game(
   claim started.with_new_game(other).undone() == restored
   claim if not setup.is_person(:illusionist) and started.after(opening) is some(opened) {
     opened.undone() == restored
+  }
+}
+
+// Nor does playing on from an earlier position, even after the page has taken its turn there.
+pub proof fn undo_gives_back_the_game_that_was_played(session: Session, count: Size, answer: Move) {
+  require session.current().has_a_persons_tile() and count <= session.current().moves.size
+
+  spec started = session.played_on_from(count)
+  spec restored = some(Session(session.current()))
+  claim started.undone() == restored
+  claim if not started.current().is_a_persons_turn() and started.after(answer) is some(answered) {
+    answered.undone() == restored
   }
 }

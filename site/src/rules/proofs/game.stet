@@ -3,7 +3,7 @@ part of game
 
 // Outlines have reached the first empty space from above. A tile with an outline in every lane that
 // may have one fits there, and leaves no lane bare that wasn't already, so it strands no neighbor.
-proof fn has_a_move(game: Game) {
+pub proof fn has_a_move(game: Game) {
   claim game.is_over() or any move: Move { game.allows(move) }
 
   layout = game.board.layout
