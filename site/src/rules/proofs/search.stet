@@ -44,7 +44,6 @@ proof fn takes_the_pictures_tile(board: Board, picture: Layout, move: Move) {
   claim board.misfit(move) is none and completes(picture, board.layout.after(move))
 
   after = board.layout.after(move)
-  prove completes(picture, after)
   part_of_a_picture_meets(picture, after)
   prove every space: Space {
     if after.tiles[space] is none { after.has_a_tile_for(space) }
@@ -84,15 +83,13 @@ proof fn pictures_decide(game: Game, aim: Aim, is_met: Bool) {
   decreases spaces_left(game)
 
   if game.is_over() {
+    // A full board is one of its own pictures.
     prove completes(game.board.layout, game.board.layout)
   } else {
     prove every move: Move {
       if game.after(move) is some(next) { is_forced(next, aim) == is_met }
     } by {
-      if game.after(move) is some(next) {
-        earlier_pictures_include_later(game.board.layout, move)
-        pictures_decide(next, aim, is_met)
-      }
+      if game.after(move) is some(next) { pictures_decide(next, aim, is_met) }
     }
 
     has_a_move(game)
