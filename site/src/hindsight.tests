@@ -264,3 +264,15 @@ test "a step, closing or a change drops a hint, whether or not it has come" {
   expect prompt(tab) == shown and news(tab).starts_with("The ")
   expect tab.count(css(".suggested, .promised")) == 0
 }
+
+// After nine tiles of these games the Master finds the win, and the others seldom do.
+test "before ten tiles, a hint is the Master's" {
+  set_time_limit(2m)
+  (plate, seed) = each((Plate.five_feet, 26), (Plate.four_feet, 109))
+  contest = contest_of(Setup { plate, rival: :apprentice }, random_moves(plate, u32(seed)))
+  (tab, game) = (look_back_at(contest, 9), contest.game_after(9))
+  tab.click("Hint")
+  wait(2s)
+  move = hinted_move(tab, game) else panic("there's no hint")
+  expect Outlook(played(game, move)).winner == game.to_move
+}
