@@ -3,7 +3,8 @@
 A game for two, or for one against the page. An elephant's body is at the top of an engraving, its
 feet are at the bottom, and you take turns filling the 24 spaces between with tiles that continue,
 bend or join its outlines. When the last tile is down, the page shades the illusion that you've made,
-and you can save it as an SVG print.
+and you can save it as an SVG print. A region that touches nothing is shaded too, in gray with upright
+lines. A phone shows the whole game without scrolling when it's on its side.
 
 Pick a dotted space and a tile, in either order. Pointing at a move tries it first, and on a touch
 screen the first tap does. "How to play" has an example and the keys. "New game" offers three, four or
@@ -59,9 +60,11 @@ It's written in Stet, whose pages are experimental, and has been tried only in C
   keeps the verdict, as any move does for a player who has already lost.
 - At an unfinished position, "Play on from here" starts a game with the same feet, opponent and side,
   and those tiles, joins and turn. Undo stops at those tiles, and then brings back the game that's set
-  aside.
+  aside. If the page placed the only new tile in the game that you looked back over, that game isn't
+  set aside, so Undo brings back the earlier one, which you played.
 - Verdicts and slips never show during play. They and settled scores are worked out on another core, so
-  they hold up no move or step, unless the browser has no worker to give.
+  they hold up no move or step, unless the browser has no worker to give. The slowest of 20,000
+  positions took just under a second.
 
 ## The rules
 
@@ -105,13 +108,23 @@ places are, without the helpers that the code uses, and the code is proved to ag
 - A move places just its own tile, passes the turn, and takes a join only from the player who made it.
   Nobody's joins go below zero. A move that's refused changes nothing.
 - The remembered game gains just the move that was made, and keeps its setup. Undo goes back to just
-  before the latest move that a person made, whenever there's one. Neither can panic, or changes what's
-  set aside.
+  before the latest move that a person made, whenever there's one, and never into inherited tiles.
+  Neither can panic, or changes what's set aside.
 - A new game sets the old one aside exactly when a person has placed a tile in it, and otherwise keeps
   what was set aside. With no person's move to take back, Undo brings that game back and leaves nothing
   set aside. It's refused only if there's neither a move nor a game.
 - So starting a game and then undoing gives back exactly the game in which a person had moved, even
   after the page's opening tile or a second start. Saving and reading the games is only tested.
+- Playing on from a position gives that position's tiles, joins and turn, with the same setup, and sets
+  aside what a new game would. Undo then gives back exactly the game in which a person had moved, even
+  after the page has taken its turn.
+- A score is found to be settled exactly when every legal way of filling the board ends with it.
+  Finishing is allowed exactly on a person's turn, fills the board with legal moves, and ends with the
+  settled score if there's one. Undo then gives back exactly the game as it was.
+- A verdict names a player exactly when they can win whatever the other does, and its move is legal and
+  keeps it. A move is found to be a slip exactly when it worsened the verdict for its player, and the
+  move that's named would have won or drawn, as is said. rules/best_play.stet defines all this by trying
+  every legal move in every order. That the search comes to an end, and how soon, is only tested.
 - Two places are counted as one region exactly when there's a way between them that crosses no
   outline. Until the board is full, that way has to keep to what's been drawn and to the sides of
   spaces, where no outline can go.
@@ -146,25 +159,32 @@ its own tiles, body and feet, and finds regions by flooding them (site/src/rules
   beats the Apprentice. The Master beats the Apprentice once from each side, and finds a win that the
   Journeyman misses. Such positions also show that the page plays at the strength that was chosen, and
   that a hint is the Master's.
-- That the page keeps the rules for Undo and new games. Random sessions in two tabs, with reloads, agree
-  with a plain model (site/src/sessions.tests). In chosen cases, no pick, hint or move reaches another
-  game, the page takes its turn in a game that's brought back, an older save opens, and a damaged
-  set-aside game is ignored.
+- That the page keeps the rules for Undo and new games. Random sessions in two tabs, with reloads,
+  finishing and playing on, agree with a plain model (site/src/sessions.tests). In chosen cases, no pick,
+  hint or move reaches another game, the page takes its turn in a game that's brought back, an older
+  save opens, and a damaged set-aside game is ignored.
+- That the page shows a settled score, a verdict, a slip or a hint only for its own position, and only
+  from ten tiles on where that's the rule, however late the answer comes. Late in generated games, they
+  agree with trying every ending (site/src/rules/perfect_play.tests). The last tile isn't judged, since
+  it's never a choice.
+- That looking back shows each position as it was in play, saves nothing, and closes when it should.
+- That at 844 by 390 a whole game can be played by touch and looked back over without scrolling, and
+  that the medals hang below the toenails at four sizes of screen.
 - The rest of the page: its other messages, touch and keys, hints, the Undo button, saving, two tabs at
   once, and the print.
-- That the opponent moves, at the chosen strength, and a hint arrives, even with no worker. The page then
-  freezes for about two seconds at each of the Master's early moves. The tests refuse the worker through
-  worker_supply.stet, since their browser never does.
+- That the opponent moves, at the chosen strength, and hints, settled scores and verdicts arrive, even
+  with no worker. The page then freezes for about two seconds at each of the Master's early moves. The
+  tests refuse the worker through worker_supply.stet, since their browser never does.
 
 ## The code
 
 | In site/src | What's there |
 |-|-|
-| rules/ | The game, its claims and the opponent, with no vars or views. rulebook.stet has the words that the claims use, and rules/proofs/ the longer proofs |
+| rules/ | The game, its claims and the opponent, with no vars or views. foresight.stet finds settled scores and verdicts, by way of search.stet. rulebook.stet and best_play.stet have the words that the claims use, and rules/proofs/ the longer proofs |
 | art/ | The picture, as plain functions that return paths. pen.stet cuts the swelling lines |
-| play.stet, hand.stet, commands.stet | The state: the two games, the move that's being put together, and the open dialog |
+| play.stet, hand.stet, hindsight.stet, commands.stet | The state: the two games, the move that's being put together, the position that's looked back at, and the open dialog |
 | words.stet | What the page says about moves, scores and new games |
-| worker_supply.stet | The port by which a test takes the worker away |
+| worker_supply.stet | Runs a job on another core, and has the port by which a test takes the worker away |
 | The rest | The views, starting from app.stet |
 
 It uses Stet's look, dialogs and shortcuts, and leaves three parts that might have fitted. extra/undo
@@ -174,4 +194,5 @@ picture and can't be seen by touch, so a move is described in a fixed line besid
 
 A saved game is valid only if the rules allow its moves. So after a change in rules/, `stet check` may
 ask you to confirm, with `stet accept`, that old games can still be read. Both games are saved as one
-value (rules/session.stet), so no save can change one and miss the other.
+value (rules/session.stet), so no save can change one and miss the other. The page from before "Look
+back" can read these saves, but forgets which tiles were inherited or filled in.
