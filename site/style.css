@@ -38,7 +38,7 @@ main {
 }
 
 /* A settled score may come at any moment. It lies over the heading, so that it moves nothing. */
-main > .offer { grid-area: 1 / 1 / 4; align-self: start; position: sticky; top: 2px; z-index: 2; margin-top: -4px }
+main > .offer { grid-area: 1 / 1 / 4; align-self: start; position: sticky; top: 1px; z-index: 2; margin-top: -9px }
 main > header { grid-area: 1 / 1; text-align: center }
 main > .scoreboard { grid-area: 2 / 1 }
 main > figure { grid-area: 3 / 1 }

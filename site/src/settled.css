@@ -3,7 +3,7 @@
   gap: 8px;
   align-items: center;
   justify-content: space-between;
-  padding: 2px 2px 2px 8px;
+  padding-left: 8px;
   border: 1px solid var(--ink);
   border-radius: var(--radius);
   background: var(--paper);

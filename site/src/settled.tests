@@ -1,4 +1,4 @@
-import test_tabs { css, wait }
+import test_tabs { css, open_blank_tab, wait }
 import ./rules/contest { Setup }
 import ./rules/helpers { contest_of, game_g, game_h, game_s, moves_numbered }
 import ./steps {
@@ -92,8 +92,13 @@ test "a settled score is found with no worker" with WorkerSupply = steps.NoWorke
 
 test "the offer moves nothing, and covers nothing of the game" {
   (width, height) = each((1280, 800), (360, 740), (844, 390))
-  tab = open_game(game_g(17))
+  tab = open_blank_tab()
+
+  // A touch screen has taller buttons.
+  if width < 1000 { tab.add_touch_screen() }
   tab.resize(width, height)
+  tab.visit("/")
+  load_game(tab, game_g().setup, game_g(17).moves)
   before = tab.bounding_boxes(css(".picture, .scoreboard, .prompt, .tray, footer"))
   play_moves(tab, "C6 |.")
   wait(2s)
