@@ -25,10 +25,11 @@ It's written in Stet, whose pages are experimental, and has been tried only in C
 ## Undo and new games
 
 - Undo takes back the latest move that a person made, along with the page's answer. "Finish the
-  picture" is one such move, and the tiles that "Play on from here" inherits are nobody's.
-- "Play again", "Play the other side", "Play on from here" and "Start" begin at once. They set aside the
-  game that they replace, finished or not, if it has a tile that a person placed. Only one game is set
-  aside, so it replaces any earlier one. If it has no such tile, whatever was already set aside stays.
+  picture" is one such move, and the tiles inherited from "Play on from here" or a link are nobody's.
+- "Play again", "Play the other side", "Play on from here", "Start" and a link begin at once. They set
+  aside the game that they replace, finished or not, if it has a tile that a person placed. Only one game
+  is set aside, so it replaces any earlier one. If it has no such tile, whatever was already set aside
+  stays.
 - When there's no person's move to take back, Undo brings back the game that's set aside, just as it
   was, and the page goes on to move if it was its turn. Exactly while the next Undo would do that, the
   page says "Undo brings back your last game."
@@ -65,6 +66,24 @@ It's written in Stet, whose pages are experimental, and has been tried only in C
 - Verdicts and slips never show during play. They and settled scores are worked out on another core, so
   they hold up no move or step, unless the browser has no worker to give. The slowest of 20,000
   positions took just under a second.
+
+## Links
+
+- "Copy a link" copies the position that's on the page, which is the earlier one while looking back. A
+  tile that's only tried or hinted isn't part of it. Copying changes no game, and drops no pick or hint.
+- A link is the page's own address, then `?game=`, the number of feet, and each tile in the order
+  played. A tile is a hyphen, its space and its number in the tray, as in `?game=4-A15-A22`. Small
+  letters work too, and any other parameter is ignored.
+- The page says "Link copied." until the position changes, whoever changes it. If the browser won't
+  copy, a dialog shows the link, and keeps it even if the page moves meanwhile.
+- Opening a link starts a game between two people, whoever the sender was playing. Its tiles are
+  inherited, and it sets aside what "Play on from here" would. The link then leaves the address, so that
+  a reload keeps the moves that have been made since.
+- A finished one shows its ending, and can be looked back over and printed. You placed none of its
+  tiles, so playing on from it or playing again doesn't set it aside, and your own game stays there.
+- A link that isn't in that form, or has a move that the rules refuse, changes nothing. The page says
+  "That link isn't a game." until you next change the game, in any tab. The page's own move doesn't
+  count. Until then the link stays in the address, where it can be corrected.
 
 ## The rules
 
