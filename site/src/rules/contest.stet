@@ -50,6 +50,12 @@ pub fn Contest.new(setup: Setup) -> Contest {
   Contest { setup, moves: [] }
 }
 
+// A new game that begins with these moves. Returns none if one of them isn't allowed.
+pub fn Contest.inheriting(setup: Setup, moves: [Move]) -> Contest? {
+  if replay(setup.plate, moves) is none { return none }
+  Contest { setup, moves, inherited: moves.size }
+}
+
 // Returns none if one of the moves isn't allowed.
 fn replay(plate: Plate, moves: [Move]) -> Game? {
   claim result == position(plate, moves)

@@ -140,3 +140,12 @@ pub fn game_s(count: Int = 10) -> Contest {
   moves = "D5-2, C5-3, B5-4, B6-2, D2-2, C2-3, C6-9, B2-4, A3-9, B3-8"
   contest_of(Setup {}, moves_numbered(moves)[..count])
 }
+
+// Those three games, as they're written in links.
+pub const code_g = "4-A15-A22-A33-A43-A53-A61-B16-B21-B31-B41-B52-B63-"
+  + "C13-C23-C39-C49-C53-C61-D11-D22-D37-D41-D52-D63"
+
+pub const code_h = "3-D64-A65-D36-C41-D44-A15-C51-B32-C37-A26-A53-A49-"
+  + "B62-C66-B45-D11-C13-B12-D21-B23-A39-D54-B55-C25"
+
+pub const code_s = "4-D52-C53-B54-B62-D22-C23-C69-B24-A39-B38"

@@ -1,0 +1,63 @@
+import ./helpers { code_g, code_h, code_s, contest_of, game_g, game_h, game_s, random_moves }
+
+expect code_of(:five_feet, []) == "5"
+
+test "a game is written as its feet and its tiles, and read in either case" {
+  (contest, code) = each((game_g(), code_g), (game_h(), code_h), (game_s(), code_s))
+  expect code_of(contest.setup.plate, contest.moves) == code
+  expect read(code)?.moves == contest.moves and read(code.lower_ascii()) == read(code)
+}
+
+test "any position is read back, for two people, with all its tiles inherited" (
+  plate: Plate,
+  seed: u32,
+  count: u8,
+) {
+  moves = random_moves(plate, seed)[..count % 25]
+  expect read(code_of(plate, moves))
+    == contest_of(Setup { plate, rival: none }, moves).branch_at(moves.size)
+}
+
+test "a code that isn't in the form is refused" {
+  code = each(
+    "",
+    "2",
+    "6",
+    "04",
+    "+4",
+    "4 ",
+    "4-",
+    "A15",
+    "-A15",
+    "4A15-",
+    "4-A15-",
+    "4-A15-A2",
+    "4-A155",
+    "4-E11",
+    "4-e11",
+    "4-@11",
+    "4-A01",
+    "4-A71",
+    "4-A10",
+    "4-A1:",
+    "4,A15",
+    "4--A1",
+    "4-Á5",
+    "é-A1",
+  )
+
+  expect read(code) is none
+}
+
+test "a code is refused if the rules refuse one of its moves" {
+  (allowed, refused) = each(
+    ("4-A15", "-A15"),              // The space is taken.
+    ("4", "-A12"),                  // The outlines don't meet.
+    ("4", "-C31"),                  // No outline has reached it.
+    ("4-A11", "-A27"),              // It leaves B1 with no tile.
+    ("4-A39-A11-A49-A61", "-A59"),  // It's a third join.
+    (code_g, "-A15"),               // The board is full.
+  )
+
+  expect read(allowed) is not none and read(allowed + refused) is none
+}
