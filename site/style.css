@@ -59,7 +59,9 @@ figcaption { margin: 0; color: var(--ink); font-size: .85rem; font-style: italic
 .news.complaint { color: var(--ink); font-style: italic }
 .commentary.looking-back { min-height: 8.8rem }
 .slip { font-size: .93rem; font-weight: 700 }
-.last-game { font-size: .93rem; font-style: italic }
+.notes { display: flex; flex-wrap: wrap; column-gap: .4em; font-size: .93rem }
+.last-game { font-style: italic }
+.link-news { font-weight: 700 }
 
 main > footer { display: flex; gap: 6px; margin-top: 4px }
 main > footer button { flex: auto; padding-inline: 6px; white-space: nowrap }
@@ -114,5 +116,5 @@ dialog h2 { font-size: 1.5rem; font-weight: 500; font-variant: small-caps; lette
   h1 { font-size: 1.2rem; line-height: 1.1 }
   .commentary, .commentary.looking-back { min-height: 0; line-height: 1.2 }
   .prompt.result { font-size: 1.15rem }
-  .news, .slip, .last-game { font-size: .85rem }
+  .news, .slip, .notes { font-size: .85rem }
 }

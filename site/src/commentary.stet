@@ -1,6 +1,7 @@
 // The lines under the scores: what to do next, and what has just happened or would happen.
 import ./hand
 import ./hindsight
+import ./links
 import ./play
 import ./rules/grid
 import ./words
@@ -56,8 +57,11 @@ pub view Commentary() {
       if hindsight.judgment is :sure(_, some(slip)) { <p class="slip">{words.slip(slip)}</p> }
     }
     <p class="news" class.complaint={not hand.complaint.is_empty()}>{@news}</p>
-    if play.session.undo_brings_back_a_game() {
-      <p class="last-game">"Undo brings back your last game."</p>
-    }
+    <div class="notes">
+      if links.is_bad { <p class="link-news">"That link isn't a game."</p> }
+      if play.session.undo_brings_back_a_game() {
+        <p class="last-game">"Undo brings back your last game."</p>
+      }
+    </div>
   </div>
 }

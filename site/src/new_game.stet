@@ -1,6 +1,7 @@
 // The dialog that sets up a game.
 import widgets/dialog
 import ./hand
+import ./links
 import ./play
 import ./rules/opponent { Level }
 import ./rules/plate { Plate }
@@ -12,6 +13,7 @@ pub view NewGame(on.close) {
 
   fn start() {
     hand.clear()
+    links.forget_bad_link()
     play.start(@setup)
     on.close()
   }

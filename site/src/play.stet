@@ -27,6 +27,8 @@ pub fn start(setup: Setup) { save(@session.with_new_game(setup)) }
 
 pub fn play_on_from(count: Size) { save(@session.played_on_from(count)) }
 
+pub fn take_up(sent: Contest) { save(@session.replaced_by(sent)) }
+
 pub fn make_move(move: Move) {
   if @session.after(move) is some(next) { save(next) }
 }

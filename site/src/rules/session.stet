@@ -48,7 +48,7 @@ pub fn Session.played_on_from(self, count: Size) -> Session {
   @replaced_by(@current().branch_at(count))
 }
 
-fn Session.replaced_by(self, next: Contest) -> Session {
+pub fn Session.replaced_by(self, next: Contest) -> Session {
   set_aside = if @current().has_a_persons_tile() { some(@current()) } else { @set_aside }
   Session { playing: Flat(next), set_aside }
 }
@@ -61,6 +61,14 @@ pub fn Session.after(self, move: Move) -> Session? {
   claim terminates
 
   Session { ..self, playing: Flat(try @current().after(move)) }
+}
+
+// Whether nothing has changed since then, except that the page may have taken its turn.
+pub fn Session.is_untouched_since(self, earlier: Session) -> Bool {
+  if self == earlier { return true }
+  not earlier.current().is_a_persons_turn()
+    and @current().moves.last() is some(answer)
+    and earlier.after(answer) == self
 }
 
 // Returns none unless it's a person's turn.

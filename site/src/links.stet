@@ -1,0 +1,41 @@
+// Opening a link to a position.
+import browser
+import router
+import ./play
+import ./rules/link
+import ./rules/session { Session }
+
+// The games as they were when a link couldn't be read.
+var refused_at: Session? = none
+
+pub live is_bad = @refused_at is some(earlier) and play.session.is_untouched_since(earlier)
+
+task open_link {
+  code = router.query("game") else return
+  match link.read(code) {
+    some(sent) => {
+      play.take_up(sent)
+      take_link_off_address()
+    }
+    none => @refused_at = play.session
+  }
+}
+
+// Otherwise a reload would open the link again, over whatever has been played since.
+fn take_link_off_address() {
+  window.history.replace_state(window.history.state, "", own_address())
+}
+
+fn own_address() -> Text { window.location.origin + window.location.pathname }
+
+// Until now the link has stayed in the address, where it could be corrected.
+pub fn forget_bad_link() {
+  if @refused_at.take() is not none { take_link_off_address() }
+}
+
+// It stays forgotten, even if the change is undone.
+task forget_on_change {
+  restart on @is_bad
+
+  if not @is_bad { forget_bad_link() }
+}

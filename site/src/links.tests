@@ -1,0 +1,138 @@
+import test_tabs { BrowserTab, css, open_blank_tab, open_tab, wait }
+import ./rules/contest { Setup }
+import ./rules/helpers { code_g, code_h, code_s, game_g, game_h, game_s }
+import ./steps {
+  load_game, offers_last_game, open_game, play_moves, prompt, saved_game, scores, start_game,
+  tiles_placed,
+}
+
+with test_tabs
+
+const not_a_game = "That link isn't a game."
+
+fn saved_text(tab: BrowserTab) -> Text? { tab.stored(:local, "how-many-legs") }
+
+fn print_of(tab: BrowserTab) -> Text {
+  tab.click("Save the print")
+  (tab.downloads().last() else panic("nothing was saved")).text()
+}
+
+test "a typed link opens as a game between two people, in a browser that has never had the page" {
+  tab = open_tab("/?game=3-d64-a65-d36")
+  wait(5s)
+  expect tab.count(css(`.footing path[stroke-width="3"]`)) == 3 and tiles_placed(tab) == 3
+  expect prompt(tab) == "The Anatomist's turn. Pick a dotted space."
+  expect tab.texts(css(".joins")) == ["1 join left", "2 joins left"]
+  expect tab.is_disabled("Undo") and not tab.is_visible(not_a_game)
+}
+
+test "a reload keeps the moves that were made after a link was opened, and Undo stops at the link" {
+  tab = open_tab("/?from=a-friend&game=3-D64-A65-D36#top")
+  expect tab.address() == "/"
+  play_moves(tab, "C4 |.")
+  tab.reload()
+  expect saved_game(tab).moves == game_h(4).moves and not offers_last_game(tab)
+  tab.click("Undo")
+  expect tiles_placed(tab) == 3 and tab.is_disabled("Undo")
+}
+
+test "a finished game's link shows its ending, and can be printed and looked back over" {
+  tab = open_tab("/?game={code_h}", browser: "friend")
+  expect prompt(tab) == "The Anatomist wins, 6 to 4."
+  expect print_of(tab) == print_of(open_game(game_h()))
+  tab.click("Look back")
+  for count in reverse 0..=24 {
+    expect prompt(tab) == "Tile {count} of 24" and tiles_placed(tab) == count
+    tab.click("Back")
+  }
+}
+
+test "a link sets my game aside, in every tab, and Undo brings it back" {
+  mine = open_game(game_s())
+  tab = open_tab("/?game={code_g}")
+  for shown in [tab, mine] {
+    expect prompt(shown) == "The Anatomist wins, 6 to 4." and offers_last_game(shown)
+  }
+
+  tab.click("Undo")
+  tab.reload()
+  wait(5s)
+  expect saved_game(tab) == game_s() and prompt(tab) == "Your turn. Pick a dotted space."
+  expect tab.texts(css(".player small")) == ["You", "Apprentice"]
+}
+
+test "my game stays set aside through more links, and through playing on from one" {
+  tab = open_game(game_s())
+  for code in [code_h, "5", code_g, code_g] { tab.visit("/?game={code}") }
+
+  for target in ["Look back", "Back", "Play on from here", "Undo"] { tab.click(target) }
+
+  expect saved_game(tab) == game_s()
+}
+
+test "the page's answer in my game doesn't reach a link's game, even in the same position" {
+  mine = open_game(game_s(9))
+  tab = open_tab("/?game={code_s.strip_suffix("-B38") else ""}")
+  wait(5s)
+  expect tiles_placed(tab) == 9 and tiles_placed(mine) == 9
+  tab.click("Undo")
+  wait(5s)
+  expect tiles_placed(tab) == 10
+}
+
+test "a link opens even if nothing can be saved" {
+  tab = open_blank_tab()
+  tab.set_storage_full(true)
+  tab.visit("/?game={code_s}")
+  expect tiles_placed(tab) == 10
+}
+
+test "a link that isn't a game says so, and changes nothing" {
+  query = each(
+    "game=",
+    "game=6",
+    "game=4-A15-A2",
+    "game=4-E11",
+    "game=4-A10",
+    "game",
+    "game=4-A15-A15",
+    "game=4-C31",
+    "game=4-%E9%ZZ",
+  )
+
+  tab = open_game(game_s())
+  before = (saved_text(tab), scores(tab))
+  tab.visit("/?{query}")
+  wait(5s)
+  expect tab.is_visible(not_a_game) and tiles_placed(tab) == 10
+  expect (saved_text(tab), scores(tab)) == before
+}
+
+test "a bad link is reported through a pick, a reload and the page's own move" {
+  tab = open_game(game_s(9))
+  tab.visit("/?game=6")
+  wait(5s)
+  tab.click("A1")
+  expect tiles_placed(tab) == 10 and tab.is_visible(not_a_game)
+  tab.reload()
+  expect tab.is_visible(not_a_game) and tab.address() == "/?game=6"
+}
+
+test "a bad link is forgotten for good once I change the game, in any tab" {
+  other = open_game(game_g(3))
+  tab = open_tab("/?game=6")
+  expect tab.is_visible(not_a_game) and not other.is_visible(not_a_game)
+  play_moves(each(tab, other), "A4 .|")
+  expect not tab.is_visible(not_a_game)
+  tab.click("Undo")
+  expect not tab.is_visible(not_a_game)
+  tab.reload()
+  expect not tab.is_visible(not_a_game) and tiles_placed(tab) == 3
+}
+
+test "a bad link is forgotten at Start, even if the new game is just like the old" {
+  tab = open_tab("/?game=6")
+  expect tab.is_visible(not_a_game)
+  start_game(tab, [])
+  expect not tab.is_visible(not_a_game)
+}
