@@ -63,8 +63,9 @@ figcaption { margin: 0; color: var(--ink); font-size: .85rem; font-style: italic
 .last-game { font-style: italic }
 .link-news { font-weight: 700 }
 
+/* Where the row is too short, a label takes two lines, so that the toolbar gets no taller. */
 main > footer { display: flex; gap: 6px; margin-top: 4px }
-main > footer button { flex: auto; padding-inline: 6px; white-space: nowrap }
+main > footer button { flex: auto; padding: 0 4px; font-size: .9rem; line-height: 1.1; white-space: normal }
 
 dialog { border: 1px solid var(--ink); background: var(--paper); color: var(--ink) }
 dialog h2 { font-size: 1.5rem; font-weight: 500; font-variant: small-caps; letter-spacing: .04em }
@@ -90,7 +91,8 @@ dialog h2 { font-size: 1.5rem; font-weight: 500; font-variant: small-caps; lette
   main > .scoreboard { grid-area: 3 / 2; margin-block: 14px }
   main > .commentary { grid-row: 4; margin-bottom: 4px }
   main > :is(.tray, .ending, .look-back) { grid-row: 5 }
-  main > footer { grid-row: 6; margin-top: 18px }
+  main > footer { grid-row: 6; flex-wrap: wrap; margin-top: 18px }
+  main > footer button { flex-basis: 30%; font-size: 1rem }
   main > figure { grid-area: 1 / 1 / -1; align-self: center; padding: 16px 16px 0 }
   figcaption { font-size: 1.15rem; line-height: 44px }
   h1 { font-size: 2.2rem; line-height: 1.15 }
@@ -111,10 +113,13 @@ dialog h2 { font-size: 1.5rem; font-weight: 500; font-variant: small-caps; lette
 
   main > :is(header, .scoreboard, .commentary, .offer, .tray, .ending, .look-back, footer) { grid-area: auto / 2; margin: 0 }
   main > header p { display: none }
+  main > footer { flex-wrap: nowrap }
+  main > footer button { flex-basis: auto; font-size: .9rem }
   main > figure { grid-area: 1 / 1 / -1; align-self: center; padding: 4px 4px 0 }
   figcaption { font-size: .85rem; line-height: 24px }
   h1 { font-size: 1.2rem; line-height: 1.1 }
   .commentary, .commentary.looking-back { min-height: 0; line-height: 1.2 }
   .prompt.result { font-size: 1.15rem }
-  .news, .slip, .notes { font-size: .85rem }
+  .news, .slip { font-size: .85rem }
+  .notes { font-size: .8rem }
 }

@@ -6,6 +6,7 @@ import ./ending { Ending }
 import ./hand
 import ./help { Help }
 import ./hindsight
+import ./links
 import ./look_back { LookBack }
 import ./new_game { NewGame }
 import ./picture { Picture }
@@ -58,6 +59,7 @@ view Toolbar() {
     </button>
     <button disabled={not play.can_undo} on.click={commands.run(:undo)}>"Undo"</button>
     <button on.click={commands.run(:new_game)}>"New game"</button>
+    <button on.click={links.copy_link()}>"Copy a link"</button>
     <button on.click={commands.run(:help)}>"How to play"</button>
   </footer>
 }

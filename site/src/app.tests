@@ -1,7 +1,7 @@
 import test_tabs { BrowserTab, css, open_blank_tab, open_tab, role, wait }
 import ./rules/contest { Setup }
 import ./rules/grid
-import ./rules/helpers { game_h, moves_listed }
+import ./rules/helpers { code_g, game_h, moves_listed }
 import ./steps {
   load_game, news, open_for_two, open_spaces, play_moves, prompt, scores, tiles_placed, whole_game,
 }
@@ -144,6 +144,32 @@ test "on a phone on its side, a game is played and looked back over without scro
   }
 
   expect prompt(tab) == "Tile 0 of 24"
+}
+
+test "on a phone on its side, a link can be copied at any stage, with all else in view" {
+  set_time_limit(2m)
+  (width, height) = each((844, 390), (932, 430))
+  tab = open_blank_tab()
+  tab.add_touch_screen()
+  tab.resize(width, height)
+
+  // The most that the page ever says: a bad link, a game set aside, and an offer or a slip.
+  for (tile_count, steps_back) in [(18, none), (24, none), (24, some(7))] {
+    tab.visit("/")
+    load_game(tab, game_h().setup, game_h().moves)
+    tab.visit("/?game={code_g[..1 + 4 * tile_count]}")
+    tab.visit("/?game=6")
+    if steps_back is some(count) {
+      tab.tap("Look back")
+      for _ in 0..count { tab.tap("Back") }
+    }
+
+    wait(2s)
+    tab.tap("Copy a link")
+    expect tab.count(css(".notes p")) == 3
+    expect tab.count(css(".settled, .ending, .slip")) == 1
+    expect_all_in_view(tab, width, height)
+  }
 }
 
 test "nothing that's pressed at random breaks the page" {

@@ -62,6 +62,7 @@ pub view Commentary() {
       if play.session.undo_brings_back_a_game() {
         <p class="last-game">"Undo brings back your last game."</p>
       }
+      if links.is_copied { <p class="link-news">"Link copied."</p> }
     </div>
   </div>
 }

@@ -1,9 +1,32 @@
-// Opening a link to a position.
+// Copying a link to a position, and opening one.
 import browser
 import router
+import ./hindsight
 import ./play
 import ./rules/link
 import ./rules/session { Session }
+
+live shown_code =
+  link.code_of(play.contest.setup.plate, play.contest.moves[..hindsight.shown_count])
+
+// The code is kept, so that a copy that ends late can't be reported for another position.
+var copied: Text? = none
+
+pub live is_copied = @copied == @shown_code
+
+pub action copy_link() {
+  restart if running
+
+  code = @shown_code
+  if await Clipboard.write("{own_address()}?game={code}") { @copied = code }
+}
+
+// It stays forgotten, even if the position comes back.
+task forget_copy {
+  restart on @is_copied, @copied
+
+  if not @is_copied { @copied = none }
+}
 
 // The games as they were when a link couldn't be read.
 var refused_at: Session? = none
@@ -33,7 +56,7 @@ pub fn forget_bad_link() {
   if @refused_at.take() is not none { take_link_off_address() }
 }
 
-// It stays forgotten, even if the change is undone.
+// That too stays forgotten, even if the change is undone.
 task forget_on_change {
   restart on @is_bad
 

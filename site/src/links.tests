@@ -1,9 +1,8 @@
 import test_tabs { BrowserTab, css, open_blank_tab, open_tab, wait }
-import ./rules/contest { Setup }
 import ./rules/helpers { code_g, code_h, code_s, game_g, game_h, game_s }
 import ./steps {
   load_game, offers_last_game, open_game, play_moves, prompt, saved_game, scores, start_game,
-  tiles_placed,
+  step_to, tiles_placed, look_back_at, news,
 }
 
 with test_tabs
@@ -11,6 +10,12 @@ with test_tabs
 const not_a_game = "That link isn't a game."
 
 fn saved_text(tab: BrowserTab) -> Text? { tab.stored(:local, "how-many-legs") }
+
+// Presses the button, and returns the link from its "?" on.
+fn copy_query(tab: BrowserTab) -> Text {
+  tab.click("Copy a link")
+  "?" + ((tab.copied() else panic("nothing was copied")).cut('?').1 else panic("it has no query"))
+}
 
 fn print_of(tab: BrowserTab) -> Text {
   tab.click("Save the print")
@@ -24,6 +29,8 @@ test "a typed link opens as a game between two people, in a browser that has nev
   expect prompt(tab) == "The Anatomist's turn. Pick a dotted space."
   expect tab.texts(css(".joins")) == ["1 join left", "2 joins left"]
   expect tab.is_disabled("Undo") and not tab.is_visible(not_a_game)
+  play_moves(tab, "C4 |.")
+  expect copy_query(tab) == "?game=3-D64-A65-D36-C41"
 }
 
 test "a reload keeps the moves that were made after a link was opened, and Undo stops at the link" {
@@ -49,6 +56,7 @@ test "a finished game's link shows its ending, and can be printed and looked bac
 
 test "a link sets my game aside, in every tab, and Undo brings it back" {
   mine = open_game(game_s())
+  expect copy_query(mine) == "?game={code_s}"
   tab = open_tab("/?game={code_g}")
   for shown in [tab, mine] {
     expect prompt(shown) == "The Anatomist wins, 6 to 4." and offers_last_game(shown)
@@ -135,4 +143,71 @@ test "a bad link is forgotten at Start, even if the new game is just like the ol
   expect tab.is_visible(not_a_game)
   start_game(tab, [])
   expect not tab.is_visible(not_a_game)
+}
+
+test "a link has the tiles that are placed, and is reported until the position changes" {
+  tab = open_game(game_g(3))
+  tab.click("A4")
+  tab.hover("Continue on the right")
+  tab.fire_event("Copy a link", "click")
+  expect news(tab) == "Continue on the right at A4." and tab.is_visible("Link copied.")
+  expect (tab.copied() else "").ends_with("/?game=4-A15-A22-A33")
+  wait(1m)
+  expect tab.is_visible("Link copied.")
+  tab.click("Continue on the right")
+  expect tiles_placed(tab) == 4 and not tab.is_visible("Link copied.")
+  tab.click("Undo")
+  expect not tab.is_visible("Link copied.")
+  start_game(tab, ["Five feet"])
+  expect copy_query(tab) == "?game=5" and tab.is_visible("Link copied.")
+  start_game(tab, ["Three feet"])
+  expect not tab.is_visible("Link copied.")
+}
+
+test "a link begins with the page's own address, without any query or fragment that it came with" {
+  tab = open_tab(each("/", "/?from=a-friend#top", "/?game=6", "/?game=4"))
+  tab.click("Copy a link")
+  [scheme, "", host, "?game=4"] = (tab.copied() else "").split('/').list() else panic("wrong link")
+  expect scheme.starts_with("http") and not host.is_empty()
+}
+
+test "while looking back, a link has the earlier position, without the hint" {
+  tab = look_back_at(game_g(), 16)
+  before = saved_text(tab)
+  tab.click("Hint")
+  wait(5s)
+  query = copy_query(tab)
+  expect query == "?game={code_g.cut_text("-C53").0}" and query.ends_with("-C49")
+  expect prompt(tab) == "Tile 16 of 24" and news(tab).starts_with("Hint: ")
+  expect saved_text(tab) == before and tab.is_visible("Link copied.")
+  for count in [15, 16] {
+    step_to(tab, count)
+    expect not tab.is_visible("Link copied.")
+  }
+
+  friend = open_tab("/{query}", browser: "friend")
+  wait(5s)
+  expect prompt(friend) == "The Illusionist's turn. Pick a dotted space."
+  expect scores(friend) == "2, 1 leak, 0 joins left, 0, 0 legs, 1 join left"
+  expect tab.count(css(".verdict")) == 1 and friend.count(css(".verdict")) == 0
+}
+
+test "copying during play leaves out a hint, and keeps it on the page" {
+  tab = open_game(game_s())
+  tab.click("Hint")
+  wait(5s)
+  expect copy_query(tab) == "?game={code_s}" and prompt(tab).starts_with("Try the marked tile")
+}
+
+test "a link can be copied while the page thinks, and the page still moves" {
+  tab = open_game(game_s(1))
+  expect copy_query(tab) == "?game=4-D52" and tab.is_visible("Link copied.")
+  wait(5s)
+  expect tiles_placed(tab) == 2 and not tab.is_visible("Link copied.")
+}
+
+test "a tab that's behind copies what it shows, and saves nothing" {
+  tab = open_game(game_g(2))
+  load_game(tab, game_h().setup, game_h().moves, is_heard: false)
+  expect copy_query(tab) == "?game=4-A15-A22" and saved_game(tab) == game_h()
 }
