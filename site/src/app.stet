@@ -2,11 +2,12 @@
 import widgets/shortcuts
 import ./commands
 import ./commentary { Commentary }
+import ./copier { Copier, ToClipboard }
 import ./ending { Ending }
 import ./hand
 import ./help { Help }
 import ./hindsight
-import ./links
+import ./links { CopyByHand }
 import ./look_back { LookBack }
 import ./new_game { NewGame }
 import ./picture { Picture }
@@ -19,6 +20,7 @@ import ./words
 import ./worker_supply { AlwaysOpen, WorkerSupply }
 
 with WorkerSupply = AlwaysOpen {}
+with Copier = ToClipboard {}
 
 view Page() {
   var listener = shortcuts.Listener()
@@ -46,6 +48,7 @@ view Page() {
       some(:help) => <Help on.close={commands.close_popup()}/>
       none => {}
     }
+    <CopyByHand/>
   </main>
 }
 

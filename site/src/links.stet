@@ -1,6 +1,8 @@
 // Copying a link to a position, and opening one.
 import browser
 import router
+import widgets/dialog
+import ./copier { Copier }
 import ./hindsight
 import ./play
 import ./rules/link
@@ -14,11 +16,16 @@ var copied: Text? = none
 
 pub live is_copied = @copied == @shown_code
 
+// A link that the browser wouldn't copy.
+var uncopied: Text? = none
+
 pub action copy_link() {
   restart if running
 
   code = @shown_code
-  if await Clipboard.write("{own_address()}?game={code}") { @copied = code }
+  address = "{own_address()}?game={code}"
+  @copied = none
+  if await Copier.write(address) is :copied { @copied = code } else { @uncopied = address }
 }
 
 // It stays forgotten, even if the position comes back.
@@ -26,6 +33,21 @@ task forget_copy {
   restart on @is_copied, @copied
 
   if not @is_copied { @copied = none }
+}
+
+pub view CopyByHand() {
+  if @uncopied is some(address) {
+    <dialog.Dialog aria-label="Copy a link" on.close={@uncopied = none}>
+      <h2>"Copy a link"</h2>
+      <label>
+        "This browser wouldn't copy the link, so here it is to copy by hand."
+        <textarea readonly autofocus value={address} on.mount={element.select()}></textarea>
+      </label>
+      <footer>
+        <button class="primary" on.click={@uncopied = none}>"Back to the game"</button>
+      </footer>
+    </dialog.Dialog>
+  }
 }
 
 // The games as they were when a link couldn't be read.

@@ -1,4 +1,5 @@
 import test_tabs { BrowserTab, css, open_blank_tab, open_tab, wait }
+import ./copier { Copier }
 import ./rules/helpers { code_g, code_h, code_s, game_g, game_h, game_s }
 import ./steps {
   load_game, offers_last_game, open_game, play_moves, prompt, saved_game, scores, start_game,
@@ -210,4 +211,23 @@ test "a tab that's behind copies what it shows, and saves nothing" {
   tab = open_game(game_g(2))
   load_game(tab, game_h().setup, game_h().moves, is_heard: false)
   expect copy_query(tab) == "?game=4-A15-A22" and saved_game(tab) == game_h()
+}
+
+data Refusing {}
+
+Refusing is Copier {
+  fn write(self, _text: Str) -> Copier.write { :refused }
+}
+
+test "a link that can't be copied is shown, and outlasts the page's move"
+    with Copier = Refusing {} {
+  tab = open_game(game_s(9))
+  tab.click("Copy a link")
+  expect not tab.is_visible("Link copied.")
+  wait(5s)
+  expect tab.value(css("dialog textarea")).ends_with("/?game={code_s.cut_text("-B38").0}")
+  expect tab.is_focused(css("dialog textarea"))
+  tab.press("u")
+  tab.click("Back to the game")
+  expect tab.count(css("dialog")) == 0 and tiles_placed(tab) == 10
 }
