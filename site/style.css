@@ -28,18 +28,18 @@ button:not(.plain, .primary):hover:enabled { border-color: var(--ink); backgroun
 /* On a phone everything is in one column, with the tiles just under the picture. */
 main {
   display: grid;
-  gap: 10px;
+  gap: 8px;
   align-content: start;
   max-width: 46rem;
   margin: 0 auto;
-  padding: 10px 10px 24px;
+  padding: 8px 10px 24px;
   background: none;
   color: var(--ink);
 }
 
-/* A settled score may come at any moment. It lies over the heading, so that it moves nothing. */
-main > .offer { grid-area: 1 / 1 / 4; align-self: start; position: sticky; top: 1px; z-index: 2; margin-top: -9px }
-main > header { grid-area: 1 / 1; text-align: center }
+/* A settled score may come at any moment. The heading keeps room for it, so that it moves nothing. */
+main > .offer { grid-area: 1 / 1 / 4; align-self: start; position: sticky; top: 8px; z-index: 2 }
+main > header { grid-area: 1 / 1; align-content: center; min-height: 54px; text-align: center }
 main > .scoreboard { grid-area: 2 / 1 }
 main > figure { grid-area: 3 / 1 }
 
@@ -64,7 +64,7 @@ figcaption { margin: 0; color: var(--ink); font-size: .85rem; font-style: italic
 .link-news { font-weight: 700 }
 
 /* Where the row is too short, a label takes two lines, so that the toolbar gets no taller. */
-main > footer { display: flex; gap: 6px; margin-top: 4px }
+main > footer { display: flex; gap: 6px }
 main > footer button { flex: auto; padding: 0 4px; font-size: .9rem; line-height: 1.1; white-space: normal }
 
 dialog { border: 1px solid var(--ink); background: var(--paper); color: var(--ink) }
@@ -87,7 +87,7 @@ dialog h2 { font-size: 1.5rem; font-weight: 500; font-variant: small-caps; lette
   main > .offer { grid-area: 2 / 2; align-self: end; margin-block: 0 -4px }
   main:has(.settled) > header p { visibility: hidden }
   main > header { grid-area: 2 / 2; text-align: start }
-  main > header p { display: block }
+  main > header p { display: block; align-content: center; min-height: 54px }
   main > .scoreboard { grid-area: 3 / 2; margin-block: 14px }
   main > .commentary { grid-row: 4; margin-bottom: 4px }
   main > :is(.tray, .ending, .look-back) { grid-row: 5 }
@@ -101,7 +101,7 @@ dialog h2 { font-size: 1.5rem; font-weight: 500; font-variant: small-caps; lette
 /* A phone on its side has the picture on the left too, and everything in view without scrolling. */
 @media (max-height: 540px) and (orientation: landscape) {
   main {
-    grid-template-columns: min((100dvh - 40px) * 1.25, 52vw) minmax(0, 26rem);
+    grid-template-columns: min((100dvh - 40px) * 1.25, clamp(46vw, 100vw - 22.5rem, 52vw)) minmax(0, 26rem);
     grid-template-rows: auto auto 1fr auto auto auto;
     gap: 4px 12px;
     justify-content: center;
@@ -112,6 +112,7 @@ dialog h2 { font-size: 1.5rem; font-weight: 500; font-variant: small-caps; lette
   }
 
   main > :is(header, .scoreboard, .commentary, .offer, .tray, .ending, .look-back, footer) { grid-area: auto / 2; margin: 0 }
+  main > header { min-height: 0 }
   main > header p { display: none }
   main > footer { flex-wrap: nowrap }
   main > footer button { flex-basis: auto; font-size: .9rem }
@@ -123,3 +124,6 @@ dialog h2 { font-size: 1.5rem; font-weight: 500; font-variant: small-caps; lette
   .news, .slip { font-size: .85rem }
   .notes { font-size: .8rem }
 }
+
+/* A smaller one has no room for the title. */
+@media (max-height: 380px) and (orientation: landscape) { h1 { position: absolute; clip-path: inset(50%) } }

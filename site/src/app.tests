@@ -148,7 +148,7 @@ test "on a phone on its side, a game is played and looked back over without scro
 
 test "on a phone on its side, a link can be copied at any stage, with all else in view" {
   set_time_limit(2m)
-  (width, height) = each((844, 390), (932, 430))
+  (width, height) = each((844, 390), (932, 430), (667, 375))
   tab = open_blank_tab()
   tab.add_touch_screen()
   tab.resize(width, height)

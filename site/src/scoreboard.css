@@ -48,6 +48,8 @@ h2 small { display: block; color: var(--ink); font-size: .8rem; font-weight: 400
 @keyframes strike { from { scale: 2; opacity: 0 } }
 @media (prefers-reduced-motion: reduce) { .medal { animation: none } }
 
+@media (orientation: portrait) { .player { row-gap: 3px; padding-block: 4px 6px } }
+
 @media (max-height: 540px) and (orientation: landscape) {
   .player { grid-template: "name points" auto "tally joins" auto / 1fr auto; gap: 0 6px; padding: 2px 8px 3px }
   h2 { font-size: .95rem }

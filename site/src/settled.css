@@ -3,7 +3,7 @@
   gap: 8px;
   align-items: center;
   justify-content: space-between;
-  padding-left: 8px;
+  padding: 4px 4px 4px 10px;
   border: 1px solid var(--ink);
   border-radius: var(--radius);
   background: var(--paper);
@@ -11,4 +11,5 @@
   line-height: 1.15;
 }
 
+p { margin-block: 3px }
 button { flex: none; padding-inline: 8px; font-size: inherit }

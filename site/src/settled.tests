@@ -1,4 +1,4 @@
-import test_tabs { css, open_blank_tab, wait }
+import test_tabs { BoundingBox, css, open_blank_tab, wait }
 import ./rules/contest { Setup }
 import ./rules/helpers { contest_of, game_g, game_h, game_s, moves_numbered }
 import ./steps {
@@ -105,4 +105,25 @@ test "the offer moves nothing, and covers nothing of the game" {
   offer = tab.bounding_box(css(".settled"))
   expect tab.bounding_boxes(css(".picture, .scoreboard, .prompt, .tray, footer")) == before
   expect not before.any(box => box.overlaps(offer))
+}
+
+fn is_inside(inner: BoundingBox, outer: BoundingBox, room: F64) -> Bool {
+  inner.x >= outer.x + room
+    and inner.y >= outer.y + room
+    and inner.x + inner.width <= outer.x + outer.width - room
+    and inner.y + inner.height <= outer.y + outer.height - room
+}
+
+test "the offer's text is clear of its border, and its border is clear of the screen's edge" {
+  (width, height) = each((390, 800), (1280, 800), (844, 390))
+  tab = open_blank_tab()
+  if each(false, true) { tab.add_touch_screen() }
+  tab.resize(width, height)
+  tab.visit("/")
+  load_game(tab, game_g().setup, game_g(18).moves)
+  wait(2s)
+  screen = BoundingBox { x: 0.0, y: 0.0, width: F64(width), height: F64(height) }
+  offer = tab.bounding_box(css(".settled"))
+  expect is_inside(tab.bounding_box(css(".settled p")), offer, 7.0)
+  expect is_inside(offer, screen, 8.0) and is_inside(tab.bounding_box(css("footer")), screen, 0.0)
 }

@@ -30,5 +30,5 @@ h2 { margin-bottom: 6px; color: var(--soft-ink); font-size: .75rem; font-weight:
   h2 { position: absolute; clip-path: inset(50%) }
   .tray { display: grid; gap: 7px; padding-bottom: 4px }
   .tiles { gap: 6px }
-  .tile svg { max-height: 12dvh }
+  .tile svg { max-height: 11dvh }
 }
