@@ -6,6 +6,7 @@ ol { list-style: upper-alpha; --side: var(--ink) }
 ol, ul { margin: 4px 0 0; padding-inline-start: 1.5em }
 li { margin-block: 2px }
 li b { color: var(--side) }
+code { white-space: nowrap }
 
 svg { display: block; flex: none; width: min(100%, 26rem); height: auto; margin: 14px auto; outline: 1px solid var(--ink) }
 circle { fill: var(--ink); stroke: var(--paper); stroke-width: 3 }

@@ -69,6 +69,20 @@ pub view Help(on.close) {
         "“Play on from here” starts a new game from that position. Undo stops there, and then brings back the game that you played."
       </li>
     </ul>
+    <h3>"Links"</h3>
+    <ul>
+      <li>
+        "“Copy a link” copies the position that you're looking at, so that you can show it to a friend, set a puzzle, or play by message."
+      </li>
+      <li>
+        "Opening a link starts a game between two people from that position. Undo stops there, and then brings back the game that you were playing."
+      </li>
+      <li>
+        "You can type one. After this page's address, "
+        <code>"?game=4-A15-A22"</code>
+        " is four feet, then tile 5 at A1, then tile 2 at A2. The tiles are numbered 1 to 9 in the tray's order, and small letters work too."
+      </li>
+    </ul>
     <h3 class="wide-only">"Keys"</h3>
     <p class="wide-only">
       "The arrows move among the spaces, Enter picks one, and 1 to 9 pick a tile. While you look back, the left and right arrows step, and Esc closes it."

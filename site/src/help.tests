@@ -11,3 +11,11 @@ test "the help explains finishing and looking back" with test_tabs {
     expect tab.has_text(css("dialog"), term)
   }
 }
+
+test "the help explains links, with an example that opens" with test_tabs {
+  tab = open_tab("/")
+  tab.click("How to play")
+  expect tab.has_text(css("dialog"), "Copy a link")
+  tab.visit("/" + tab.texts(css("dialog code"))[0])
+  expect tab.is_visible("A1: Bend right") and tab.is_visible("A2: Continue both")
+}
