@@ -1,6 +1,6 @@
 // Plays random sessions of several games in two tabs, beside a plain model of what Undo promises.
 import random { Rng }
-import test_tabs { BrowserTab, css, open_tab, wait }
+import test_tabs { BrowserTab, css, open_blank_tab, open_tab, wait }
 import ./rules/board { Move }
 import ./rules/contest { Contest, Setup }
 import ./rules/grid
@@ -8,7 +8,9 @@ import ./rules/helpers { contest_of, random_moves }
 import ./rules/perfect_play { final_scores }
 import ./rules/plate { Plate }
 import ./rules/score { Player }
-import ./steps { load_game, offers_last_game, saved_game, start_game, step_to, tiles_placed }
+import ./steps {
+  load_game, offers_last_game, saved_game, scores, start_game, step_to, tiles_placed,
+}
 
 with test_tabs
 
@@ -101,6 +103,31 @@ fn Model.play_on_from(edit self, tab: BrowserTab, count: Int) {
   tab.click("Play on from here")
 }
 
+// Opens the link to the position on the page, here and in a friend's browser.
+fn Model.follow_link(edit self, tab: BrowserTab, friend: BrowserTab) {
+  before = tab.stored(:local, "how-many-legs")
+  position = position_of(tab)
+  tab.click("Copy a link")
+  expect tab.stored(:local, "how-many-legs") == before
+  address = "/?" + ((tab.copied() else "").cut('?').1 else panic("no link was copied"))
+
+  // A reload drops "Link copied.", which won't be there when this game is brought back.
+  tab.reload()
+  tiles = @sheet.tiles.map(tile => Placed { ..tile, is_by_a_person: false })
+  @replace(tab, Setup { plate: @sheet.setup.plate, rival: none })
+  @sheet.tiles = tiles
+  for opener in [tab, friend] {
+    opener.visit(address)
+    expect position_of(opener) == position
+  }
+}
+
+// The tiles, points, joins and turn.
+fn position_of(tab: BrowserTab) -> (Text?, Text, List<Text>) {
+  turn = tab.texts(css(".player[aria-current=true] .goal"))
+  (tab.attribute(css(".outlines path"), "d"), scores(tab), turn)
+}
+
 fn Model.undo(edit self, tab: BrowserTab, is_by_key: Bool) {
   if is_by_key or tab.is_disabled("Undo") { tab.press("u") } else { tab.click("Undo") }
   if @sheet.last_by_a_person() is some(turn) {
@@ -140,13 +167,15 @@ test "in any session, Undo takes back moves, and then brings back the last game 
   first = open_tab("/")
   load_game(first, setup, model.sheet.contest().moves)
   tabs = [first, open_tab("/")]
-  for _ in 0..24 {
+  friend = open_blank_tab(browser: "friend")
+  for _ in 0..26 {
     tab = tabs[rng.below(2)]
-    match rng.below(14) {
+    match rng.below(15) {
       0..=3 => model.go_on(tab, edit rng)
       4..=5 => model.start(tab, edit rng)
       6..=8 => model.undo(tab, rng.below(2) == 0)
       9 => tab.reload()
+      10 => model.follow_link(tab, friend)
       _ if model.sheet.tiles.size == 24 => model.play_on_from(tab, 18 + rng.below(6))
       else => model.finish(tab)
     }
