@@ -22,6 +22,8 @@ var uncopied: Text? = none
 pub action copy_link() {
   restart if running
 
+  claim never uses Storage
+
   code = @shown_code
   address = "{own_address()}?game={code}"
   @copied = none

@@ -4,11 +4,16 @@ import ./board { Move }
 import ./contest { Contest, Setup }
 import ./grid { columns }
 import ./plate { Plate }
+import ./session { Session }
 import ./tile { Tile }
+
+part proofs/link
 
 const bytes_per_tile = 4
 
 pub fn code_of(plate: Plate, moves: [Move]) -> Text {
+  claim spells(result, plate, moves)
+
   var code = "{plate.foot_count}"
   for move in moves { code.add("-{grid.name_of(move.space)}{Int(move.tile) + 1}") }
 
@@ -18,6 +23,21 @@ pub fn code_of(plate: Plate, moves: [Move]) -> Text {
 // A game for two people that inherits the code's tiles. Returns none if the code isn't in that
 // form, or one of its moves isn't allowed.
 pub fn read(code: Str) -> Contest? {
+  claim if result is some(sent) {
+    spells(code, sent.setup.plate, sent.moves)
+      and sent.setup.rival is none
+      and sent.inherited == sent.moves.size
+  }
+
+  // A Contest holds only legal moves, so these are all the codes that shouldn't be refused.
+  claim every legal: Contest {
+    if spells(code, legal.setup.plate, legal.moves) {
+      result is some(sent) and sent.moves == legal.moves and sent.game() == legal.game()
+    }
+  }
+
+  claim never panics
+
   if code.size % bytes_per_tile != 1 { return none }
   plate = try Plate.all.first_where(it => it.foot_count == Int(code[0]) - '0')
   var moves = List<Move>()

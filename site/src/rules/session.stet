@@ -49,6 +49,10 @@ pub fn Session.played_on_from(self, count: Size) -> Session {
 }
 
 pub fn Session.replaced_by(self, next: Contest) -> Session {
+  claim result.current() == next
+  claim result.set_aside
+    == if @current().has_a_persons_tile() { some(@current()) } else { @set_aside }
+
   set_aside = if @current().has_a_persons_tile() { some(@current()) } else { @set_aside }
   Session { playing: Flat(next), set_aside }
 }
