@@ -4,7 +4,8 @@ A game for two, or for one against the page. An elephant's body is at the top of
 feet are at the bottom, and you take turns filling the 24 spaces between with tiles that continue,
 bend or join its outlines. When the last tile is down, the page shades the illusion that you've made,
 and you can save it as an SVG print. A region that touches nothing is shaded too, in gray with upright
-lines. A phone shows the whole game without scrolling when it's on its side.
+lines. A phone shows the whole game without scrolling when it's on its side. You can send any position
+to a friend by a link.
 
 Pick a dotted space and a tile, in either order. Pointing at a move tries it first, and on a touch
 screen the first tap does. "How to play" has an example and the keys. "New game" offers three, four or
@@ -137,6 +138,12 @@ places are, without the helpers that the code uses, and the code is proved to ag
 - Playing on from a position gives that position's tiles, joins and turn, with the same setup, and sets
   aside what a new game would. Undo then gives back exactly the game in which a person had moved, even
   after the page has taken its turn.
+- A link's code, which is what follows `?game=`, is read back as exactly the moves, tiles, joins and turn
+  that it was made from. A code is accepted exactly when it's in the form given above and its moves are
+  legal, and reading one can't panic. It gives a game for two people that inherits every tile, and Undo
+  then gives back exactly the game in which a person had moved, even after a second link.
+- Copying a link never touches the saved games. Which position is copied, and the rest of the address,
+  are only tested.
 - A score is found to be settled exactly when every legal way of filling the board ends with it.
   Finishing is allowed exactly on a person's turn, fills the board with legal moves, and ends with the
   settled score if there's one. Undo then gives back exactly the game as it was.
@@ -153,7 +160,7 @@ places are, without the helpers that the code uses, and the code is proved to ag
 - Where the opponent lists a position's moves, for either side, it lists every legal one, including
   every join. Each strength's effort is set at five or more times that of the one before.
 
-Apart from that one message, the proofs stop at rules/. They take the tables of tiles and of plates as
+Apart from that one message and copying, the proofs stop at rules/. They take the tables of tiles and of plates as
 given, and say nothing of what the page passes to the rules, or does with their answers, or of how well
 the opponent chooses.
 
@@ -179,16 +186,20 @@ its own tiles, body and feet, and finds regions by flooding them (site/src/rules
   Journeyman misses. Such positions also show that the page plays at the strength that was chosen, and
   that a hint is the Master's.
 - That the page keeps the rules for Undo and new games. Random sessions in two tabs, with reloads,
-  finishing and playing on, agree with a plain model (site/src/sessions.tests). In chosen cases, no pick,
-  hint or move reaches another game, the page takes its turn in a game that's brought back, an older
-  save opens, and a damaged set-aside game is ignored.
+  finishing, playing on and links, agree with a plain model (site/src/sessions.tests). In chosen cases,
+  no pick, hint or move reaches another game, the page takes its turn in a game that's brought back, an
+  older save opens, and a damaged set-aside game is ignored.
+- That a copied link opens in another browser with the tiles, points, joins and turn that were on the
+  page, that a reload doesn't open it again, and when each message about links comes and goes. The
+  tests refuse a copy through copier.stet, since their browser never does.
 - That the page shows a settled score, a verdict, a slip or a hint only for its own position, and only
   from ten tiles on where that's the rule, however late the answer comes. Late in generated games, they
   agree with trying every ending (site/src/rules/perfect_play.tests). The last tile isn't judged, since
   it's never a choice.
 - That looking back shows each position as it was in play, saves nothing, and closes when it should.
 - That at 844 by 390 a whole game can be played by touch and looked back over without scrolling, and
-  that the medals hang below the toenails at four sizes of screen.
+  that the medals hang below the toenails at four sizes of screen. "Copy a link" stays in view with all
+  of the page's messages, down to 667 by 375, and the offer to finish has room around its text.
 - The rest of the page: its other messages, touch and keys, hints, the Undo button, saving, two tabs at
   once, and the print.
 - That the opponent moves, at the chosen strength, and hints, settled scores and verdicts arrive, even
@@ -199,17 +210,19 @@ its own tiles, body and feet, and finds regions by flooding them (site/src/rules
 
 | In site/src | What's there |
 |-|-|
-| rules/ | The game, its claims and the opponent, with no vars or views. foresight.stet finds settled scores and verdicts, by way of search.stet. rulebook.stet and best_play.stet have the words that the claims use, and rules/proofs/ the longer proofs |
+| rules/ | The game, its claims and the opponent, with no vars or views. foresight.stet finds settled scores and verdicts, by way of search.stet. link.stet writes and reads a link's code. rulebook.stet and best_play.stet have the words that the claims use, and rules/proofs/ the longer proofs |
 | art/ | The picture, as plain functions that return paths. pen.stet cuts the swelling lines |
 | play.stet, hand.stet, hindsight.stet, commands.stet | The state: the two games, the move that's being put together, the position that's looked back at, and the open dialog |
+| links.stet, copier.stet | Copying and opening links, and the port by which a test refuses a copy |
 | words.stet | What the page says about moves, scores and new games |
 | worker_supply.stet | Runs a job on another core, and has the port by which a test takes the worker away |
 | The rest | The views, starting from app.stet |
 
-It uses Stet's look, dialogs and shortcuts, and leaves three parts that might have fitted. extra/undo
+It uses Stet's look, dialogs and shortcuts, and leaves four parts that might have fitted. extra/undo
 keeps its history in memory, while the saved list of moves gives an Undo that outlasts a reload.
 widgets/list_keys moves along one axis, and the spaces are a grid. widgets/tooltips would cover the
 picture and can't be seen by touch, so a move is described in a fixed line beside it.
+widgets/toasts go by a timer, while a message about a link has to last until something changes.
 
 A saved game is valid only if the rules allow its moves. So after a change in rules/, `stet check` may
 ask you to confirm, with `stet accept`, that old games can still be read. Both games are saved as one
