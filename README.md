@@ -112,8 +112,10 @@ The brief left these open, so they're this page's choices:
 
 ## What's proved
 
-These hold for every position. site/src/rules/rulebook.stet says what a legal move and a way between two
-places are, without the helpers that the code uses, and the code is proved to agree with it.
+These hold for every position, taking the tables of tiles and of feet as given. What the page passes to
+the rules, and how it shows and saves their answers, is only tested.
+The claims' words, such as a legal move and best play, are defined in site/src/rules/rulebook.stet and
+best_play.stet, separately from the code that they judge.
 
 - Outlines meet at every edge, including those of the body and the feet, and every empty space has a
   tile that fits.
@@ -130,27 +132,27 @@ places are, without the helpers that the code uses, and the code is proved to ag
 - The remembered game gains just the move that was made, and keeps its setup. Undo goes back to just
   before the latest move that a person made, whenever there's one, and never into inherited tiles.
   Neither can panic, or changes what's set aside.
-- A new game sets the old one aside exactly when a person has placed a tile in it, and otherwise keeps
-  what was set aside. With no person's move to take back, Undo brings that game back and leaves nothing
-  set aside. It's refused only if there's neither a move nor a game.
-- So starting a game and then undoing gives back exactly the game in which a person had moved, even
-  after the page's opening tile or a second start. Saving and reading the games is only tested.
-- Playing on from a position gives that position's tiles, joins and turn, with the same setup, and sets
-  aside what a new game would. Undo then gives back exactly the game in which a person had moved, even
-  after the page has taken its turn.
+- A new game, playing on and a link each set the old game aside exactly when a person has placed a tile
+  in it, and inherited tiles don't count. It then replaces any game that was set aside before, and that
+  one is lost. Otherwise what was set aside stays.
+- With no person's move to take back, Undo brings back exactly the game that's set aside, and leaves
+  nothing there. It's refused only if there's neither a move nor a game.
+- So Undo gives back a game in which you had moved, even after the page has moved in the new one, or
+  after a second start or link. That holds only if you placed no tile in between. If you answer a friend's
+  link and then open their reply, your own earlier game is lost.
+- Playing on from a position gives that position's tiles, joins and turn, with the same setup.
 - A link's code, which is what follows `?game=`, is read back as exactly the moves, tiles, joins and turn
   that it was made from. A code is accepted exactly when it's in the form given above and its moves are
-  legal, and reading one can't panic. It gives a game for two people that inherits every tile, and Undo
-  then gives back exactly the game in which a person had moved, even after a second link.
+  legal, and reading one can't panic. It gives a game for two people that inherits every tile.
 - Copying a link never touches the saved games. Which position is copied, and the rest of the address,
   are only tested.
 - A score is found to be settled exactly when every legal way of filling the board ends with it.
-  Finishing is allowed exactly on a person's turn, fills the board with legal moves, and ends with the
-  settled score if there's one. Undo then gives back exactly the game as it was.
-- A verdict names a player exactly when they can win whatever the other does, and its move is legal and
-  keeps it. A move is found to be a slip exactly when it worsened the verdict for its player, and the
-  move that's named would have won or drawn, as is said. rules/best_play.stet defines all this by trying
-  every legal move in every order. That the search comes to an end, and how soon, is only tested.
+- Finishing is allowed exactly on a person's turn, fills the board with legal moves, and ends with the
+  settled score if there's one. Undo then gives back exactly the game as it was. That it's offered only
+  for a settled score is only tested.
+- A verdict names a player exactly when they can win whatever the other does, and it comes with a legal
+  move that keeps it. A move is found to be a slip exactly when it worsened the verdict for its player,
+  and the better move that's named would have won or drawn, as is said.
 - Two places are counted as one region exactly when there's a way between them that crosses no
   outline. Until the board is full, that way has to keep to what's been drawn and to the sides of
   spaces, where no outline can go.
@@ -160,12 +162,11 @@ places are, without the helpers that the code uses, and the code is proved to ag
 - Where the opponent lists a position's moves, for either side, it lists every legal one, including
   every join. Each strength's effort is set at five or more times that of the one before.
 
-Apart from that one message and copying, the proofs stop at rules/. They take the tables of tiles and of plates as
-given, and say nothing of what the page passes to the rules, or does with their answers, or of how well
-the opponent chooses.
+Nothing is proved about how well the opponent chooses, or that the search for a settled score or a
+verdict comes to an end, or how soon. Those are only tested.
 
 Two things are checked at run time. The opponent's move is checked against the legal moves on every
-call, and a saved game is replayed through the rules before it's used.
+call, as is a hint that it chooses, and a saved game is replayed through the rules before it's used.
 
 ## What's only tested
 
