@@ -1,5 +1,6 @@
 import test_tabs { BrowserTab, css, open_blank_tab, open_tab, wait }
 import ./copier { Copier }
+import ./rules/contest { Contest }
 import ./rules/helpers { code_g, code_h, code_s, game_g, game_h, game_s }
 import ./steps {
   load_game, offers_last_game, open_game, play_moves, prompt, saved_game, scores, start_game,
@@ -77,6 +78,64 @@ test "my game stays set aside through more links, and through playing on from on
   for target in ["Look back", "Back", "Play on from here", "Undo"] { tab.click(target) }
 
   expect saved_game(tab) == game_s()
+}
+
+// On four feet against the Apprentice, after my first tile and its answer.
+fn open_my_game() -> (BrowserTab, Contest) {
+  tab = open_tab("/")
+  play_moves(tab, `A1 \\`)
+  wait(5s)
+  (tab, saved_game(tab))
+}
+
+// Presses Undo this many times, and lists how many tiles each press leaves.
+fn undo_times(tab: BrowserTab, count: Int) -> List<Int> {
+  List.filled_by(count, _ => {
+    tab.click("Undo")
+    tiles_placed(tab)
+  })
+}
+
+test "my game stays behind a friend's, when I answer their link and open the reply" {
+  (tab, mine) = open_my_game()
+  tab.visit("/?game=4-A15")
+  play_moves(tab, "A2 ||")
+  tab.visit(each("/?game=4-A15-A22-A33", "/?game=4-A15"))
+  expect undo_times(tab, 1) == [2] and not offers_last_game(tab)
+  expect saved_game(tab).moves == game_g(2).moves and saved_game(tab).setup.rival is none
+  expect undo_times(tab, 1) == [1] and offers_last_game(tab)
+  expect undo_times(tab, 1) == [2] and saved_game(tab) == mine
+  expect prompt(tab) == "Your turn. Pick a dotted space."
+  expect tab.texts(css(".player small")) == ["You", "Apprentice"]
+}
+
+test "a friend's game replaces only their earlier one, and both games outlast a reload" {
+  (tab, mine) = open_my_game()
+  tab.visit("/?game=4-A15")
+  play_moves(tab, "A2 ||")
+  tab.visit("/?game=4-A15-A22-A33")
+  play_moves(tab, "A4 .|")
+  tab.visit("/?game=4-A15-A22-A33-A43-A53")
+  tab.reload()
+  expect undo_times(tab, 3) == [4, 3, 2] and saved_game(tab) == mine
+  expect undo_times(tab, 1) == [0] and tab.is_disabled("Undo")
+}
+
+test "a new game puts a friend's in front of mine, and replaces both once it's set aside itself" {
+  (tab, mine) = open_my_game()
+  tab.visit("/?game=3-D64-A65-D36")
+  play_moves(tab, "C4 |.")
+  tab.click("New game")
+  expect not tab.has_text(css("dialog"), "rub out")
+  for target in ["Four feet", "A friend", "Start"] { tab.click(target) }
+
+  if each(false, true) {
+    expect undo_times(tab, 3) == [4, 3, 2] and saved_game(tab) == mine
+  } else {
+    play_moves(tab, `A1 \\`)
+    tab.visit("/?game=5")
+    expect undo_times(tab, 2) == [1, 0] and tab.is_disabled("Undo")
+  }
 }
 
 test "the page's answer in my game doesn't reach a link's game, even in the same position" {
