@@ -15,7 +15,7 @@ import ./steps {
 with test_tabs
 
 type Placed { move: Move, is_by_a_person: Bool }
-type Sheet { setup: Setup, tiles: List<Placed> = [] }
+type Sheet { setup: Setup, tiles: List<Placed> = [], is_a_friends: Bool = false }
 
 fn Sheet.contest(self) -> Contest { contest_of(@setup, @tiles.map(tile => tile.move)) }
 
@@ -29,8 +29,8 @@ fn Sheet.place(edit self, move: Move) {
   @tiles.push(Placed { move, is_by_a_person: @is_a_persons_turn() })
 }
 
-// A game is set aside along with how the page looked at that moment.
-type Model { sheet: Sheet, set_aside: (Sheet, Text)? = none }
+// A game is set aside along with how the page looked at that moment. The latest comes last.
+type Model { sheet: Sheet, set_aside: List<(Sheet, Text)> = [] }
 
 // Long enough for a settled score to show, and far too short for the page to take its turn.
 const moment = 15ms
@@ -40,12 +40,23 @@ fn look_of(tab: BrowserTab) -> Text {
   tab.screen() + (tab.attribute(css(".outlines path"), "d") else panic("there's no picture"))
 }
 
+// The games that would stay set aside if the one on the page were replaced.
+fn Model.spared(self) -> List<(Sheet, Text)> {
+  if @sheet.last_by_a_person() is none { return @set_aside }
+  @set_aside.filter(((earlier, _)) => @sheet.is_a_friends and not earlier.is_a_friends)
+}
+
 fn Model.replace(edit self, tab: BrowserTab, setup: Setup) {
-  if @sheet.last_by_a_person() is not none { @set_aside = (@sheet, look_of(tab)) }
+  @set_aside = @spared()
+  if @sheet.last_by_a_person() is not none { @set_aside.push((@sheet, look_of(tab))) }
   @sheet = Sheet { setup }
 }
 
 fn Model.start(edit self, tab: BrowserTab, edit rng: Rng) {
+  tab.click("New game")
+  expect tab.has_text(css("dialog"), "set aside before") == (@spared().size < @set_aside.size)
+  tab.click("Cancel")
+
   (plate, side) = (Plate.all[rng.below(3)], Player.all[rng.below(2)])
   setup = Setup { plate, side, rival: if rng.below(3) == 0 { none } else { :apprentice } }
   @replace(tab, setup)
@@ -116,6 +127,7 @@ fn Model.follow_link(edit self, tab: BrowserTab, friend: BrowserTab) {
   tiles = @sheet.tiles.map(tile => Placed { ..tile, is_by_a_person: false })
   @replace(tab, Setup { plate: @sheet.setup.plate, rival: none })
   @sheet.tiles = tiles
+  @sheet.is_a_friends = true
   for opener in [tab, friend] {
     opener.visit(address)
     expect position_of(opener) == position
@@ -132,7 +144,7 @@ fn Model.undo(edit self, tab: BrowserTab, is_by_key: Bool) {
   if is_by_key or tab.is_disabled("Undo") { tab.press("u") } else { tab.click("Undo") }
   if @sheet.last_by_a_person() is some(turn) {
     @sheet.tiles.truncate(turn)
-  } else if @set_aside.take() is some((sheet, look)) {
+  } else if @set_aside.pop() is some((sheet, look)) {
     @sheet = sheet
     expect look_of(tab) == look
   }
@@ -147,8 +159,8 @@ fn Model.check(self, tab: BrowserTab) {
     tiles_placed(tab) == @sheet.tiles.size
   }
 
-  expect tab.is_enabled("Undo") == (has_a_move or @set_aside is not none)
-  expect offers_last_game(tab) == (not has_a_move and @set_aside is not none)
+  expect tab.is_enabled("Undo") == (has_a_move or not @set_aside.is_empty())
+  expect offers_last_game(tab) == (not has_a_move and not @set_aside.is_empty())
 }
 
 test "in any session, Undo takes back moves, and then brings back the last game as it was" {
@@ -181,5 +193,31 @@ test "in any session, Undo takes back moves, and then brings back the last game 
     }
 
     for shown in tabs { model.check(shown) }
+  }
+}
+
+test "while playing by message, Undo reaches a friend's game and then mine, each as it was" {
+  set_time_limit(3m)
+  var rng = random.new(each(0..8))
+  var model = Model { sheet: Sheet { setup: Setup { rival: none } } }
+  tabs = [open_tab("/"), open_tab("/")]
+  friend = open_blank_tab(browser: "friend")
+  load_game(tabs[0], model.sheet.setup, [])
+  model.go_on(tabs[0], edit rng)
+  for _ in 0..12 {
+    tab = tabs[rng.below(2)]
+    match rng.below(8) {
+      0..=3 => model.follow_link(tab, friend)
+      4 => model.start(tab, edit rng)
+      else => model.undo(tab, false)
+    }
+
+    if rng.below(3) > 0 { model.go_on(tab, edit rng) }
+    for shown in tabs { model.check(shown) }
+  }
+
+  while tabs[0].is_enabled("Undo") {
+    model.undo(tabs[0], false)
+    model.check(tabs[1])
   }
 }

@@ -1,3 +1,4 @@
+import json
 import ./helpers { code_g, code_h, code_s, contest_of, game_g, game_h, game_s, random_moves }
 
 expect code_of(:five_feet, []) == "5"
@@ -60,4 +61,36 @@ test "a code is refused if the rules refuse one of its moves" {
   )
 
   expect read(allowed) is not none and read(allowed + refused) is none
+}
+
+// All that can be done with a link's game, short of starting one of my own.
+type Errand = open(seed: u8, tile_count: u8) | place(choice: u8) | finish | take_back | reload
+
+fn run(session: Session, errand: Errand) -> Session {
+  match errand {
+    :open(seed, tile_count) => {
+      plate = Plate.all[seed % 3]
+      code = code_of(plate, random_moves(plate, seed)[..tile_count % 25])
+      session.replaced_by(read(code) else panic("a link was refused"))
+    }
+    :place(choice) => {
+      moves = session.current().game().legal_moves()
+      if moves.is_empty() { return session }
+      session.after(moves[choice % moves.size]) else panic("a move was refused")
+    }
+    :finish => session.finished() else session
+    :take_back => session.undone() else panic("my game has gone")
+    :reload => Session.from_text(json.encode(session)) else panic("a save wasn't read")
+  }
+}
+
+test "whatever I do with links, Undo leads back to my own game" (errands: List<Errand>) {
+  mine = game_s()
+  var session = run(Session(mine), :open(0, 1))
+  for errand in errands {
+    session = run(session, errand)
+    if session.current() == mine { return }
+  }
+
+  while session.current() != mine { session = run(session, :take_back) }
 }
