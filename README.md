@@ -28,16 +28,20 @@ It's written in Stet, whose pages are experimental, and has been tried only in C
 - Undo takes back the latest move that a person made, along with the page's answer. "Finish the
   picture" is one such move, and the tiles inherited from "Play on from here" or a link are nobody's.
 - "Play again", "Play the other side", "Play on from here", "Start" and a link begin at once. They set
-  aside the game that they replace, finished or not, if it has a tile that a person placed. Only one game
-  is set aside, so it replaces any earlier one. If it has no such tile, whatever was already set aside
-  stays.
-- When there's no person's move to take back, Undo brings back the game that's set aside, just as it
+  aside the game that they replace, finished or not, if it has a tile that a person placed. If it has no
+  such tile, whatever was already set aside stays.
+- A game that a link opened is a friend's. Any other is your own, including one that's played on from a
+  friend's, or was saved before the page told them apart.
+- A friend's game that's set aside replaces only another friend's, and your own stays behind it. A game
+  of your own replaces whatever was there. So two games at most are set aside, and "New game" says which
+  of them it would rub out.
+- When there's no person's move to take back, Undo brings back the latest game that was set aside, as it
   was, and the page goes on to move if it was its turn. Exactly while the next Undo would do that, the
   page says "Undo brings back your last game."
-- The newer game is then dropped, with any opening tile, pick, hint or move that was on its way. Nothing
-  is set aside any more, and the next Undo takes back a move.
-- The game that's set aside outlasts a reload, and is the same in every tab. If it's damaged or breaks
-  the rules, it's ignored, and the current game is kept.
+- The newer game is then dropped, with any opening tile, pick, hint or move that was on its way. The next
+  Undo takes back a move. Your own game stays set aside behind a friend's, until Undo reaches it in turn.
+- The games that are set aside outlast a reload, and are the same in every tab. One that's damaged or
+  breaks the rules is ignored, and the others are kept.
 
 ## Finishing a settled game
 
@@ -133,13 +137,15 @@ best_play.stet, separately from the code that they judge.
   before the latest move that a person made, whenever there's one, and never into inherited tiles.
   Neither can panic, or changes what's set aside.
 - A new game, playing on and a link each set the old game aside exactly when a person has placed a tile
-  in it, and inherited tiles don't count. It then replaces any game that was set aside before, and that
-  one is lost. Otherwise what was set aside stays.
-- With no person's move to take back, Undo brings back exactly the game that's set aside, and leaves
-  nothing there. It's refused only if there's neither a move nor a game.
+  in it, and inherited tiles don't count. A friend's game then replaces only a friend's, and your own
+  replaces both. Otherwise what was set aside stays. Of the three, only a link starts a friend's game, and
+  no move or Undo changes whose a game is.
+- With no person's move to take back, Undo brings back exactly the friend's game that's set aside, and
+  leaves yours there, or else yours. It's refused only if there's neither a move nor a game.
 - So Undo gives back a game in which you had moved, even after the page has moved in the new one, or
-  after a second start or link. That holds only if you placed no tile in between. If you answer a friend's
-  link and then open their reply, your own earlier game is lost.
+  after a second start or link. That holds if you placed no tile in between.
+- The latest game of your own in which you placed a tile is never lost by opening a link, or by moving,
+  finishing, undoing, playing on or starting afresh in a link's game.
 - Playing on from a position gives that position's tiles, joins and turn, with the same setup.
 - A link's code, which is what follows `?game=`, is read back as exactly the moves, tiles, joins and turn
   that it was made from. A code is accepted exactly when it's in the form given above and its moves are
@@ -189,7 +195,7 @@ its own tiles, body and feet, and finds regions by flooding them (site/src/rules
 - That the page keeps the rules for Undo and new games. Random sessions in two tabs, with reloads,
   finishing, playing on and links, agree with a plain model (site/src/sessions.tests). In chosen cases,
   no pick, hint or move reaches another game, the page takes its turn in a game that's brought back, an
-  older save opens, and a damaged set-aside game is ignored.
+  older save opens, and a damaged set-aside game is ignored without the loss of another.
 - That a copied link opens in another browser with the tiles, points, joins and turn that were on the
   page, that a reload doesn't open it again, and when each message about links comes and goes. The
   tests refuse a copy through copier.stet, since their browser never does.
@@ -213,7 +219,7 @@ its own tiles, body and feet, and finds regions by flooding them (site/src/rules
 |-|-|
 | rules/ | The game, its claims and the opponent, with no vars or views. foresight.stet finds settled scores and verdicts, by way of search.stet. link.stet writes and reads a link's code. rulebook.stet and best_play.stet have the words that the claims use, and rules/proofs/ the longer proofs |
 | art/ | The picture, as plain functions that return paths. pen.stet cuts the swelling lines |
-| play.stet, hand.stet, hindsight.stet, commands.stet | The state: the two games, the move that's being put together, the position that's looked back at, and the open dialog |
+| play.stet, hand.stet, hindsight.stet, commands.stet | The state: the games, the move that's being put together, the position that's looked back at, and the open dialog |
 | links.stet, copier.stet | Copying and opening links, and the port by which a test refuses a copy |
 | words.stet | What the page says about moves, scores and new games |
 | worker_supply.stet | Runs a job on another core, and has the port by which a test takes the worker away |
@@ -226,6 +232,7 @@ picture and can't be seen by touch, so a move is described in a fixed line besid
 widgets/toasts go by a timer, while a message about a link has to last until something changes.
 
 A saved game is valid only if the rules allow its moves. So after a change in rules/, `stet check` may
-ask you to confirm, with `stet accept`, that old games can still be read. Both games are saved as one
-value (rules/session.stet), so no save can change one and miss the other. The page from before "Look
-back" can read these saves, but forgets which tiles were inherited or filled in.
+ask you to confirm, with `stet accept`, that old games can still be read. All the games are saved as one
+value (rules/session.stet), so no save can change one and miss another. Older builds of the page can read
+these saves. They keep your own set-aside game, but forget a friend's, and take the current one for yours.
+Those from before "Look back" also forget which tiles were inherited or filled in.

@@ -75,7 +75,7 @@ pub view Help(on.close) {
         "“Copy a link” copies the position that you're looking at, so that you can show it to a friend, set a puzzle, or play by message."
       </li>
       <li>
-        "Opening a link starts a game between two people from that position. Undo stops there, and then brings back the game that you were playing."
+        "Opening a link starts a game between two people from that position. Undo stops there, and then brings back the game that you were playing. Your own game stays behind a friend's, however many links you answer."
       </li>
       <li>
         "You can type one. After this page's address, "

@@ -138,6 +138,17 @@ test "a new game puts a friend's in front of mine, and replaces both once it's s
   }
 }
 
+test "a game that's played on from a link's is my own, so no link replaces it" {
+  tab = open_tab("/?game={code_g}")
+  for target in ["Look back", "Back", "Back", "Play on from here"] { tab.click(target) }
+
+  play_moves(tab, "D5 ||")
+  tab.visit("/?game=4-A15")
+  play_moves(tab, "A2 ||")
+  tab.visit("/?game=5")
+  expect undo_times(tab, 4) == [2, 1, 23, 22] and tab.is_disabled("Undo")
+}
+
 test "the page's answer in my game doesn't reach a link's game, even in the same position" {
   mine = open_game(game_s(9))
   tab = open_tab("/?game={code_s.strip_suffix("-B38") else ""}")

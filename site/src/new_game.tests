@@ -67,7 +67,7 @@ test "Undo takes back the new game's moves before it brings back the last game" 
   expect prompt(tab) == "The Anatomist wins, 6 to 4."
 }
 
-test "only one game is set aside" {
+test "only one game of my own is set aside" {
   tab = open_tab("/")
   load_game(tab, Setup { rival: none }, moves_listed(whole_game))
   tab.click("Play again")
@@ -140,6 +140,24 @@ test "the dialog says what Start will do to each game" {
   play_moves(tab, "A1 |.")
   expect warning_on_starting(tab, "The Illusionist")
     == "Starting will set aside this elephant, and rub out the one that was set aside before."
+}
+
+test "the dialog says which of two set-aside games Start will rub out" {
+  (is_mine_aside, is_friends_on_page, rubbed_out) = each(
+    (true, true, "the friend's game that was set aside before. Your own will stay."),
+    (true, false, "both that were set aside before."),
+    (false, true, "the one that was set aside before."),
+    (false, false, "the one that was set aside before."),
+  )
+
+  tab = open_for_two()
+  if is_mine_aside { play_moves(tab, "A1 |.") }
+  tab.visit("/?game=4")
+  play_moves(tab, "A1 |.")
+  if is_friends_on_page { tab.visit("/?game=4") } else { start_game(tab, []) }
+  play_moves(tab, "A1 |.")
+  tab.click("New game")
+  expect tab.has_text(css("dialog"), "will set aside this elephant, and rub out {rubbed_out}")
 }
 
 test "the offer of the last game doesn't move the tiles or the Undo button" {

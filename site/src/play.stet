@@ -1,4 +1,4 @@
-// The game that's being played, and any that's set aside. They're kept in the browser, so they
+// The game that's being played, and any that are set aside. They're kept in the browser, so they
 // outlast a reload.
 import storage
 import ./rules/board { Move }
@@ -17,7 +17,7 @@ pub live game = @contest.game()
 pub live can_move = @contest.is_a_persons_turn()
 pub live is_rivals_turn = not @game.is_over() and not @can_move
 
-// If another tab has changed either game since this one last heard, this one catches up instead.
+// If another tab has changed any game since this one last heard, this one catches up instead.
 fn save(next: Session) {
   shown = @session
   @saved.change(newest => if newest == shown { newest = next })
@@ -27,7 +27,7 @@ pub fn start(setup: Setup) { save(@session.with_new_game(setup)) }
 
 pub fn play_on_from(count: Size) { save(@session.played_on_from(count)) }
 
-pub fn take_up(sent: Contest) { save(@session.replaced_by(sent)) }
+pub fn take_up(sent: Contest) { save(@session.with_link(sent)) }
 
 pub fn make_move(move: Move) {
   if @session.after(move) is some(next) { save(next) }
@@ -43,7 +43,7 @@ pub fn undo() {
   if @session.undone() is some(earlier) { save(earlier) }
 }
 
-// A move is dropped if this tab was behind on either game, so a change to either starts it again.
+// A move is dropped if this tab was behind on any game, so a change to any starts it again.
 task answer {
   run while @is_rivals_turn
   restart on @session

@@ -191,7 +191,7 @@ test "however the game is changed, a tab that's behind catches up, and saves not
   load_game(tab, newer.setup, newer.moves, is_heard: false)
   make(tab, change)
   expect saved_game(tab) == newer and tiles_placed(tab) == count
-  expect saved_session(tab).set_aside is none
+  expect not saved_session(tab).has_a_game_aside()
 }
 
 fn saved_session(tab: BrowserTab) -> Session {
@@ -222,7 +222,7 @@ test "the page still takes its turn, after it finds that it was behind only on w
   set_up_for(tab, :answer)
   newer = replay_elsewhere(tab, is_heard: false)
   wait(5s)
-  expect tiles_placed(tab) == 2 and saved_session(tab).set_aside == newer.set_aside
+  expect tiles_placed(tab) == 2 and saved_session(tab).own_aside == newer.own_aside
 }
 
 test "a hint doesn't reach another game, even one in the same position" {

@@ -6,7 +6,7 @@ import ./rules/game { Game, Refusal, joins_are_blamed_when_lacking }
 import ./rules/grid { Space }
 import ./rules/rulebook
 import ./rules/score { Player, Strip, Totals, Verdict }
-import ./rules/session { Session }
+import ./rules/session { Owner, Session }
 import ./rules/tile { Tile }
 
 fn refusal(why: Refusal, space: Space) -> Text {
@@ -156,15 +156,30 @@ pub fn species(game: Game) -> Str {
 // What starting a new game would do to the games that there are.
 pub fn new_game_warning(session: Session) -> Str? {
   current = session.current()
-  match (current.has_a_persons_tile(), session.set_aside) {
-    (true, none) =>
-      "Starting will set aside the elephant that you have now. Undo can bring it back."
-    (true, some(_)) =>
-      "Starting will set aside this elephant, and rub out the one that was set aside before."
-    (false, some(_)) => "Starting will drop this elephant, but your last game will stay set aside."
-    (false, none) if current.moves.is_empty() => none
-    (false, none) if current.inherited > 0 =>
-      "Starting will rub out this elephant, in which you haven't placed a tile."
-    (false, none) => "Starting will rub out the page's opening tile."
+  if current.has_a_persons_tile() {
+    warning_on_setting_aside(
+      session.owner,
+      session.own_aside is not none,
+      session.friends_aside is not none,
+    )
+  } else if session.has_a_game_aside() {
+    "Starting will drop this elephant, but your last game will stay set aside."
+  } else if current.moves.is_empty() {
+    none
+  } else if current.inherited > 0 {
+    "Starting will rub out this elephant, in which you haven't placed a tile."
+  } else {
+    "Starting will rub out the page's opening tile."
   }
 }
+
+table warning_on_setting_aside(owner: Owner, has_own_aside: Bool, has_friends_aside: Bool) -> Str {
+  :own    | true  | true  => "Starting will set aside this elephant, and rub out both that were set aside before."
+  :friend | true  | true  => "Starting will set aside this elephant, and rub out the friend's game that was set aside before. Your own will stay."
+  :own    | true  | false => rubs_out_one
+  _       | false | true  => rubs_out_one
+  _       | _     | false => "Starting will set aside the elephant that you have now. Undo can bring it back."
+}
+
+const rubs_out_one =
+  "Starting will set aside this elephant, and rub out the one that was set aside before."

@@ -71,7 +71,7 @@ fn run(session: Session, errand: Errand) -> Session {
     :open(seed, tile_count) => {
       plate = Plate.all[seed % 3]
       code = code_of(plate, random_moves(plate, seed)[..tile_count % 25])
-      session.replaced_by(read(code) else panic("a link was refused"))
+      session.with_link(read(code) else panic("a link was refused"))
     }
     :place(choice) => {
       moves = session.current().game().legal_moves()

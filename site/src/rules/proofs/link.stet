@@ -32,11 +32,9 @@ pub proof fn a_link_opens_its_own_position(contest: Contest, count: Size) {
 // Opening a link never loses a person's work, and nor does opening a second.
 pub proof fn undo_gives_back_the_game_before_a_link(session: Session, code: Str, other: Str) {
   require session.current().has_a_persons_tile()
-
-  spec restored = some(Session(session.current()))
   claim if read(code) is some(sent) {
-    opened = session.replaced_by(sent)
-    opened.undone() == restored
-      and if read(other) is some(next) { opened.replaced_by(next).undone() == restored }
+    opened = session.with_link(sent)
+    opened.gives_back(session)
+      and if read(other) is some(next) { opened.with_link(next).gives_back(session) }
   }
 }
