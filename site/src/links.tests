@@ -159,6 +159,53 @@ test "the page's answer in my game doesn't reach a link's game, even in the same
   expect tiles_placed(tab) == 10
 }
 
+// A page is hidden while it's prerendered, as it is in a background tab.
+fn load_unseen(address: Str) -> BrowserTab {
+  tab = open_blank_tab()
+  tab.hide()
+  tab.visit(address)
+  tab
+}
+
+test "a page that's never shown saves nothing, whatever its address and whoever's turn it is" {
+  set_time_limit(2m)
+  address = each("/", "/?game=6", "/?game=3-D64", "/?game={code_g}")
+  contest = each(game_s(0), game_s(9), game_s(), game_h())
+  mine = open_game(contest)
+  before = saved_text(mine)
+  mine.close()
+  unseen = load_unseen(address)
+  wait(1m)
+  expect saved_text(unseen) == before and unseen.stored_keys(:local) == ["how-many-legs"]
+}
+
+test "a link that was loaded ahead opens once, when it's shown, over the games as they are then" {
+  tab = load_unseen("/?game=3-D64")
+  load_game(tab, game_g().setup, game_g(2).moves, is_heard: each(true, false))
+  tab.show()
+  expect saved_game(tab).moves == game_h(1).moves and tab.address() == "/"
+  play_moves(tab, `A6 \\`)
+  tab.hide()
+  tab.show()
+  expect undo_times(tab, 2) == [1, 2] and saved_game(tab) == game_g(2)
+}
+
+test "a bad link that was loaded ahead is reported when it's shown, whatever was played meanwhile" {
+  tab = load_unseen("/?game=6")
+  load_game(tab, game_g().setup, game_g(2).moves, is_heard: each(true, false))
+  tab.show()
+  expect tab.is_visible(not_a_game) and tiles_placed(tab) == 2
+}
+
+test "once a page has been shown, it takes its turn, even if it's hidden again" {
+  tab = load_unseen("/")
+  load_game(tab, game_s().setup, game_s(9).moves, is_heard: false)
+  tab.show()
+  tab.hide()
+  wait(5s)
+  expect saved_game(tab).moves.size == 10
+}
+
 test "a link opens even if nothing can be saved" {
   tab = open_blank_tab()
   tab.set_storage_full(true)
