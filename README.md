@@ -20,6 +20,7 @@ It's written in Stet, whose pages are experimental, and has been tried only in C
 
     stet run --watch    # serves it at http://127.0.0.1:8080, and needs Node 22.15 or later
     stet test           # runs the tests, a few of them in Chromium
+    stet test --scripts # also drives the built site from test/, and needs Python 3
     stet prove          # proves the claims
     stet release        # writes the site to site/dist
 
@@ -84,6 +85,8 @@ It's written in Stet, whose pages are experimental, and has been tried only in C
 - Opening a link starts a game between two people, whoever the sender was playing. Its tiles are
   inherited, and it sets aside what "Play on from here" would. The link then leaves the address, so that
   a reload keeps the moves that have been made since.
+- A page that's loaded ahead of time, or in a background tab, changes nothing until it's first shown. Its
+  link then opens once, over the games as they are by then. Nor does the opponent move there before that.
 - A finished one shows its ending, and can be looked back over and printed. You placed none of its
   tiles, so playing on from it or playing again doesn't set it aside, and your own game stays there.
 - A link that isn't in that form, or has a move that the rules refuse, changes nothing. The page says
@@ -199,6 +202,8 @@ its own tiles, body and feet, and finds regions by flooding them (site/src/rules
 - That a copied link opens in another browser with the tiles, points, joins and turn that were on the
   page, that a reload doesn't open it again, and when each message about links comes and goes. The
   tests refuse a copy through copier.stet, since their browser never does.
+- That a page that's never shown saves nothing, and opens its link once when it is. One script has
+  Chromium really prerender a link.
 - That the page shows a settled score, a verdict, a slip or a hint only for its own position, and only
   from ten tiles on where that's the rule, however late the answer comes. Late in generated games, they
   agree with trying every ending (site/src/rules/perfect_play.tests). The last tile isn't judged, since

@@ -58,6 +58,8 @@ var refused_at: Session? = none
 pub live is_bad = @refused_at is some(earlier) and play.session.is_untouched_since(earlier)
 
 task open_link {
+  run while play.has_been_shown
+
   code = router.query("game") else return
   match link.read(code) {
     some(sent) => {

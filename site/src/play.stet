@@ -1,6 +1,7 @@
 // The game that's being played, and any that are set aside. They're kept in the browser, so they
 // outlast a reload.
 import storage
+import tab
 import ./rules/board { Move }
 import ./rules/contest { Contest, Setup }
 import ./rules/game { Game }
@@ -16,6 +17,17 @@ pub live game = @contest.game()
 
 pub live can_move = @contest.is_a_persons_turn()
 pub live is_rivals_turn = not @game.is_over() and not @can_move
+
+// A browser may load a page ahead of time and never show it, so until then it changes nothing.
+pub var has_been_shown = false
+
+task wait_to_be_shown {
+  await until tab.visible
+
+  // It may not have heard what other tabs saved meanwhile.
+  @saved.read_again()
+  @has_been_shown = true
+}
 
 // If another tab has changed any game since this one last heard, this one catches up instead.
 fn save(next: Session) {
@@ -45,7 +57,7 @@ pub fn undo() {
 
 // A move is dropped if this tab was behind on any game, so a change to any starts it again.
 task answer {
-  run while @is_rivals_turn
+  run while @has_been_shown and @is_rivals_turn
   restart on @session
 
   level = @contest.setup.rival else return
