@@ -1,0 +1,76 @@
+#!/usr/bin/env python3
+"""The page carries on when the worker's script is held open, empty or late."""
+import concurrent.futures
+import time
+
+from support.browser import Browser, Site, link_to_g, wait_until
+
+
+def is_for_the_worker(request):
+    return "/worker-" in request.path
+
+
+class HeldOpen(Site):
+    def do_GET(self):
+        if is_for_the_worker(self):
+            time.sleep(600)
+        super().do_GET()
+
+
+class Empty(Site):
+    def do_GET(self):
+        if is_for_the_worker(self):
+            self.reply("text/javascript", "")
+        else:
+            super().do_GET()
+
+
+class Late(Site):
+    def do_GET(self):
+        if is_for_the_worker(self):
+            time.sleep(15)
+        super().do_GET()
+
+
+def await_answer(tab, tile_count, seconds):
+    wait_until("the opponent", lambda: tab.tiles_placed() == tile_count, seconds)
+
+
+def place_the_hint(tab):
+    tab.click("Hint")
+    wait_until("a hint", lambda: tab.count(".tile.hinted"), 60)
+    tab.evaluate("document.querySelector('.tile.hinted').click()")
+
+
+def carries_on(site):
+    with Browser(site) as browser:
+        tab = browser.open_tab("/")
+        tab.click("A1", "Bend right")
+        await_answer(tab, 2, seconds=10)
+        place_the_hint(tab)
+        await_answer(tab, 4, seconds=3)
+
+        tab.visit(link_to_g(18))
+        settled = "The score is settled: the Anatomist will win, 6 to 4."
+        wait_until("the settled score", lambda: tab.text(".settled p") == settled)
+
+        tab.visit(link_to_g(24))
+        tab.click("Look back", *["Back"] * 8)
+        verdict = "With best play, the Illusionist wins."
+        wait_until("the verdict", lambda: tab.text(".verdict") == verdict)
+
+
+def moves_once(site):
+    with Browser(site) as browser:
+        tab = browser.open_tab("/")
+        tab.click("A1", "Bend right")
+        await_answer(tab, 2, seconds=10)
+        answered = tab.saved()
+        time.sleep(14)
+        assert tab.saved() == answered, "the late script changed the game"
+
+
+with concurrent.futures.ThreadPoolExecutor() as pool:
+    for run in [pool.submit(carries_on, HeldOpen), pool.submit(carries_on, Empty),
+                pool.submit(moves_once, Late)]:
+        run.result()
