@@ -1,5 +1,6 @@
 // How Many Legs: a game of finishing an impossible elephant.
 import widgets/shortcuts
+import worker
 import ./commands
 import ./commentary { Commentary }
 import ./copier { Copier, ToClipboard }
@@ -21,6 +22,9 @@ import ./worker_supply { AlwaysOpen, WorkerSupply }
 
 with WorkerSupply = AlwaysOpen {}
 with Copier = ToClipboard {}
+
+// Any other use could wait for ever on a worker that never starts.
+claim never uses worker.Workers except [worker_supply.work_out]
 
 view Page() {
   var listener = shortcuts.Listener()

@@ -1,0 +1,80 @@
+#!/usr/bin/env python3
+"""Once one worker has started, another that stalls holds up no job, and a slow one isn't dropped."""
+import concurrent.futures
+import os
+import pathlib
+import time
+
+from support.browser import Browser, Site, link_to_g, wait_until
+
+[WORKER] = pathlib.Path(os.environ["SITE"]).glob("assets/worker-*.js")
+
+
+def serving_one_worker():
+    class OneWorker(Site):
+        scripts = [WORKER.read_text()]
+
+        def do_GET(self):
+            if not self.path.endswith(WORKER.name):
+                super().do_GET()
+            elif self.scripts:
+                self.reply("text/javascript", self.scripts.pop())
+            else:
+                time.sleep(600)
+
+    return OneWorker
+
+
+class SlowWorkers(Site):
+    # Only a job that holds a position is that long.
+    SEVEN_SECONDS_A_JOB = """addEventListener("message", event => {
+      const text = JSON.stringify(event.data, (_, it) => typeof it == "bigint" ? 0 : it)
+      if (text.length > 200) for (const end = Date.now() + 7000; Date.now() < end;);
+    });"""
+
+    def do_GET(self):
+        if self.path.endswith(WORKER.name):
+            self.reply("text/javascript", self.SEVEN_SECONDS_A_JOB + WORKER.read_text())
+        else:
+            super().do_GET()
+
+
+def replacing_a_stopped_worker():
+    with Browser(serving_one_worker()) as browser:
+        tab = browser.open_tab("/")
+        tab.click("A1", "Bend right")
+        wait_until("the first answer", lambda: tab.tiles_placed() == 2)
+
+        # Dropping a hint stops the worker that has it.
+        tab.click("Hint")
+        time.sleep(0.2)
+        tab.click("Undo", "A1", "Bend right")
+        wait_until("the second answer", lambda: tab.tiles_placed() == 2, 10)
+
+
+def beside_a_busy_worker():
+    with Browser(serving_one_worker()) as browser:
+        tab = browser.open_tab(link_to_g(24))
+        tab.click("Look back", "First", "Hint")
+        wait_until("the hint", lambda: tab.count(".suggested"))
+        tab.click(*["Forward"] * 10)
+        wait_until("the last verdict", lambda: tab.text(".verdict").startswith("With best play"))
+
+
+def behind_a_slow_job(cores):
+    with Browser(SlowWorkers) as browser:
+        tab = browser.open_tab("/")
+        tab.call("Emulation.setHardwareConcurrencyOverride", hardwareConcurrency=cores)
+        began = time.monotonic()
+        tab.visit(link_to_g(18))
+        tab.click("Hint")
+        wait_until("the answers", lambda: tab.count(".settled, .tile.hinted") == 2, 40)
+
+        # The page itself would have been quicker. With one core, the hint waits for the score.
+        assert time.monotonic() - began > 14 / cores, "the page did a job that a worker had"
+
+
+with concurrent.futures.ThreadPoolExecutor(2) as pool:
+    for run in [pool.submit(behind_a_slow_job, 1), pool.submit(behind_a_slow_job, 2),
+                pool.submit(replacing_a_stopped_worker), pool.submit(beside_a_busy_worker)]:
+        run.result()
