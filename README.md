@@ -73,6 +73,13 @@ It's written in Stet, whose pages are experimental, and has been tried only in C
   they hold up no move or step, unless the browser has no worker to give. The slowest of 20,000
   positions took just under a second.
 
+## Workers
+
+- The opponent, hints, settled scores and verdicts each run in a worker. If one hasn't started after five
+  seconds, the page does that work itself from then on, until it's reloaded.
+- A worker that has started takes as long as it needs. While one is busy, the page doesn't give up on
+  another, which may only be waiting for a core.
+
 ## Links
 
 - "Copy a link" copies the position that's on the page, which is the earlier one while looking back. A
@@ -215,8 +222,9 @@ its own tiles, body and feet, and finds regions by flooding them (site/src/rules
 - The rest of the page: its other messages, touch and keys, hints, the Undo button, saving, two tabs at
   once, and the print.
 - That the opponent moves, at the chosen strength, and hints, settled scores and verdicts arrive, even
-  with no worker. The page then freezes for about two seconds at each of the Master's early moves. The
-  tests refuse the worker through worker_supply.stet, since their browser never does.
+  with no worker, or one that never starts. The page then freezes for about two seconds at each of the
+  Master's early moves. The page tests refuse or stall a worker through worker_supply.stet. Scripts
+  serve Chromium a worker's script that's held open, empty, late or slow, at the first job or a later one.
 
 ## The code
 
@@ -227,7 +235,7 @@ its own tiles, body and feet, and finds regions by flooding them (site/src/rules
 | play.stet, hand.stet, hindsight.stet, commands.stet | The state: the games, the move that's being put together, the position that's looked back at, and the open dialog |
 | links.stet, copier.stet | Copying and opening links, and the port by which a test refuses a copy |
 | words.stet | What the page says about moves, scores and new games |
-| worker_supply.stet | Runs a job on another core, and has the port by which a test takes the worker away |
+| worker_supply.stet | Runs a job on another core, gives up on a worker that doesn't start, and has the port by which a test takes the worker away |
 | The rest | The views, starting from app.stet |
 
 It uses Stet's look, dialogs and shortcuts, and leaves four parts that might have fitted. extra/undo

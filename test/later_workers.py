@@ -26,10 +26,11 @@ def serving_one_worker():
 
 
 class SlowWorkers(Site):
-    # Only a job that holds a position is that long.
+    # A worker's first job only shows that it has started, so that one stays quick.
     SEVEN_SECONDS_A_JOB = """addEventListener("message", event => {
-      const text = JSON.stringify(event.data, (_, it) => typeof it == "bigint" ? 0 : it)
-      if (text.length > 200) for (const end = Date.now() + 7000; Date.now() < end;);
+      const job = JSON.stringify(event.data)
+      self.firstJob ??= job
+      if (job != self.firstJob) for (const end = Date.now() + 7000; Date.now() < end;);
     });"""
 
     def do_GET(self):

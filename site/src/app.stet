@@ -18,9 +18,9 @@ import ./settled { Settled }
 import ./spaces { PastSpaces, Spaces }
 import ./tray { Tray }
 import ./words
-import ./worker_supply { AlwaysOpen, WorkerSupply }
+import ./worker_supply { BrowserWorkers, WorkerSupply }
 
-with WorkerSupply = AlwaysOpen {}
+with WorkerSupply = BrowserWorkers {}
 with Copier = ToClipboard {}
 
 // Any other use could wait for ever on a worker that never starts.

@@ -128,7 +128,7 @@ test "on a phone on its side, a game is played and looked back over without scro
   load_game(tab, game_h().setup, [])
   tray = tab.bounding_box(css(".tray"))
   for move in game_h().moves {
-    wait(20ms)
+    wait(30ms)
     expect_all_in_view(tab, width, height)
     expect tab.bounding_box(css(".tray")) == tray
     for target in [grid.name_of(move.space), move.tile.label, move.tile.label] { tab.tap(target) }
@@ -137,7 +137,7 @@ test "on a phone on its side, a game is played and looked back over without scro
   expect prompt(tab) == "The Anatomist wins, 6 to 4."
   expect_all_in_view(tab, width, height)
   tab.tap("Look back")
-  wait(200ms)
+  wait(400ms)
   for _ in 0..24 {
     expect_all_in_view(tab, width, height)
     tab.tap("Back")

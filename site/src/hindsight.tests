@@ -164,12 +164,12 @@ test "it's judged the same with no worker" with WorkerSupply = steps.NoWorkers {
 test "a step doesn't wait for a verdict, and one that comes late isn't shown elsewhere" {
   tab = look_back_at(game_g(), 10)
   expect verdict(tab) == "Working out the best play…"
-  wait(5ms * each(0, 15, 27, 100))
+  wait(10ms * each(0, 15, 27, 100))
   step_to(tab, 16)
   for _ in 0..40 {
     expect verdict(tab) is "Working out the best play…" | "With best play, the Illusionist wins."
     expect slip(tab) == ""
-    wait(5ms)
+    wait(10ms)
   }
 
   expect verdict(tab) == "With best play, the Illusionist wins."
@@ -179,7 +179,7 @@ test "a tile that was a slip is never shown with a verdict alone" {
   tab = look_back_at(game_g(), 17)
   for _ in 0..40 {
     expect verdict(tab).starts_with("With best play") == slip(tab).starts_with("A slip")
-    wait(5ms)
+    wait(10ms)
   }
 
   expect slip(tab) != ""
@@ -187,7 +187,7 @@ test "a tile that was a slip is never shown with a verdict alone" {
 
 test "one game's verdicts aren't shown for the next" {
   tab = look_back_at(game_g(), 16)
-  wait(each(15ms, 2s))
+  wait(each(25ms, 2s))
   load_game(tab, game_h().setup, game_h().moves)
   tab.click("Look back")
   step_to(tab, 16)

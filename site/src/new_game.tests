@@ -33,8 +33,8 @@ test "Undo brings back a game against the page, before or after the next one's o
   ending = tab.screen()
   tab.click("Play the other side")
 
-  // The page is pausing, is thinking, or has moved.
-  (delay, count) = each((0ms, 0), (705ms, 0), (5s, 1))
+  // The page is pausing, is starting a worker, is thinking, or has moved.
+  (delay, count) = each((0ms, 0), (705ms, 0), (715ms, 0), (5s, 1))
   wait(delay)
   expect tiles_placed(tab) == count and offers_last_game(tab)
   tab.click("Undo")
@@ -82,7 +82,7 @@ test "only one game of my own is set aside" {
 test "if a game comes back on the page's turn, the page answers once" {
   tab = open_tab("/")
   play_moves(tab, `A1 \\`)
-  wait(each(0ms, 705ms))
+  wait(each(0ms, 705ms, 715ms))
   start_game(tab, ["A friend"])
   wait(each(0s, 5s))
   expect tiles_placed(tab) == 0
@@ -100,6 +100,7 @@ test "no pick, hint or move for the newer game reaches the one that's brought ba
     ("The Illusionist", "Hint", 5s),
     ("The Anatomist", "A2", 0ms),
     ("The Anatomist", "A2", 705ms),
+    ("The Anatomist", "A2", 715ms),
   )
 
   tab = open_for_two()

@@ -33,7 +33,7 @@ fn Sheet.place(edit self, move: Move) {
 type Model { sheet: Sheet, set_aside: List<(Sheet, Text)> = [] }
 
 // Long enough for a settled score to show, and far too short for the page to take its turn.
-const moment = 15ms
+const moment = 25ms
 
 fn look_of(tab: BrowserTab) -> Text {
   wait(moment)

@@ -66,7 +66,7 @@ test "a settled game can be played on by hand, and nothing is offered on the pag
 
 test "a score is never shown for another position than its own" {
   tab = open_game(game_h(20))
-  wait(each(0ms, 5ms, 2s))
+  wait(each(0ms, 5ms, 15ms, 2s))
   tab.click("Undo")
   expect settled_news(tab) == ""
   wait(2s)

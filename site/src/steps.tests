@@ -10,7 +10,7 @@ import ./worker_supply { WorkerSupply }
 pub data NoWorkers {}
 
 pub NoWorkers is WorkerSupply {
-  fn is_open(self) -> Bool { false }
+  fn start(self) -> WorkerSupply.start { :refused }
 }
 
 // Starts a game with the choices that have these labels.
