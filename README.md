@@ -12,6 +12,9 @@ screen the first tap does. "How to play" has an example and the keys. "New game"
 five feet, and three strengths of opponent. A hint takes a few seconds, and is dropped if you pick
 something first. A shortcut acts once, however long its key is held.
 
+In a high-contrast theme, the picture and the tiles that fit keep their own colors, with bolder marks. The
+latest tile has a double border there, and a tile that doesn't fit has a dashed one.
+
 The game is kept in the browser, and every tab shows the same one. A tab that has missed a change
 catches up when you next try to change the game there, and drops that attempt. If two tabs save within
 a few milliseconds, the later one may still replace the other's move.
@@ -219,6 +222,8 @@ its own tiles, body and feet, and finds regions by flooding them (site/src/rules
 - That at 844 by 390 a whole game can be played by touch and looked back over without scrolling, and
   that the medals hang below the toenails at four sizes of screen. "Copy a link" stays in view with all
   of the page's messages, down to 667 by 375, and the offer to finish has room around its text.
+- That in dark and light high contrast, the dots, the tiles' outlines and each mark of a turn stand out by
+  3 to 1. A script compares pictures with and without each.
 - The rest of the page: its other messages, touch and keys, hints, the Undo button, saving, two tabs at
   once, and the print.
 - That the opponent moves, at the chosen strength, and hints, settled scores and verdicts arrive, even

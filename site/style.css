@@ -49,6 +49,9 @@ h1 { font-size: 1.6rem; font-weight: 500; font-variant: small-caps; letter-spaci
 figure { margin: 0; padding: 4px 4px 0; background: var(--paper); box-shadow: 0 1px 2px #4a371c40, 0 8px 28px #4a371c24 }
 .sheet { position: relative; container-type: inline-size; outline: 1.5px solid var(--ink) }
 
+/* A high-contrast theme leaves the picture's colors alone, so what lies on it has to keep its own. */
+@media (forced-colors: active) { .sheet { forced-color-adjust: none } }
+
 figcaption { margin: 0; color: var(--ink); font-size: .85rem; font-style: italic; line-height: 1.7; text-align: center }
 
 /* It has room for the longest message, so that the tiles never move from under the pointer. */

@@ -59,6 +59,7 @@ def go_through_a_turn(tile_count):
     expect_nine_outlines()
     tab.click("C6", "Continue on the left")
     expect_all_marks()
+    expect_nine_outlines()
     point_at(".space[aria-disabled=false]")
     expect_all_marks()
     tab.click("Hint")

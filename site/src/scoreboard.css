@@ -48,6 +48,10 @@ h2 small { display: block; color: var(--ink); font-size: .8rem; font-weight: 400
 @keyframes strike { from { scale: 2; opacity: 0 } }
 @media (prefers-reduced-motion: reduce) { .medal { animation: none } }
 
+@media (forced-colors: active) {
+  .player[aria-current="true"] { border-color: Highlight; outline: 3px solid Highlight }
+}
+
 @media (orientation: portrait) { .player { row-gap: 3px; padding-block: 4px 6px } }
 
 @media (max-height: 540px) and (orientation: landscape) {

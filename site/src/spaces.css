@@ -27,3 +27,13 @@
 .space.suggested::after { inset: 0; border: max(2px, .35cqi) dashed var(--side) }
 .space.latest { box-shadow: inset 0 0 0 max(1.5px, .25cqi) #c08a12 }
 .space:focus-visible { z-index: 1; outline: 2px solid var(--ink); outline-offset: 0 }
+
+/* The theme's own border and highlight would hide the picture, so the usual marks are made bolder. */
+@media (forced-colors: active) {
+  .space, .space[aria-pressed="true"] { border: 0; background: none }
+  .space:not(.tried, .suggested) { color: var(--ink) }
+  .space[aria-disabled="false"]::after { border-width: max(2px, .3cqi) }
+  .space[aria-pressed="true"]::after, .space.tried::after { border-width: max(3px, .5cqi) }
+  .space.latest { box-shadow: none }
+  .space.latest::after { inset: 0; border: max(3px, .6cqi) double var(--ink) }
+}

@@ -26,6 +26,14 @@ h2 { margin-bottom: 6px; color: var(--soft-ink); font-size: .75rem; font-weight:
 .digit { position: absolute; inset: auto 3px 1px auto; color: var(--soft-ink); font-size: .7rem; line-height: 1 }
 @media (hover: none) { .digit { display: none } }
 
+/* A tile that fits stays ink on paper, like the picture. The rest take the theme's colors. */
+@media (forced-colors: active) {
+  .tile { forced-color-adjust: none }
+  .tile:is(.hinted, .tried, [aria-pressed="true"], :focus-visible) { outline-color: Highlight; outline-offset: 2px }
+  .tile[aria-disabled="true"] { border: 1px dashed GrayText; opacity: 1 }
+  .tile[aria-disabled="true"] :is(.digit, :global(g)) { color: GrayText; stroke: GrayText }
+}
+
 @media (max-height: 540px) and (orientation: landscape) {
   h2 { position: absolute; clip-path: inset(50%) }
   .tray { display: grid; gap: 7px; padding-bottom: 4px }
