@@ -1,6 +1,6 @@
 // How Many Legs: a game of finishing an impossible elephant.
-import widgets/shortcuts
 import worker
+import widgets/shortcuts
 import ./commands
 import ./commentary { Commentary }
 import ./copier { Copier, ToClipboard }

@@ -1,9 +1,10 @@
 import test_tabs { BrowserTab, css, open_blank_tab, open_tab, role, wait }
 import ./rules/contest { Setup }
 import ./rules/grid
-import ./rules/helpers { code_g, game_h, moves_listed }
+import ./rules/helpers { code_g, game_h, game_s, moves_listed }
 import ./steps {
-  load_game, news, open_for_two, open_spaces, play_moves, prompt, scores, tiles_placed, whole_game,
+  load_game, news, offers_last_game, open_for_two, open_spaces, play_moves, prompt, scores,
+  tiles_placed, whole_game,
 }
 
 with test_tabs
@@ -170,6 +171,45 @@ test "on a phone on its side, a link can be copied at any stage, with all else i
     expect tab.count(css(".settled, .ending, .slip")) == 1
     expect_all_in_view(tab, width, height)
   }
+}
+
+fn open_phone(width: Int, height: Int) -> BrowserTab {
+  tab = open_blank_tab()
+  tab.add_touch_screen()
+  tab.resize(width, height)
+  tab.visit("/")
+  tab
+}
+
+test "on a short phone with my game set aside, the offer, the ending and looking back all fit" {
+  set_time_limit(2m)
+  (width, height) = each((640, 300), (800, 304), (844, 340))
+  tab = open_phone(width, height)
+  load_game(tab, game_s().setup, game_s(2).moves)
+  tab.visit("/?game={code_g[..1 + 4 * 18]}")
+  wait(2s)
+  expect tab.is_visible("Finish the picture") and offers_last_game(tab)
+  expect_all_in_view(tab, width, height)
+  tab.visit("/?game={code_g}")
+  expect_all_in_view(tab, width, height)
+  tab.tap("Look back")
+  for _ in 0..8 { tab.tap("Back") }
+
+  wait(2s)
+  expect tab.is_visible("With best play, the Illusionist wins.")
+  expect_all_in_view(tab, width, height)
+}
+
+test "on a short phone, the offer's arrival moves no space or tile" {
+  set_time_limit(2m)
+  (width, height) = each((640, 300), (800, 304), (844, 340), (568, 320))
+  tab = open_phone(width, height)
+  load_game(tab, game_s().setup, game_s(2).moves)
+  tab.visit("/?game={code_g[..1 + 4 * 18]}")
+  before = tab.bounding_boxes(css(".space, .tile"))
+  expect not tab.is_visible("Finish the picture")
+  wait(2s)
+  expect tab.is_visible("Finish the picture") and tab.bounding_boxes(css(".space, .tile")) == before
 }
 
 test "nothing that's pressed at random breaks the page" {
