@@ -1,9 +1,9 @@
-import test_tabs { BrowserTab, css, open_blank_tab, open_tab, role, wait }
+import test_tabs { css, open_blank_tab, open_tab, role, wait }
 import ./rules/contest { Setup }
 import ./rules/grid
 import ./rules/helpers { code_g, game_h, game_s, moves_listed }
 import ./steps {
-  load_game, news, offers_last_game, open_for_two, open_spaces, play_moves, prompt, scores,
+  expect_all_in_view, open_phone, load_game, news, offers_last_game, open_for_two, open_spaces, play_moves, prompt, scores,
   tiles_placed, whole_game,
 }
 
@@ -112,20 +112,10 @@ test "the page fits a phone, with the picture and the tiles in view together" {
   expect not tab.overflows_horizontally(css("html")) and tray.y + tray.height <= 740.0
 }
 
-fn expect_all_in_view(tab: BrowserTab, width: Int, height: Int) {
-  for box in tab.bounding_boxes(css("html, main, main > *, .picture, .commentary p, button")) {
-    expect box.x >= 0.0 and box.x + box.width <= F64(width)
-    expect box.y >= 0.0 and box.y + box.height <= F64(height)
-  }
-}
-
 test "on a phone on its side, a game is played and looked back over without scrolling" {
   set_time_limit(3m)
   (width, height) = each((844, 390), (932, 430))
-  tab = open_blank_tab()
-  tab.add_touch_screen()
-  tab.resize(width, height)
-  tab.visit("/")
+  tab = open_phone(width, height)
   load_game(tab, game_h().setup, [])
   tray = tab.bounding_box(css(".tray"))
   for move in game_h().moves {
@@ -171,14 +161,6 @@ test "on a phone on its side, a link can be copied at any stage, with all else i
     expect tab.count(css(".settled, .ending, .slip")) == 1
     expect_all_in_view(tab, width, height)
   }
-}
-
-fn open_phone(width: Int, height: Int) -> BrowserTab {
-  tab = open_blank_tab()
-  tab.add_touch_screen()
-  tab.resize(width, height)
-  tab.visit("/")
-  tab
 }
 
 test "on a short phone with my game set aside, the offer, the ending and looking back all fit" {

@@ -1,6 +1,6 @@
 // What the page tests have in common.
 import json
-import test_tabs { BrowserTab, css, open_tab }
+import test_tabs { BrowserTab, css, open_blank_tab, open_tab }
 import ./rules/board { Move }
 import ./rules/contest { Contest, Setup }
 import ./rules/grid
@@ -24,6 +24,14 @@ pub fn start_game(tab: BrowserTab, choices: [Str]) {
 pub fn open_for_two() -> BrowserTab {
   tab = open_tab("/")
   start_game(tab, ["A friend"])
+  tab
+}
+
+pub fn open_phone(width: Int, height: Int) -> BrowserTab {
+  tab = open_blank_tab()
+  tab.add_touch_screen()
+  tab.resize(width, height)
+  tab.visit("/")
   tab
 }
 
@@ -70,6 +78,13 @@ pub fn offers_last_game(tab: BrowserTab) -> Bool {
 
 // What the page says of a settled score, if anything.
 pub fn settled_news(tab: BrowserTab) -> Text { tab.texts(css(".settled p")).join("") }
+
+pub fn expect_all_in_view(tab: BrowserTab, width: Int, height: Int) {
+  for box in tab.bounding_boxes(css("html, main, main > *, .picture, .commentary p, button")) {
+    expect box.x >= 0.0 and box.x + box.width <= F64(width)
+    expect box.y >= 0.0 and box.y + box.height <= F64(height)
+  }
+}
 
 // Steps to this many tiles, while looking back.
 pub fn step_to(tab: BrowserTab, count: Int) {
