@@ -4,8 +4,8 @@ A game for two, or for one against the page. An elephant's body is at the top of
 feet are at the bottom, and you take turns filling the 24 spaces between with tiles that continue,
 bend or join its outlines. When the last tile is down, the page shades the illusion that you've made,
 and you can save it as an SVG print. A region that touches nothing is shaded too, in gray with upright
-lines. A phone shows the whole game without scrolling when it's on its side. You can send any position
-to a friend by a link.
+lines. A sideways screen of at least 640 by 300 pixels shows the whole game without scrolling, and a
+smaller one may scroll. You can send any position to a friend by a link.
 
 Pick a dotted space and a tile, in either order. Pointing at a move tries it first, and on a touch
 screen the first tap does. "How to play" has an example and the keys. "New game" offers three, four or
@@ -220,8 +220,11 @@ its own tiles, body and feet, and finds regions by flooding them (site/src/rules
   it's never a choice.
 - That looking back shows each position as it was in play, saves nothing, and closes when it should.
 - That at 844 by 390 a whole game can be played by touch and looked back over without scrolling, and
-  that the medals hang below the toenails at four sizes of screen. "Copy a link" stays in view with all
-  of the page's messages, down to 667 by 375, and the offer to finish has room around its text.
+  that the medals hang below the toenails at four sizes of screen. The offer to finish has room around
+  its text, and its arrival moves no space or tile at 48 sizes, from 240 by 200 up.
+- That on about 100 sideways screens from 640 by 300 up, the page fits with all of its notes and a long
+  message, and so does "New game". "How to play" scrolls. That's at the usual size of text, in a font as
+  narrow as Times, so with a wider one the wordiest pages may need a little scrolling.
 - That in dark and light high contrast, the dots, the tiles' outlines and each mark of a turn stand out by
   3 to 1. A script compares pictures with and without each.
 - The rest of the page: its other messages, touch and keys, hints, the Undo button, saving, two tabs at

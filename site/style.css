@@ -73,9 +73,19 @@ main > footer button { flex: auto; padding: 0 4px; font-size: .9rem; line-height
 dialog { border: 1px solid var(--ink); background: var(--paper); color: var(--ink) }
 dialog h2 { font-size: 1.5rem; font-weight: 500; font-variant: small-caps; letter-spacing: .04em }
 
+@media (orientation: landscape) and (max-height: 600px) {
+  dialog { max-height: calc(100dvh - 8px); padding: 10px 14px }
+  dialog h2 { font-size: 1.2rem; line-height: 1.1 }
+}
+
+/* Beside the picture, the offer's room doesn't depend on what's in it. It stands at the bottom. */
+@media (orientation: landscape) { main > .offer { display: grid; align-content: end; align-self: stretch; contain: size } }
+
 /* In a wide window the picture is as large as will fit, with the rest beside it. */
 @media (min-width: 860px) and (orientation: landscape) {
   main {
+    /* The gaps close up in a window that's less than 690 pixels tall. */
+    --air: clamp(1px, (100dvh - 600px) / 5, 18px);
     grid-template-columns: minmax(0, max(30rem, (100dvh - 104px) * 1.25)) clamp(20rem, 26vw, 24rem);
     grid-template-rows: 1fr repeat(5, auto) 1fr;
     gap: 0 36px;
@@ -83,26 +93,26 @@ dialog h2 { font-size: 1.5rem; font-weight: 500; font-variant: small-caps; lette
     align-content: stretch;
     max-width: none;
     min-height: 100dvh;
-    padding: 18px 28px;
+    padding: var(--air) 28px;
   }
 
   main > * { grid-column: 2 }
-  main > .offer { grid-area: 2 / 2; align-self: end; margin-block: 0 -4px }
+  main > .offer { grid-area: 2 / 2; margin-block: 0 max(-4px, 4px - var(--air)) }
   main:has(.settled) > header p { visibility: hidden }
   main > header { grid-area: 2 / 2; text-align: start }
   main > header p { display: block; align-content: center; min-height: 54px }
-  main > .scoreboard { grid-area: 3 / 2; margin-block: 14px }
+  main > .scoreboard { grid-area: 3 / 2; margin-block: min(var(--air), 14px) }
   main > .commentary { grid-row: 4; margin-bottom: 4px }
   main > :is(.tray, .ending, .look-back) { grid-row: 5 }
-  main > footer { grid-row: 6; flex-wrap: wrap; margin-top: 18px }
+  main > footer { grid-row: 6; flex-wrap: wrap; margin-top: max(var(--air), 6px) }
   main > footer button { flex-basis: 30%; font-size: 1rem }
   main > figure { grid-area: 1 / 1 / -1; align-self: center; padding: 16px 16px 0 }
   figcaption { font-size: 1.15rem; line-height: 44px }
   h1 { font-size: 2.2rem; line-height: 1.15 }
 }
 
-/* A phone on its side has the picture on the left too, and everything in view without scrolling. */
-@media (max-height: 540px) and (orientation: landscape) {
+/* A smaller sideways screen has the picture on the left too. From 640 by 300, it needn't scroll. */
+@media (orientation: landscape) and (max-height: 600px), (orientation: landscape) and (width < 860px) {
   main {
     grid-template-columns: min((100dvh - 40px) * 1.25, clamp(46vw, 100vw - 22.5rem, 52vw)) minmax(0, 26rem);
     grid-template-rows: auto auto 1fr auto auto auto;
@@ -115,6 +125,7 @@ dialog h2 { font-size: 1.5rem; font-weight: 500; font-variant: small-caps; lette
   }
 
   main > :is(header, .scoreboard, .commentary, .offer, .tray, .ending, .look-back, footer) { grid-area: auto / 2; margin: 0 }
+  main:has(.tray) > .offer { height: var(--offer-height, 54px) }
   main > header { min-height: 0 }
   main > header p { display: none }
   main > footer { flex-wrap: nowrap }
@@ -128,5 +139,22 @@ dialog h2 { font-size: 1.5rem; font-weight: 500; font-variant: small-caps; lette
   .notes { font-size: .8rem }
 }
 
-/* A smaller one has no room for the title. */
-@media (max-height: 380px) and (orientation: landscape) { h1 { position: absolute; clip-path: inset(50%) } }
+/* A short one has no room for the title. */
+@media (orientation: landscape) and (max-height: 380px), (orientation: landscape) and (max-height: 440px) and (max-width: 840px) {
+  h1 { position: absolute; clip-path: inset(50%) }
+}
+
+/* Its buttons get lower as it does, and its text is smaller. */
+@media (orientation: landscape) and (max-height: 380px) {
+  :root { --button-height: clamp(30px, 30px + (100dvh - 300px) * .175, 44px) }
+  main { row-gap: 3px; padding-block: 1px 4px }
+  main > :is(footer, .offer, .ending, .look-back) button { min-height: var(--button-height); padding-block: 0; font-size: .85rem }
+  main > figure { margin-top: 3px }
+  .prompt, .verdict { font-size: .9rem }
+  .prompt.result { font-size: 1rem }
+  .news, .slip { font-size: .8rem; line-height: 1.15 }
+  .notes { font-size: .75rem; line-height: 1.15 }
+}
+
+/* The offer is lower too, if there's width enough for it to take just two lines. */
+@media (orientation: landscape) and (max-height: 380px) and (min-width: 640px) { main { --offer-height: calc(var(--button-height) + 8px) } }

@@ -3,8 +3,8 @@ import ./rules/contest { Setup }
 import ./rules/grid
 import ./rules/helpers { code_g, game_h, game_s, moves_listed }
 import ./steps {
-  expect_all_in_view, open_phone, load_game, news, offers_last_game, open_for_two, open_spaces, play_moves, prompt, scores,
-  tiles_placed, whole_game,
+  expect_all_in_view, open_phone, load_game, news, offers_last_game, open_for_two, open_spaces,
+  play_moves, prompt, scores, tiles_placed, whole_game,
 }
 
 with test_tabs

@@ -3,8 +3,8 @@ import ./copier { Copier }
 import ./rules/contest { Contest }
 import ./rules/helpers { code_g, code_h, code_s, game_g, game_h, game_s }
 import ./steps {
-  load_game, offers_last_game, open_game, play_moves, prompt, saved_game, scores, start_game,
-  step_to, tiles_placed, look_back_at, news,
+  expect_all_in_view, open_phone, load_game, offers_last_game, open_game, play_moves, prompt,
+  saved_game, scores, start_game, step_to, tiles_placed, look_back_at, news,
 }
 
 with test_tabs
@@ -347,4 +347,15 @@ test "a link that can't be copied is shown, and outlasts the page's move"
   tab.press("u")
   tab.click("Back to the game")
   expect tab.count(css("dialog")) == 0 and tiles_placed(tab) == 10
+}
+
+test "the dialog with a whole game's link fits the smallest sideways screen"
+    with Copier = Refusing {} {
+  tab = open_phone(640, 300)
+  tab.visit("/?game={code_g}")
+  tab.tap("Copy a link")
+  wait(1s)
+  (dialog, button) = (tab.bounding_box(css("dialog")), tab.bounding_box("Back to the game"))
+  expect button.y + button.height <= dialog.y + dialog.height
+  expect_all_in_view(tab, 640, 300)
 }

@@ -18,7 +18,7 @@ pub view NewGame(on.close) {
     on.close()
   }
 
-  <dialog.Dialog aria-label="New game" on.close={on.close()}>
+  <dialog.Dialog class="new-game" aria-label="New game" on.close={on.close()}>
     <form on.submit={start()}>
       <h2>"New game"</h2>
       <fieldset>

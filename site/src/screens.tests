@@ -12,8 +12,8 @@ const wordy_game = "5-D13-B62-A59-A43-A11-A39-B57-D34-C42-A26-B24-C11-"
   + "B38-C34-C22-B42-D63-D42-C66-C51-D22-A68-B13-D59"
 
 // The smallest that has to fit, some real screens, and both sides of each step in the styles.
-const widths = [640, 720, 721, 800, 859, 860, 1280]
-const heights = [300, 340, 380, 381, 440, 441, 541, 600, 601, 640, 680, 768]
+const widths = [640, 720, 800, 840, 841, 859, 860, 1280]
+const heights = [300, 340, 380, 381, 440, 441, 541, 600, 601, 640, 690, 740, 741]
 
 type Stage = offer | ending | ending_against_the_page | slip
 
