@@ -97,7 +97,7 @@ It's written in Stet, whose pages are experimental, and has been tried only in C
   a reload keeps the moves that have been made since.
 - A page that's loaded ahead of time, or in a background tab, changes nothing until it's first shown. Its
   link then opens once, over the games as they are by then. Nor does the opponent move there before that.
-- A finished one shows its ending, and can be looked back over and printed. You placed none of its
+- A finished game's link shows its ending, and can be looked back over and printed. You placed none of its
   tiles, so playing on from it or playing again doesn't set it aside, and your own game stays there.
 - A link that isn't in that form, or has a move that the rules refuse, changes nothing. The page says
   "That link isn't a game." until you next change the game, in any tab. The page's own move doesn't
@@ -245,6 +245,9 @@ its own tiles, body and feet, and finds regions by flooding them (site/src/rules
 | words.stet | What the page says about moves, scores and new games |
 | worker_supply.stet | Runs a job on another core, gives up on a worker that doesn't start, and has the port by which a test takes the worker away |
 | The rest | The views, starting from app.stet |
+
+The scripts in test/ drive the built site in Chromium, for what a page test's browser can't do, which is
+to prerender, load a real worker and force colors. They need only Python's own library.
 
 It uses Stet's look, dialogs and shortcuts, and leaves four parts that might have fitted. extra/undo
 keeps its history in memory, while the saved list of moves gives an Undo that outlasts a reload.
