@@ -1,6 +1,6 @@
 #!/usr/bin/env python3
 """In dark and light high contrast, all that the page marks is plain to see."""
-from support.browser import Browser, link_to_g, wait_until
+from support.browser import Browser, seesaw_link, wait_until
 from support.marks import force_colors, is_plain
 
 SPACES = [row + column for row in "ABCD" for column in "123456"]
@@ -53,7 +53,7 @@ def point_at(selector):
 
 
 def go_through_a_turn(tile_count):
-    tab.visit(link_to_g(tile_count))
+    tab.visit(seesaw_link(tile_count))
     tab.click("C6")
     expect_all_marks()
     expect_nine_outlines()
@@ -68,7 +68,7 @@ def go_through_a_turn(tile_count):
     point_at(".tile:not(.hinted)")
     expect_all_marks()
 
-    tab.visit(link_to_g(24))
+    tab.visit(seesaw_link(24))
     tab.click("Look back", *["Back"] * (24 - tile_count), "Hint")
     wait_until("a hint", lambda: tab.count(".suggested"))
     expect_all_marks()
@@ -82,7 +82,7 @@ for scheme in ["dark", "light"]:
         expect_dots_on(SPACES[:6] + ["B6"] + SPACES[18:])
         expect_nine_outlines()
 
-        tab.visit(link_to_g(21))
+        tab.visit(seesaw_link(21))
         expect_plain("D3 as the latest", ".latest[aria-label^=D3]", "it.classList.remove('latest')")
         expect_plain("the Anatomist's turn", "[aria-label=Anatomist]", "it.ariaCurrent = false")
 

@@ -5,7 +5,7 @@ import os
 import pathlib
 import time
 
-from support.browser import Browser, Site, link_to_g, wait_until
+from support.browser import Browser, Site, seesaw_link, wait_until
 
 [WORKER] = pathlib.Path(os.environ["SITE"]).glob("assets/worker-*.js")
 
@@ -55,7 +55,7 @@ def replacing_a_stopped_worker():
 
 def beside_a_busy_worker():
     with Browser(serving_one_worker()) as browser:
-        tab = browser.open_tab(link_to_g(24))
+        tab = browser.open_tab(seesaw_link(24))
         tab.click("Look back", "First", "Hint")
         wait_until("the hint", lambda: tab.count(".suggested"))
         tab.click(*["Forward"] * 10)
@@ -67,7 +67,7 @@ def behind_a_slow_job(cores):
         tab = browser.open_tab("/")
         tab.call("Emulation.setHardwareConcurrencyOverride", hardwareConcurrency=cores)
         began = time.monotonic()
-        tab.visit(link_to_g(18))
+        tab.visit(seesaw_link(18))
         tab.click("Hint")
         wait_until("the answers", lambda: tab.count(".settled, .tile.hinted") == 2, 40)
 

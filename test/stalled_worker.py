@@ -3,7 +3,7 @@
 import concurrent.futures
 import time
 
-from support.browser import Browser, Site, link_to_g, wait_until
+from support.browser import Browser, Site, seesaw_link, wait_until
 
 
 def is_for_the_worker(request):
@@ -50,11 +50,11 @@ def carries_on(site):
         place_the_hint(tab)
         await_answer(tab, 4, seconds=3)
 
-        tab.visit(link_to_g(18))
+        tab.visit(seesaw_link(18))
         settled = "The score is settled: the Anatomist will win, 6 to 4."
         wait_until("the settled score", lambda: tab.text(".settled p") == settled)
 
-        tab.visit(link_to_g(24))
+        tab.visit(seesaw_link(24))
         tab.click("Look back", *["Back"] * 8)
         verdict = "With best play, the Illusionist wins."
         wait_until("the verdict", lambda: tab.text(".verdict") == verdict)

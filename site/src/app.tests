@@ -1,10 +1,10 @@
 import test_tabs { css, open_blank_tab, open_tab, role, wait }
 import ./rules/contest { Setup }
 import ./rules/grid
-import ./rules/helpers { code_g, game_h, game_s, moves_listed }
+import ./rules/samples { apprentice_game, island_game, seesaw_code, seesaw_game }
 import ./steps {
-  expect_all_in_view, open_phone, load_game, news, offers_last_game, open_for_two, open_spaces,
-  play_moves, prompt, scores, tiles_placed, whole_game,
+  expect_all_in_view, load_game, news, offers_last_game, open_for_two, open_phone, open_spaces,
+  play_each, play_moves, prompt, scores, tiles_placed,
 }
 
 with test_tabs
@@ -73,14 +73,14 @@ test "a tile that has nowhere to go says why, and isn't picked up" {
   expect news(tab) == "You have no joins left."
   expect prompt(tab) == "The Illusionist's turn. Pick a dotted space."
 
-  load_game(tab, Setup { rival: none }, moves_listed(whole_game)[..23])
+  load_game(tab, Setup { rival: none }, seesaw_game(23).moves)
   tab.click("Continue both")
   expect news(tab) == "That tile can't go anywhere just now."
 }
 
 test "a whole game is scored, and then shaded" {
   tab = open_for_two()
-  play_moves(tab, whole_game.strip_suffix(", D6 .|") else "")
+  play_each(tab, seesaw_game(23).moves)
   expect tab.count(css(".shading")) == 0
   play_moves(tab, "D6 .|")
   expect tab.count(css(".shading")) == 1
@@ -99,7 +99,7 @@ test "each space's button lies over its part of the picture" {
 
 test "each medal sits under the foot or the ground that its strip comes down to" {
   tab = open_for_two()
-  play_moves(tab, whole_game)
+  play_each(tab, seesaw_game().moves)
   for (nth, left) in [(1, "41.4%"), (2, "48.6%"), (3, "70.2%"), (4, "84.6%")] {
     expect (tab.attribute(css(".medal:nth-child({nth})"), "style") else "").contains(left)
   }
@@ -116,9 +116,9 @@ test "on a phone on its side, a game is played and looked back over without scro
   set_time_limit(3m)
   (width, height) = each((844, 390), (932, 430))
   tab = open_phone(width, height)
-  load_game(tab, game_h().setup, [])
+  load_game(tab, island_game().setup, [])
   tray = tab.bounding_box(css(".tray"))
-  for move in game_h().moves {
+  for move in island_game().moves {
     wait(30ms)
     expect_all_in_view(tab, width, height)
     expect tab.bounding_box(css(".tray")) == tray
@@ -147,8 +147,8 @@ test "on a phone on its side, a link can be copied at any stage, with all else i
   // The most that the page ever says: a bad link, a game set aside, and an offer or a slip.
   for (tile_count, steps_back) in [(18, none), (24, none), (24, some(7))] {
     tab.visit("/")
-    load_game(tab, game_h().setup, game_h().moves)
-    tab.visit("/?game={code_g[..1 + 4 * tile_count]}")
+    load_game(tab, island_game().setup, island_game().moves)
+    tab.visit("/?game={seesaw_code(tile_count)}")
     tab.visit("/?game=6")
     if steps_back is some(count) {
       tab.tap("Look back")
@@ -167,12 +167,12 @@ test "on a short phone with my game set aside, the offer, the ending and looking
   set_time_limit(2m)
   (width, height) = each((640, 300), (800, 304), (844, 340))
   tab = open_phone(width, height)
-  load_game(tab, game_s().setup, game_s(2).moves)
-  tab.visit("/?game={code_g[..1 + 4 * 18]}")
+  load_game(tab, apprentice_game().setup, apprentice_game(2).moves)
+  tab.visit("/?game={seesaw_code(18)}")
   wait(2s)
   expect tab.is_visible("Finish the picture") and offers_last_game(tab)
   expect_all_in_view(tab, width, height)
-  tab.visit("/?game={code_g}")
+  tab.visit("/?game={seesaw_code()}")
   expect_all_in_view(tab, width, height)
   tab.tap("Look back")
   for _ in 0..8 { tab.tap("Back") }
@@ -186,8 +186,8 @@ test "on a short phone, the offer's arrival moves no space or tile" {
   set_time_limit(2m)
   (width, height) = each((640, 300), (800, 304), (844, 340), (568, 320))
   tab = open_phone(width, height)
-  load_game(tab, game_s().setup, game_s(2).moves)
-  tab.visit("/?game={code_g[..1 + 4 * 18]}")
+  load_game(tab, apprentice_game().setup, apprentice_game(2).moves)
+  tab.visit("/?game={seesaw_code(18)}")
   before = tab.bounding_boxes(css(".space, .tile"))
   expect not tab.is_visible("Finish the picture")
   wait(2s)

@@ -1,13 +1,16 @@
 import test_tabs { css, open_tab, wait }
-import ./rules/contest { Setup }
-import ./rules/helpers { game_after, masters_puzzle, moves_listed }
+import ./rules/contest { Contest, Setup }
+import ./rules/helpers { game_after, moves_listed }
 import ./rules/perfect_play { is_winning }
-import ./steps { load_game, news, open_for_two, play_moves, prompt, saved_game, tiles_placed }
+import ./rules/samples { masters_puzzle, seesaw_game }
+import ./steps {
+  load_game, news, open_for_two, play_each, play_moves, prompt, saved_game, tiles_placed,
+}
 
 with test_tabs
 
 // A hint is quick to work out when only the last row is left.
-const late_game = steps.whole_game.cut_text(", D1").0
+fn late_game() -> Contest { seesaw_game(18) }
 
 test "a move can be made, and taken back, from the keyboard" {
   tab = open_for_two()
@@ -32,7 +35,7 @@ test "a digit picks up a tile, the focus tries it, and Escape drops it" {
 
 test "holding U takes back one move, and not the whole game" {
   tab = open_for_two()
-  play_moves(tab, late_game)
+  play_each(tab, late_game().moves)
   tab.key_down("u")
   for _ in 0..30 { tab.key_repeat("u") }
 
@@ -43,7 +46,7 @@ test "a shortcut acts once, however long its key is held" {
   keys = general.map(command => Text(command.keys)) + Tile.all.map(tile => "{Int(tile) + 1}")
   key = keys[each(0..keys.size)]
   tab = open_tab("/")
-  load_game(tab, Setup { rival: none }, moves_listed(late_game))
+  load_game(tab, Setup { rival: none }, late_game().moves)
   if each(false, true) { tab.click("D2") }
   tab.key_down(key)
   wait(5s)
@@ -74,7 +77,7 @@ test "the keys do nothing behind a dialog" {
 
 test "a hint tries a move, and leaves it to the player to make" {
   tab = open_for_two()
-  play_moves(tab, late_game)
+  play_each(tab, late_game().moves)
   tab.click("Hint")
   wait(5s)
   expect prompt(tab).starts_with("Try the marked tile at ") and tiles_placed(tab) == 18
@@ -93,7 +96,7 @@ test "a hint is the Master's move, even in a game against the Apprentice" {
 
 test "a hint shows its own tile, even if the focus was left on another" {
   tab = open_tab("/")
-  load_game(tab, Setup { rival: none }, moves_listed(late_game))
+  load_game(tab, Setup { rival: none }, late_game().moves)
   tab.press_in("Fork from the left", "h")
   wait(5s)
   expect news(tab).starts_with("{tab.name_of(css(".hinted"))} at ")
@@ -101,7 +104,7 @@ test "a hint shows its own tile, even if the focus was left on another" {
 
 test "a hint is dropped when another space is picked" {
   tab = open_for_two()
-  play_moves(tab, late_game)
+  play_each(tab, late_game().moves)
   tab.click("Hint")
   wait(5s)
   tab.click(tab.texts(css(".space[aria-disabled=false][aria-pressed=false]"))[0])
@@ -110,7 +113,7 @@ test "a hint is dropped when another space is picked" {
 
 test "a hint that's still being worked out is dropped if the position changes" {
   tab = open_for_two()
-  play_moves(tab, late_game)
+  play_each(tab, late_game().moves)
   tab.click("Hint")
   expect prompt(tab) == "Looking for a good move…"
   tab.click("Undo")
@@ -120,7 +123,7 @@ test "a hint that's still being worked out is dropped if the position changes" {
 
 test "a tile goes in the space that was picked, even if a hint was on its way" {
   tab = open_tab("/")
-  load_game(tab, Setup { rival: none }, moves_listed(late_game))
+  load_game(tab, Setup { rival: none }, late_game().moves)
   tab.click("Hint")
   tab.click("D5")
   wait(5s)
@@ -139,7 +142,7 @@ test "a player who goes on without a hint sees just what they would if they hadn
 
   screens = ["asked", "other"].map(name => {
     tab = open_tab("/", browser: name)
-    load_game(tab, Setup { rival: none }, moves_listed(late_game))
+    load_game(tab, Setup { rival: none }, late_game().moves)
     tab.click(held)
     if name == "asked" { tab.press("h") }
     if next == "escape" { tab.press(next) } else { tab.click(next) }

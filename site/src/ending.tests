@@ -1,14 +1,14 @@
 import test_tabs { css, open_tab, wait }
 import ./rules/game { Game }
-import ./rules/helpers { game_after, game_h }
+import ./rules/samples { island_game, seesaw_game }
 import ./rules/tile { Tile }
-import ./steps { open_for_two, open_game, play_moves, prompt, tiles_placed, whole_game }
+import ./steps { open_for_two, open_game, play_each, prompt, tiles_placed }
 
 with test_tabs
 
 test "the ending names the winner, and counts the legs three ways" {
   tab = open_for_two()
-  play_moves(tab, whole_game)
+  play_each(tab, seesaw_game().moves)
   expect prompt(tab) == "The Anatomist wins, 6 to 4."
   expect tab.texts(css(".answer, figcaption")) == [
     "Elephas bipes",
@@ -20,7 +20,7 @@ test "the ending names the winner, and counts the legs three ways" {
 }
 
 test "against the page, it's you who wins if your side does" {
-  game = game_after(:four_feet, whole_game)
+  game = seesaw_game().game()
   expect words.result(game, Setup { side: :anatomist }) == "You win, 6 to 4."
   expect words.result(game, Setup { side: :illusionist }) == "The Anatomist wins, 6 to 4."
   expect words.result(Game(:four_feet), Setup {}) == "It's a draw, at 0 each."
@@ -28,7 +28,7 @@ test "against the page, it's you who wins if your side does" {
 
 test "the print that's saved is the picture that's shown" {
   tab = open_for_two()
-  play_moves(tab, whole_game)
+  play_each(tab, seesaw_game().moves)
   tab.click("Save the print")
   [download] = tab.downloads() else panic("there should be one file")
   svg = download.text()
@@ -61,7 +61,7 @@ test "a game against the page can be played to its end, and then from the other 
 }
 
 test "a region that touches nothing is tinted and engraved, on the page and in the print" {
-  tab = open_game(game_h())
+  tab = open_game(island_game())
   tab.click("Save the print")
   [download] = tab.downloads() else panic("there should be one file")
   island = tab.attribute(css(`.washes path[fill="#d6cfd3"]`), "d") else panic("it has no tint")

@@ -1,8 +1,9 @@
 import test_tabs { BrowserTab, css, open_blank_tab, open_tab, wait }
 import ./rules/contest { Setup }
-import ./rules/helpers { move_at, moves_listed }
+import ./rules/helpers { move_at }
+import ./rules/samples { seesaw_game }
 import ./steps {
-  load_game, news, open_for_two, play_moves, prompt, saved_game, scores, tiles_placed, whole_game,
+  load_game, news, open_for_two, play_moves, prompt, saved_game, scores, tiles_placed,
 }
 
 with test_tabs
@@ -82,7 +83,7 @@ fn indicate(tab: BrowserTab, gesture: Gesture, tile: Tile) -> Tile {
 test "the move that's tried is the latest that was indicated, in whatever way" {
   (first, second) = (Gesture.all[each(0..Gesture.all.size)], Gesture.all[each(0..Gesture.all.size)])
   tab = open_tab("/")
-  load_game(tab, Setup { rival: none }, moves_listed(whole_game)[..18])
+  load_game(tab, Setup { rival: none }, seesaw_game(18).moves)
   tab.click("D1")
   _ = indicate(tab, first, :straight_left)
   tile = indicate(tab, second, :fork_left)
@@ -92,7 +93,7 @@ test "the move that's tried is the latest that was indicated, in whatever way" {
 
 test "nothing is still pointed at after the ending has taken the buttons away" {
   tab = open_tab("/")
-  load_game(tab, Setup { rival: none }, moves_listed(whole_game)[..23])
+  load_game(tab, Setup { rival: none }, seesaw_game(23).moves)
   tab.press("3")
   if each(false, true) { tab.click("D6") } else { tab.press_in("D6", "enter") }
   tab.press_in("Play again", "enter")

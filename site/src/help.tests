@@ -1,5 +1,6 @@
 import test_tabs { css, open_tab }
-import ./rules/helpers { board_drawn, leaky_rows }
+import ./rules/helpers { board_drawn }
+import ./rules/samples { leaky_rows }
 
 // That board's verdicts are checked in the tests of the score.
 expect example == board_drawn(:three_feet, leaky_rows).layout

@@ -1,24 +1,25 @@
 import test_tabs { BrowserTab, css, open_tab, wait }
 import ./art/outlines
 import ./rules/contest { Setup }
-import ./rules/helpers { contest_of, game_g, game_h, moves_numbered, random_moves }
+import ./rules/helpers { contest_of, moves_numbered, random_moves }
 import ./rules/perfect_play { played, winner_of }
 import ./rules/plate { Plate }
+import ./rules/samples { island_game, seesaw_game }
 import ./steps {
   load_game, look_back_at, news, open_game, prompt, saved_game, scores, start_game, step_to,
   tiles_placed,
 }
-import ./worker_supply { WorkerSupply }
 import ./words
+import ./worker_supply { WorkerSupply }
 
 with test_tabs
 
-const g_ending = "The Anatomist wins, 6 to 4."
+const seesaw_ending = "The Anatomist wins, 6 to 4."
 
 test "only a finished game can be looked back over, by the buttons or the arrows" {
-  tab = open_game(game_g(23))
+  tab = open_game(seesaw_game(23))
   expect not tab.is_visible("Look back")
-  load_game(tab, game_g().setup, game_g().moves)
+  load_game(tab, seesaw_game().setup, seesaw_game().moves)
   tab.click("Look back")
   expect prompt(tab) == "Tile 24 of 24"
   for (control, count) in [
@@ -31,7 +32,7 @@ test "only a finished game can be looked back over, by the buttons or the arrows
 }
 
 test "an arrow that's held goes on through the game" {
-  tab = look_back_at(game_g(), 24)
+  tab = look_back_at(seesaw_game(), 24)
   tab.key_down("left")
   for _ in 0..3 { tab.key_repeat("left") }
 
@@ -53,7 +54,7 @@ fn position_shown(tab: BrowserTab) -> List<Text> {
 
 test "each position is shown as it was in play" {
   set_time_limit(2m)
-  game = each(game_g(), game_h())
+  game = each(seesaw_game(), island_game())
   (past, playing) = (look_back_at(game, 24), open_tab("/", browser: "another"))
   for count in reverse 0..=24 {
     step_to(past, count)
@@ -68,7 +69,7 @@ test "each position is shown as it was in play" {
 }
 
 test "looking back changes nothing, in this tab or another" {
-  tab = open_game(game_g())
+  tab = open_game(seesaw_game())
   other = open_tab("/")
   (screen, saved) = (tab.screen(), tab.stored(:local, "how-many-legs"))
   tab.click("Save the print")
@@ -89,21 +90,21 @@ test "looking back changes nothing, in this tab or another" {
 }
 
 test "it closes by its button, Esc or a reload, and opens again at the end" {
-  tab = look_back_at(game_g(), 12)
+  tab = look_back_at(seesaw_game(), 12)
   match each(0..3) {
     0 => tab.click("Close")
     1 => tab.press("escape")
     else => tab.reload()
   }
 
-  expect prompt(tab) == g_ending
+  expect prompt(tab) == seesaw_ending
   tab.press("left")
   tab.click("Look back")
   expect prompt(tab) == "Tile 24 of 24"
 }
 
 test "Esc in a dialog closes just the dialog" {
-  tab = look_back_at(game_g(), 12)
+  tab = look_back_at(seesaw_game(), 12)
   tab.click("How to play")
   tab.press("left")
   tab.press("escape")
@@ -111,17 +112,17 @@ test "Esc in a dialog closes just the dialog" {
 }
 
 test "any change to the game closes it, and it stays closed if the game comes back" {
-  tab = look_back_at(game_g(), 12)
+  tab = look_back_at(seesaw_game(), 12)
   match each(0..4) {
     0 => tab.click("Undo")
     1 => start_game(tab, [])
     2 => open_tab("/").click("Undo")
-    else => load_game(tab, game_h().setup, game_h().moves)
+    else => load_game(tab, island_game().setup, island_game().moves)
   }
 
-  expect not tab.is_visible("Forward") and saved_game(tab) != game_g()
-  load_game(tab, game_g().setup, game_g().moves)
-  expect prompt(tab) == g_ending
+  expect not tab.is_visible("Forward") and saved_game(tab) != seesaw_game()
+  load_game(tab, seesaw_game().setup, seesaw_game().moves)
+  expect prompt(tab) == seesaw_ending
 }
 
 fn verdict(tab: BrowserTab) -> Text { tab.texts(css(".verdict")).join("") }
@@ -132,20 +133,20 @@ fn slips(moves: [Move], outcome: Str) -> List<Text> {
   moves.map(move => "A slip: {move.tile.label} at {grid.name_of(move.space)} would have {outcome}.")
 }
 
-table verdict_in_g(count: Int) -> Str {
+table seesaw_verdict(count: Int) -> Str {
   0..=9                => "Too early to be sure."
   10                   => "With best play, it's a draw."
   12 or 14 or 15 or 16 => "With best play, the Illusionist wins."
-  24                   => g_ending
+  24                   => seesaw_ending
   else                 => "With best play, the Anatomist wins."
 }
 
-fn expect_judgment_of_g() {
-  tab = look_back_at(game_g(), 24)
+fn expect_seesaw_judged() {
+  tab = look_back_at(seesaw_game(), 24)
   wait(2s)
   for count in reverse 0..=24 {
     step_to(tab, count)
-    expect (count, verdict(tab)) == (count, Text(verdict_in_g(count)))
+    expect (count, verdict(tab)) == (count, Text(seesaw_verdict(count)))
     expect match count {
       11 => slips(moves_numbered("C3-4, C4-4, D3-3, D4-4"), "drawn").has(slip(tab))
       12..=14 => slip(tab).ends_with(" would have won.")
@@ -155,14 +156,14 @@ fn expect_judgment_of_g() {
   }
 }
 
-test "game G has a verdict from ten tiles on, and five slips" { expect_judgment_of_g() }
+test "the seesaw game has a verdict from ten tiles on, and five slips" { expect_seesaw_judged() }
 
 test "it's judged the same with no worker" with WorkerSupply = steps.NoWorkers {} {
-  expect_judgment_of_g()
+  expect_seesaw_judged()
 }
 
 test "a step doesn't wait for a verdict, and one that comes late isn't shown elsewhere" {
-  tab = look_back_at(game_g(), 10)
+  tab = look_back_at(seesaw_game(), 10)
   expect verdict(tab) == "Working out the best play…"
   wait(10ms * each(0, 15, 27, 100))
   step_to(tab, 16)
@@ -176,7 +177,7 @@ test "a step doesn't wait for a verdict, and one that comes late isn't shown els
 }
 
 test "a tile that was a slip is never shown with a verdict alone" {
-  tab = look_back_at(game_g(), 17)
+  tab = look_back_at(seesaw_game(), 17)
   for _ in 0..40 {
     expect verdict(tab).starts_with("With best play") == slip(tab).starts_with("A slip")
     wait(10ms)
@@ -186,9 +187,9 @@ test "a tile that was a slip is never shown with a verdict alone" {
 }
 
 test "one game's verdicts aren't shown for the next" {
-  tab = look_back_at(game_g(), 16)
+  tab = look_back_at(seesaw_game(), 16)
   wait(each(25ms, 2s))
-  load_game(tab, game_h().setup, game_h().moves)
+  load_game(tab, island_game().setup, island_game().moves)
   tab.click("Look back")
   step_to(tab, 16)
   expect verdict(tab) == "Working out the best play…"
@@ -225,38 +226,38 @@ fn hinted_move(tab: BrowserTab, game: Game) -> Move? {
 
 test "from ten tiles on, a hint keeps the verdict, and is drawn but not placed" {
   (count, keepers) = each((10, "C3-4, C4-4, D3-3, D4-4"), (16, "C5-4, C6-5"))
-  (tab, game) = (look_back_at(game_g(), count), game_g(count).game())
+  (tab, game) = (look_back_at(seesaw_game(), count), seesaw_game(count).game())
   tab.click("Hint")
   wait(2s)
   move = hinted_move(tab, game) else panic("there's no hint")
   expect moves_numbered(keepers).has(move) and tiles_placed(tab) == count
   expect tab.attribute(css(".outlines path"), "d")
     == outlines.layer(game.board.layout.after(move)).path
-  expect saved_game(tab) == game_g()
+  expect saved_game(tab) == seesaw_game()
 }
 
 test "there's a hint for either player at any unfinished position, and none at the end" {
   set_time_limit(2m)
   count = each(9, 17, 23)
-  tab = look_back_at(game_g(), 24)
+  tab = look_back_at(seesaw_game(), 24)
   expect tab.is_disabled("Hint")
   tab.press("h")
   step_to(tab, count)
   tab.press("h")
   expect news(tab) == "Looking for a good move…"
   wait(2s)
-  expect hinted_move(tab, game_g(count).game()) is not none
-  expect verdict(tab) == verdict_in_g(count)
+  expect hinted_move(tab, seesaw_game(count).game()) is not none
+  expect verdict(tab) == seesaw_verdict(count)
 }
 
 test "a step, closing or a change drops a hint, whether or not it has come" {
-  tab = look_back_at(game_g(), 16)
+  tab = look_back_at(seesaw_game(), 16)
   tab.click("Hint")
   wait(each(0ms, 2s))
   match each(0..3) {
     0 => step_to(tab, 15)
     1 => tab.press("escape")
-    else => load_game(tab, game_h().setup, game_h().moves)
+    else => load_game(tab, island_game().setup, island_game().moves)
   }
 
   shown = prompt(tab)

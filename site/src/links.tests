@@ -1,10 +1,12 @@
 import test_tabs { BrowserTab, css, open_blank_tab, open_tab, wait }
 import ./copier { Copier }
 import ./rules/contest { Contest }
-import ./rules/helpers { code_g, code_h, code_s, game_g, game_h, game_s }
+import ./rules/samples {
+  apprentice_code, apprentice_game, island_code, island_game, seesaw_code, seesaw_game,
+}
 import ./steps {
-  expect_all_in_view, open_phone, load_game, offers_last_game, open_game, play_moves, prompt,
-  saved_game, scores, start_game, step_to, tiles_placed, look_back_at, news,
+  expect_all_in_view, load_game, look_back_at, news, offers_last_game, open_game, open_phone,
+  play_moves, prompt, saved_game, scores, start_game, step_to, tiles_placed,
 }
 
 with test_tabs
@@ -40,15 +42,15 @@ test "a reload keeps the moves that were made after a link was opened, and Undo 
   expect tab.address() == "/"
   play_moves(tab, "C4 |.")
   tab.reload()
-  expect saved_game(tab).moves == game_h(4).moves and not offers_last_game(tab)
+  expect saved_game(tab).moves == island_game(4).moves and not offers_last_game(tab)
   tab.click("Undo")
   expect tiles_placed(tab) == 3 and tab.is_disabled("Undo")
 }
 
 test "a finished game's link shows its ending, and can be printed and looked back over" {
-  tab = open_tab("/?game={code_h}", browser: "friend")
+  tab = open_tab("/?game={island_code()}", browser: "friend")
   expect prompt(tab) == "The Anatomist wins, 6 to 4."
-  expect print_of(tab) == print_of(open_game(game_h()))
+  expect print_of(tab) == print_of(open_game(island_game()))
   tab.click("Look back")
   for count in reverse 0..=24 {
     expect prompt(tab) == "Tile {count} of 24" and tiles_placed(tab) == count
@@ -57,9 +59,9 @@ test "a finished game's link shows its ending, and can be printed and looked bac
 }
 
 test "a link sets my game aside, in every tab, and Undo brings it back" {
-  mine = open_game(game_s())
-  expect copy_query(mine) == "?game={code_s}"
-  tab = open_tab("/?game={code_g}")
+  mine = open_game(apprentice_game())
+  expect copy_query(mine) == "?game={apprentice_code()}"
+  tab = open_tab("/?game={seesaw_code()}")
   for shown in [tab, mine] {
     expect prompt(shown) == "The Anatomist wins, 6 to 4." and offers_last_game(shown)
   }
@@ -67,17 +69,17 @@ test "a link sets my game aside, in every tab, and Undo brings it back" {
   tab.click("Undo")
   tab.reload()
   wait(5s)
-  expect saved_game(tab) == game_s() and prompt(tab) == "Your turn. Pick a dotted space."
+  expect saved_game(tab) == apprentice_game() and prompt(tab) == "Your turn. Pick a dotted space."
   expect tab.texts(css(".player small")) == ["You", "Apprentice"]
 }
 
 test "my game stays set aside through more links, and through playing on from one" {
-  tab = open_game(game_s())
-  for code in [code_h, "5", code_g, code_g] { tab.visit("/?game={code}") }
+  tab = open_game(apprentice_game())
+  for code in [island_code(), "5", seesaw_code(), seesaw_code()] { tab.visit("/?game={code}") }
 
   for target in ["Look back", "Back", "Play on from here", "Undo"] { tab.click(target) }
 
-  expect saved_game(tab) == game_s()
+  expect saved_game(tab) == apprentice_game()
 }
 
 // On four feet against the Apprentice, after my first tile and its answer.
@@ -102,7 +104,7 @@ test "my game stays behind a friend's, when I answer their link and open the rep
   play_moves(tab, "A2 ||")
   tab.visit(each("/?game=4-A15-A22-A33", "/?game=4-A15"))
   expect undo_times(tab, 1) == [2] and not offers_last_game(tab)
-  expect saved_game(tab).moves == game_g(2).moves and saved_game(tab).setup.rival is none
+  expect saved_game(tab).moves == seesaw_game(2).moves and saved_game(tab).setup.rival is none
   expect undo_times(tab, 1) == [1] and offers_last_game(tab)
   expect undo_times(tab, 1) == [2] and saved_game(tab) == mine
   expect prompt(tab) == "Your turn. Pick a dotted space."
@@ -139,7 +141,7 @@ test "a new game puts a friend's in front of mine, and replaces both once it's s
 }
 
 test "a game that's played on from a link's is my own, so no link replaces it" {
-  tab = open_tab("/?game={code_g}")
+  tab = open_tab("/?game={seesaw_code()}")
   for target in ["Look back", "Back", "Back", "Play on from here"] { tab.click(target) }
 
   play_moves(tab, "D5 ||")
@@ -150,8 +152,8 @@ test "a game that's played on from a link's is my own, so no link replaces it" {
 }
 
 test "the page's answer in my game doesn't reach a link's game, even in the same position" {
-  mine = open_game(game_s(9))
-  tab = open_tab("/?game={code_s.strip_suffix("-B38") else ""}")
+  mine = open_game(apprentice_game(9))
+  tab = open_tab("/?game={apprentice_code(9)}")
   wait(5s)
   expect tiles_placed(tab) == 9 and tiles_placed(mine) == 9
   tab.click("Undo")
@@ -169,8 +171,8 @@ fn load_unseen(address: Str) -> BrowserTab {
 
 test "a page that's never shown saves nothing, whatever its address and whoever's turn it is" {
   set_time_limit(2m)
-  address = each("/", "/?game=6", "/?game=3-D64", "/?game={code_g}")
-  contest = each(game_s(0), game_s(9), game_s(), game_h())
+  address = each("/", "/?game=6", "/?game=3-D64", "/?game={seesaw_code()}")
+  contest = each(apprentice_game(0), apprentice_game(9), apprentice_game(), island_game())
   mine = open_game(contest)
   before = saved_text(mine)
   mine.close()
@@ -181,25 +183,25 @@ test "a page that's never shown saves nothing, whatever its address and whoever'
 
 test "a link that was loaded ahead opens once, when it's shown, over the games as they are then" {
   tab = load_unseen("/?game=3-D64")
-  load_game(tab, game_g().setup, game_g(2).moves, is_heard: each(true, false))
+  load_game(tab, seesaw_game().setup, seesaw_game(2).moves, is_heard: each(true, false))
   tab.show()
-  expect saved_game(tab).moves == game_h(1).moves and tab.address() == "/"
+  expect saved_game(tab).moves == island_game(1).moves and tab.address() == "/"
   play_moves(tab, `A6 \\`)
   tab.hide()
   tab.show()
-  expect undo_times(tab, 2) == [1, 2] and saved_game(tab) == game_g(2)
+  expect undo_times(tab, 2) == [1, 2] and saved_game(tab) == seesaw_game(2)
 }
 
 test "a bad link that was loaded ahead is reported when it's shown, whatever was played meanwhile" {
   tab = load_unseen("/?game=6")
-  load_game(tab, game_g().setup, game_g(2).moves, is_heard: each(true, false))
+  load_game(tab, seesaw_game().setup, seesaw_game(2).moves, is_heard: each(true, false))
   tab.show()
   expect tab.is_visible(not_a_game) and tiles_placed(tab) == 2
 }
 
 test "once a page has been shown, it takes its turn, even if it's hidden again" {
   tab = load_unseen("/")
-  load_game(tab, game_s().setup, game_s(9).moves, is_heard: false)
+  load_game(tab, apprentice_game().setup, apprentice_game(9).moves, is_heard: false)
   tab.show()
   tab.hide()
   wait(5s)
@@ -209,7 +211,7 @@ test "once a page has been shown, it takes its turn, even if it's hidden again" 
 test "a link opens even if nothing can be saved" {
   tab = open_blank_tab()
   tab.set_storage_full(true)
-  tab.visit("/?game={code_s}")
+  tab.visit("/?game={apprentice_code()}")
   expect tiles_placed(tab) == 10
 }
 
@@ -226,7 +228,7 @@ test "a link that isn't a game says so, and changes nothing" {
     "game=4-%E9%ZZ",
   )
 
-  tab = open_game(game_s())
+  tab = open_game(apprentice_game())
   before = (saved_text(tab), scores(tab))
   tab.visit("/?{query}")
   wait(5s)
@@ -235,7 +237,7 @@ test "a link that isn't a game says so, and changes nothing" {
 }
 
 test "a bad link is reported through a pick, a reload and the page's own move" {
-  tab = open_game(game_s(9))
+  tab = open_game(apprentice_game(9))
   tab.visit("/?game=6")
   wait(5s)
   tab.click("A1")
@@ -245,7 +247,7 @@ test "a bad link is reported through a pick, a reload and the page's own move" {
 }
 
 test "a bad link is forgotten for good once I change the game, in any tab" {
-  other = open_game(game_g(3))
+  other = open_game(seesaw_game(3))
   tab = open_tab("/?game=6")
   expect tab.is_visible(not_a_game) and not other.is_visible(not_a_game)
   play_moves(each(tab, other), "A4 .|")
@@ -264,7 +266,7 @@ test "a bad link is forgotten at Start, even if the new game is just like the ol
 }
 
 test "a link has the tiles that are placed, and is reported until the position changes" {
-  tab = open_game(game_g(3))
+  tab = open_game(seesaw_game(3))
   tab.click("A4")
   tab.hover("Continue on the right")
   tab.fire_event("Copy a link", "click")
@@ -290,12 +292,12 @@ test "a link begins with the page's own address, without any query or fragment t
 }
 
 test "while looking back, a link has the earlier position, without the hint" {
-  tab = look_back_at(game_g(), 16)
+  tab = look_back_at(seesaw_game(), 16)
   before = saved_text(tab)
   tab.click("Hint")
   wait(5s)
   query = copy_query(tab)
-  expect query == "?game={code_g.cut_text("-C53").0}" and query.ends_with("-C49")
+  expect query == "?game={seesaw_code(16)}" and query.ends_with("-C49")
   expect prompt(tab) == "Tile 16 of 24" and news(tab).starts_with("Hint: ")
   expect saved_text(tab) == before and tab.is_visible("Link copied.")
   for count in [15, 16] {
@@ -311,23 +313,24 @@ test "while looking back, a link has the earlier position, without the hint" {
 }
 
 test "copying during play leaves out a hint, and keeps it on the page" {
-  tab = open_game(game_s())
+  tab = open_game(apprentice_game())
   tab.click("Hint")
   wait(5s)
-  expect copy_query(tab) == "?game={code_s}" and prompt(tab).starts_with("Try the marked tile")
+  expect copy_query(tab) == "?game={apprentice_code()}"
+    and prompt(tab).starts_with("Try the marked tile")
 }
 
 test "a link can be copied while the page thinks, and the page still moves" {
-  tab = open_game(game_s(1))
+  tab = open_game(apprentice_game(1))
   expect copy_query(tab) == "?game=4-D52" and tab.is_visible("Link copied.")
   wait(5s)
   expect tiles_placed(tab) == 2 and not tab.is_visible("Link copied.")
 }
 
 test "a tab that's behind copies what it shows, and saves nothing" {
-  tab = open_game(game_g(2))
-  load_game(tab, game_h().setup, game_h().moves, is_heard: false)
-  expect copy_query(tab) == "?game=4-A15-A22" and saved_game(tab) == game_h()
+  tab = open_game(seesaw_game(2))
+  load_game(tab, island_game().setup, island_game().moves, is_heard: false)
+  expect copy_query(tab) == "?game=4-A15-A22" and saved_game(tab) == island_game()
 }
 
 data Refusing {}
@@ -338,11 +341,11 @@ Refusing is Copier {
 
 test "a link that can't be copied is shown, and outlasts the page's move"
     with Copier = Refusing {} {
-  tab = open_game(game_s(9))
+  tab = open_game(apprentice_game(9))
   tab.click("Copy a link")
   expect not tab.is_visible("Link copied.")
   wait(5s)
-  expect tab.value(css("dialog textarea")).ends_with("/?game={code_s.cut_text("-B38").0}")
+  expect tab.value(css("dialog textarea")).ends_with("/?game={apprentice_code(9)}")
   expect tab.is_focused(css("dialog textarea"))
   tab.press("u")
   tab.click("Back to the game")
@@ -352,7 +355,7 @@ test "a link that can't be copied is shown, and outlasts the page's move"
 test "the dialog with a whole game's link fits the smallest sideways screen"
     with Copier = Refusing {} {
   tab = open_phone(640, 300)
-  tab.visit("/?game={code_g}")
+  tab.visit("/?game={seesaw_code()}")
   tab.tap("Copy a link")
   wait(1s)
   (dialog, button) = (tab.bounding_box(css("dialog")), tab.bounding_box("Back to the game"))

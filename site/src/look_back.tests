@@ -1,6 +1,7 @@
-import test_tabs { BrowserTab, css, open_tab, wait }
+import test_tabs { BrowserTab, css, wait }
 import ./rules/contest { Setup }
-import ./rules/helpers { contest_of, game_g, game_s }
+import ./rules/helpers { contest_of }
+import ./rules/samples { apprentice_game, seesaw_game }
 import ./steps {
   load_game, look_back_at, offers_last_game, open_game, play_moves, prompt, saved_game, scores,
   start_game, step_to, tiles_placed,
@@ -11,7 +12,7 @@ with test_tabs
 fn outlines(tab: BrowserTab) -> Text? { tab.attribute(css(".outlines path"), "d") }
 
 test "playing on starts from the position shown, and Undo then brings back the finished game" {
-  tab = look_back_at(game_g(), 16)
+  tab = look_back_at(seesaw_game(), 16)
   wait(2s)
   expect tab.count(css(".verdict")) == 1
   tab.click("Play on from here")
@@ -25,11 +26,11 @@ test "playing on starts from the position shown, and Undo then brings back the f
   tab.click("Undo")
   expect tiles_placed(tab) == 16 and offers_last_game(tab)
   tab.click("Undo")
-  expect saved_game(tab) == game_g() and prompt(tab) == "The Anatomist wins, 6 to 4."
+  expect saved_game(tab) == seesaw_game() and prompt(tab) == "The Anatomist wins, 6 to 4."
 }
 
 test "the page plays on if it's its turn, and the game that comes back is still a finished one" {
-  tab = open_game(game_s())
+  tab = open_game(apprentice_game())
   wait(2s)
   tab.click("Finish the picture")
   picture = outlines(tab)
@@ -41,21 +42,21 @@ test "the page plays on if it's its turn, and the game that comes back is still 
   tab.click("Undo")
   expect prompt(tab) == "The Anatomist wins, 3 to 2." and outlines(tab) == picture
   tab.click("Undo")
-  expect saved_game(tab) == game_s()
+  expect saved_game(tab) == apprentice_game()
 }
 
 test "a game can be played on from any position but the last, with the same setup" {
   setup = Setup { rival: :journeyman, side: :anatomist }
-  tab = look_back_at(contest_of(setup, game_g().moves), 24)
+  tab = look_back_at(contest_of(setup, seesaw_game().moves), 24)
   expect tab.is_disabled("Play on from here")
   count = each(0, 23)
   step_to(tab, count)
   tab.click("Play on from here")
-  expect saved_game(tab).setup == setup and saved_game(tab).moves == game_g(count).moves
+  expect saved_game(tab).setup == setup and saved_game(tab).moves == seesaw_game(count).moves
 }
 
 test "a hint's tile isn't inherited" {
-  tab = look_back_at(game_g(), 16)
+  tab = look_back_at(seesaw_game(), 16)
   tab.click("Hint")
   wait(each(0ms, 2s))
   tab.click("Play on from here")
@@ -64,7 +65,7 @@ test "a hint's tile isn't inherited" {
 }
 
 test "a game that only the page finished doesn't replace the one that a person played" {
-  played = contest_of(Setup {}, game_g().moves)
+  played = contest_of(Setup {}, seesaw_game().moves)
   tab = look_back_at(played, 23)
   tab.click("Play on from here")
   wait(5s)
@@ -76,14 +77,14 @@ test "a game that only the page finished doesn't replace the one that a person p
 }
 
 test "a tab that's behind doesn't play on over a newer game" {
-  tab = look_back_at(game_g(), 16)
-  load_game(tab, game_g().setup, game_g(3).moves, is_heard: false)
+  tab = look_back_at(seesaw_game(), 16)
+  load_game(tab, seesaw_game().setup, seesaw_game(3).moves, is_heard: false)
   tab.click("Play on from here")
-  expect saved_game(tab) == game_g(3) and tiles_placed(tab) == 3 and not offers_last_game(tab)
+  expect saved_game(tab) == seesaw_game(3) and tiles_placed(tab) == 3 and not offers_last_game(tab)
 }
 
 test "the New game dialog doesn't call inherited tiles the page's opening" {
-  tab = look_back_at(game_g(), 16)
+  tab = look_back_at(seesaw_game(), 16)
   tab.click("Play on from here")
   play_moves(tab, "C5 //")
   start_game(tab, [])

@@ -1,16 +1,17 @@
 import test_tabs { BrowserTab, css, open_tab, wait }
 import ./rules/contest { Setup }
 import ./rules/helpers { contest_of, moves_listed }
+import ./rules/samples { seesaw_game }
 import ./steps {
-  load_game, offers_last_game, open_for_two, open_spaces, play_moves, prompt, saved_game, scores,
-  start_game, tiles_placed, whole_game,
+  load_game, offers_last_game, open_for_two, open_spaces, play_each, play_moves, prompt, saved_game,
+  scores, start_game, tiles_placed,
 }
 
 with test_tabs
 
 test "Undo brings back the engraving that Play again replaced, even after a reload" {
   tab = open_for_two()
-  play_moves(tab, whole_game)
+  play_each(tab, seesaw_game().moves)
   tab.click("Save the print")
   tab.click("Play again")
   expect tiles_placed(tab) == 0 and tab.is_enabled("Undo") and offers_last_game(tab)
@@ -29,7 +30,7 @@ test "Undo brings back the engraving that Play again replaced, even after a relo
 
 test "Undo brings back a game against the page, before or after the next one's opening tile" {
   tab = open_tab("/")
-  load_game(tab, Setup {}, moves_listed(whole_game))
+  load_game(tab, Setup {}, seesaw_game().moves)
   ending = tab.screen()
   tab.click("Play the other side")
 
@@ -45,7 +46,7 @@ test "Undo brings back a game against the page, before or after the next one's o
 
 test "a game in which no person has moved doesn't replace the one that's set aside" {
   tab = open_tab("/")
-  moves = moves_listed(whole_game)
+  moves = seesaw_game().moves
   load_game(tab, Setup { rival: none }, moves[..23])
   start_game(tab, ["Three feet"])
   start_game(tab, ["Five feet"])
@@ -57,7 +58,7 @@ test "a game in which no person has moved doesn't replace the one that's set asi
 
 test "Undo takes back the new game's moves before it brings back the last game" {
   tab = open_tab("/")
-  load_game(tab, Setup { rival: none }, moves_listed(whole_game))
+  load_game(tab, Setup { rival: none }, seesaw_game().moves)
   tab.click("Play again")
   play_moves(tab, `A1 \\`)
   expect not offers_last_game(tab)
@@ -69,7 +70,7 @@ test "Undo takes back the new game's moves before it brings back the last game" 
 
 test "only one game of my own is set aside" {
   tab = open_tab("/")
-  load_game(tab, Setup { rival: none }, moves_listed(whole_game))
+  load_game(tab, Setup { rival: none }, seesaw_game().moves)
   tab.click("Play again")
   play_moves(tab, `A1 \\`)
   start_game(tab, [])

@@ -1,13 +1,12 @@
 import json
 import test_tabs { BrowserTab, css, open_tab, wait }
-import ./rules/helpers {
-  contest_of, game_after, journeymans_puzzle, masters_puzzle, moves_listed, random_moves,
-}
+import ./rules/helpers { contest_of, game_after, moves_listed, random_moves }
 import ./rules/perfect_play { is_winning }
 import ./rules/plate { Plate }
+import ./rules/samples { journeymans_puzzle, masters_puzzle, seesaw_game }
 import ./steps {
   NoWorkers, load_game, news, offers_last_game, open_for_two, open_spaces, play_moves, prompt,
-  saved_game, scores, start_game, tiles_placed, whole_game,
+  saved_game, scores, start_game, tiles_placed,
 }
 import ./worker_supply { WorkerSupply }
 
@@ -169,7 +168,8 @@ type Change = move | answer | undo | play_again | new_game
 // Shows a game to which this change can be made.
 fn set_up_for(tab: BrowserTab, change: Change) {
   setup = if change == :answer { Setup {} } else { Setup { rival: none } }
-  load_game(tab, setup, moves_listed(if change == :play_again { whole_game } else { "A1 |." }))
+  moves = if change == :play_again { seesaw_game().moves } else { moves_listed("A1 |.") }
+  load_game(tab, setup, moves)
 }
 
 fn make(tab: BrowserTab, change: Change) {
@@ -227,7 +227,7 @@ test "the page still takes its turn, after it finds that it was behind only on w
 
 test "a hint doesn't reach another game, even one in the same position" {
   tab = open_tab("/")
-  load_game(tab, Setup { rival: none }, moves_listed(whole_game)[..20])
+  load_game(tab, Setup { rival: none }, seesaw_game(20).moves)
   tab.click("Hint")
   _ = replay_elsewhere(tab, is_heard: true)
   wait(5s)
@@ -277,7 +277,7 @@ test "a saved game that breaks the rules is ignored" {
   expect saved_game(tab).moves == moves_listed("A6 |.")
 }
 
-// whole_game, as the page saved it before any game could be set aside.
+// The seesaw game, as the page saved it before any game could be set aside.
 const old_save = `{"setup":{"plate":"four_feet","rival":null,"side":"illusionist"},"moves":[`
   + `{"space":0,"tile":"bend_right"},{"space":1,"tile":"pair"},`
   + `{"space":2,"tile":"straight_right"},{"space":3,"tile":"straight_right"},`

@@ -2,8 +2,9 @@ import test_tabs { BrowserTab, css, open_tab }
 import ./art/shapes { column_x }
 import ./rules/contest { Setup }
 import ./rules/grid
-import ./rules/helpers { contest_of, game_h, random_moves }
+import ./rules/helpers { contest_of, random_moves }
 import ./rules/plate { Plate }
+import ./rules/samples { island_game }
 import ./rules/sketch { Sketch }
 import ./steps { load_game, open_game }
 
@@ -81,7 +82,7 @@ test "a move that's tried shows the medals that it would leave, with the new one
 
 test "the medals hang below the toenails, on any screen" {
   (width, height) = each((1920, 1080), (1280, 800), (844, 390), (320, 640))
-  tab = open_game(game_h())
+  tab = open_game(island_game())
   tab.set_reduced_motion(true)
   tab.resize(width, height)
   toenails = tab.bounding_boxes(css(`.footing path[fill="#fbf6e9"]`))

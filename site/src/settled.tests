@@ -1,6 +1,7 @@
 import test_tabs { BoundingBox, css, open_blank_tab, wait }
 import ./rules/contest { Setup }
-import ./rules/helpers { contest_of, game_g, game_h, game_s, moves_numbered }
+import ./rules/helpers { contest_of }
+import ./rules/samples { apprentice_game, island_game, seesaw_game }
 import ./steps {
   load_game, open_game, play_moves, prompt, saved_game, settled_news, start_game, tiles_placed,
 }
@@ -11,7 +12,7 @@ with test_tabs
 const six_to_four = "The score is settled: the Anatomist will win, 6 to 4."
 
 test "a settled game is finished with one press, which one Undo takes back after a reload" {
-  tab = open_game(game_g(17))
+  tab = open_game(seesaw_game(17))
   wait(2s)
   expect settled_news(tab) == "" and not tab.is_visible("Finish the picture")
   play_moves(tab, "C6 |.")
@@ -22,7 +23,7 @@ test "a settled game is finished with one press, which one Undo takes back after
   tab.reload()
   tab.click("Undo")
   wait(2s)
-  expect saved_game(tab) == game_g(18) and tab.is_visible("Finish the picture")
+  expect saved_game(tab) == seesaw_game(18) and tab.is_visible("Finish the picture")
   tab.click("Undo")
   expect tiles_placed(tab) == 17 and settled_news(tab) == ""
   wait(2s)
@@ -31,13 +32,13 @@ test "a settled game is finished with one press, which one Undo takes back after
 
 test "nothing is called settled while a last join could stop a leak" {
   (count, expected) = each((18, ""), (19, ""), (20, six_to_four))
-  tab = open_game(game_h(count))
+  tab = open_game(island_game(count))
   wait(2s)
   expect settled_news(tab) == expected
 }
 
 test "against the page, Undo takes back just the filled tiles, and the page places none" {
-  tab = open_game(game_s())
+  tab = open_game(apprentice_game())
   wait(2s)
   expect settled_news(tab) == "The score is settled: the Anatomist will win, 3 to 2."
   tab.click("Finish the picture")
@@ -49,13 +50,13 @@ test "against the page, Undo takes back just the filled tiles, and the page plac
 
   tab.click("Undo")
   wait(5s)
-  expect saved_game(tab) == game_s() and prompt(tab) == "Your turn. Pick a dotted space."
+  expect saved_game(tab) == apprentice_game() and prompt(tab) == "Your turn. Pick a dotted space."
   tab.click("Undo")
   expect tiles_placed(tab) == 8
 }
 
 test "a settled game can be played on by hand, and nothing is offered on the page's turn" {
-  tab = open_game(contest_of(Setup {}, game_g(18).moves))
+  tab = open_game(contest_of(Setup {}, seesaw_game(18).moves))
   wait(2s)
   play_moves(tab, "D1 |.")
   wait(500ms)
@@ -65,7 +66,7 @@ test "a settled game can be played on by hand, and nothing is offered on the pag
 }
 
 test "a score is never shown for another position than its own" {
-  tab = open_game(game_h(20))
+  tab = open_game(island_game(20))
   wait(each(0ms, 5ms, 15ms, 2s))
   tab.click("Undo")
   expect settled_news(tab) == ""
@@ -77,15 +78,15 @@ test "a score is never shown for another position than its own" {
 }
 
 test "a tab that's behind doesn't finish its old game over a newer one" {
-  tab = open_game(game_g(18))
+  tab = open_game(seesaw_game(18))
   wait(2s)
-  load_game(tab, game_g().setup, game_g(17).moves, is_heard: false)
+  load_game(tab, seesaw_game().setup, seesaw_game(17).moves, is_heard: false)
   tab.click("Finish the picture")
-  expect saved_game(tab) == game_g(17) and tiles_placed(tab) == 17 and settled_news(tab) == ""
+  expect saved_game(tab) == seesaw_game(17) and tiles_placed(tab) == 17 and settled_news(tab) == ""
 }
 
 test "a settled score is found with no worker" with WorkerSupply = steps.NoWorkers {} {
-  tab = open_game(game_g(18))
+  tab = open_game(seesaw_game(18))
   wait(2s)
   expect settled_news(tab) == six_to_four
 }
@@ -98,7 +99,7 @@ test "the offer moves nothing, and covers nothing of the game" {
   if width < 1000 { tab.add_touch_screen() }
   tab.resize(width, height)
   tab.visit("/")
-  load_game(tab, game_g().setup, game_g(17).moves)
+  load_game(tab, seesaw_game().setup, seesaw_game(17).moves)
   before = tab.bounding_boxes(css(".picture, .scoreboard, .prompt, .tray, footer"))
   play_moves(tab, "C6 |.")
   wait(2s)
@@ -120,7 +121,7 @@ test "the offer's text is clear of its border, and its border is clear of the sc
   if each(false, true) { tab.add_touch_screen() }
   tab.resize(width, height)
   tab.visit("/")
-  load_game(tab, game_g().setup, game_g(18).moves)
+  load_game(tab, seesaw_game().setup, seesaw_game(18).moves)
   wait(2s)
   screen = BoundingBox { x: 0.0, y: 0.0, width: F64(width), height: F64(height) }
   offer = tab.bounding_box(css(".settled"))

@@ -52,8 +52,10 @@ pub fn saved_game(tab: BrowserTab) -> Contest {
 }
 
 // Plays moves such as "A1 |., A2 ||", by picking each space and then its tile.
-pub fn play_moves(tab: BrowserTab, list: Str) {
-  for move in moves_listed(list) {
+pub fn play_moves(tab: BrowserTab, list: Str) { play_each(tab, moves_listed(list)) }
+
+pub fn play_each(tab: BrowserTab, moves: [Move]) {
+  for move in moves {
     tab.click(grid.name_of(move.space))
     tab.click(move.tile.label)
   }
@@ -99,10 +101,3 @@ pub fn look_back_at(contest: Contest, count: Int) -> BrowserTab {
   step_to(tab, count)
   tab
 }
-
-// A whole game on four feet. From the left it has a stump that's pinched off, sky in a foot, a
-// stump that drains into the ground, a foot that's pinched off, and two legs.
-pub const whole_game = `A1 \\, A2 ||, A3 .|, A4 .|, A5 .|, A6 |., `
-  + `B1 |/, B2 |., B3 |., B4 |., B5 ||, B6 .|, `
-  + `C1 .|, C2 .|, C3 /|, C4 /|, C5 .|, C6 |., `
-  + `D1 |., D2 ||, D3 \|, D4 |., D5 ||, D6 .|`

@@ -1,5 +1,5 @@
 import test_tabs { BrowserTab, css, open_tab, wait }
-import ./rules/helpers { game_g, game_s }
+import ./rules/samples { apprentice_game, seesaw_game }
 import ./steps { load_game, prompt, settled_news, step_to, tiles_placed }
 
 with test_tabs
@@ -19,15 +19,15 @@ type Job = answer | hint | settled_score | verdict | early_hint | late_hint
 
 fn ask_for(tab: BrowserTab, job: Job) {
   contest = match job {
-    :answer => game_s(1)
-    :hint => game_g(9)
-    :settled_score => game_g(18)
-    :verdict | :early_hint | :late_hint => game_g()
+    :answer => apprentice_game(1)
+    :hint => seesaw_game(9)
+    :settled_score => seesaw_game(18)
+    :verdict | :early_hint | :late_hint => seesaw_game()
   }
 
   load_game(tab, contest.setup, [])
   load_game(tab, contest.setup, contest.moves)
-  if contest == game_g() {
+  if contest == seesaw_game() {
     tab.click("Look back")
     step_to(tab, if job == :early_hint { 9 } else { 16 })
   }

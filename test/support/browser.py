@@ -10,12 +10,13 @@ import tempfile
 import threading
 import time
 
-GAME_G = ("4-A15-A22-A33-A43-A53-A61-B16-B21-B31-B41-B52-B63-"
-          "C13-C23-C39-C49-C53-C61-D11-D22-D37-D41-D52-D63")
+# The seesaw game, which site/src/rules/samples.tests describes.
+SEESAW_CODE = ("4-A15-A22-A33-A43-A53-A61-B16-B21-B31-B41-B52-B63-"
+               "C13-C23-C39-C49-C53-C61-D11-D22-D37-D41-D52-D63")
 
 
-def link_to_g(tile_count):
-    return "/?game=" + GAME_G[:1 + 4 * tile_count]
+def seesaw_link(tile_count):
+    return "/?game=" + SEESAW_CODE[:1 + 4 * tile_count]
 
 
 def wait_until(what, condition, seconds=20):

@@ -1,5 +1,6 @@
-import ../rules/helpers { board_drawn, game_h, leaky_rows, random_board }
+import ../rules/helpers { board_drawn, random_board }
 import ../rules/plate { Plate }
+import ../rules/samples { island_game, leaky_rows }
 import ../rules/sketch { Region, Sketch }
 import ./shapes { column_x, covers, line_y, strokes_of }
 
@@ -62,7 +63,7 @@ test "a finished picture is engraved just where it's elephant or an island" (
 }
 
 test "an island is ruled from top to bottom, and a leg from side to side" {
-  strokes = strokes_of(layer(game_h().game().board.layout).path)
+  strokes = strokes_of(layer(island_game().game().board.layout).path)
 
   // Its outlines are lanes 4 and 5, from the fork at A3 to the merge at C3.
   (island, leg) = (Point { x: 534.0, y: 520.0 }, Point { x: 390.0, y: 520.0 })

@@ -1,5 +1,6 @@
-import ../rules/helpers { board_drawn, leaky_rows, random_boards }
+import ../rules/helpers { board_drawn, random_boards }
 import ../rules/plate { Plate }
+import ../rules/samples { leaky_rows }
 import ../rules/sketch { Cell, Region, Sketch }
 import ./shapes { column_x, covers, line_y, strokes_of }
 

@@ -1,4 +1,5 @@
-import ./helpers { contest_of, game_g, game_s, move_at, moves_listed, random_moves }
+import ./helpers { contest_of, move_at, moves_listed, random_moves }
+import ./samples { apprentice_game, seesaw_game }
 
 fn contest_after(setup: Setup, list: Str) -> Contest { contest_of(setup, moves_listed(list)) }
 
@@ -42,11 +43,11 @@ test "finishing fills the board, as one move that Undo takes back" (setup: Setup
 }
 
 test "a saved game isn't read if it couldn't have been finished where it says" {
-  text = json.encode(game_s().finished() else panic("it wasn't finished"))
+  text = json.encode(apprentice_game().finished() else panic("it wasn't finished"))
   expect text.ends_with(`"finished_at":10}`)
   turn = each("-2", "11", "24", "99")
   expect json.try_decode<Contest>(text.replace(`_at":10`, `_at":` + turn)) is none
-  unfinished = json.encode(game_g(20)).replace(":0}", `:0,"finished_at":18}`)
+  unfinished = json.encode(seesaw_game(20)).replace(":0}", `:0,"finished_at":18}`)
   expect json.try_decode<Contest>(unfinished) is none
 }
 
@@ -66,9 +67,9 @@ test "Undo stops at the tiles that a game inherited" (setup: Setup, seed: u32) {
 }
 
 test "a saved game isn't read if it inherits more tiles than it had" {
-  text = json.encode(game_g().branch_at(18).finished() else panic("it wasn't finished"))
+  text = json.encode(seesaw_game().branch_at(18).finished() else panic("it wasn't finished"))
   expect json.try_decode<Contest>(text)?.inherited == 18
   count = each("-1", "19", "25")
   expect json.try_decode<Contest>(text.replace(`ted":18`, `ted":` + count)) is none
-  expect json.try_decode<Contest>(json.encode(game_g(3)).replace(`ted":0`, `ted":4`)) is none
+  expect json.try_decode<Contest>(json.encode(seesaw_game(3)).replace(`ted":0`, `ted":4`)) is none
 }

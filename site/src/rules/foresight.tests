@@ -1,29 +1,31 @@
-import ./helpers { contest_of, game_g, game_h, game_s, move_at, moves_numbered, random_moves }
 import ./contest { Setup }
+import ./helpers { contest_of, move_at, moves_numbered, random_moves }
 import ./perfect_play { final_scores, played, winner_of }
 import ./plate { Plate }
+import ./samples { apprentice_game, island_game, seesaw_game }
 
 fn totals(anatomist: Int, illusionist: Int) -> Totals? { Totals { anatomist, illusionist } }
 
 test "a score can be settled while some of its points are still to come" {
-  expect settled_score(game_g(17).game()) is none
-  expect game_g(18).game().totals() == totals(6, 2)
-  expect settled_score(game_g(18).game()) == totals(6, 4)
-  expect settled_score(game_s().game()) == totals(3, 2)
+  expect settled_score(seesaw_game(17).game()) is none
+  expect seesaw_game(18).game().totals() == totals(6, 2)
+  expect settled_score(seesaw_game(18).game()) == totals(6, 4)
+  expect settled_score(apprentice_game().game()) == totals(3, 2)
 }
 
 test "a score isn't settled while a last join could change it" {
-  expect settled_score(game_h(18).game()) is none and settled_score(game_h(19).game()) is none
-  expect settled_score(played(game_h(19).game(), move_at("B2", :fork_right))) == totals(6, 2)
-  expect settled_score(game_h(20).game()) == totals(6, 4)
+  expect settled_score(island_game(18).game()) is none
+    and settled_score(island_game(19).game()) is none
+  expect settled_score(played(island_game(19).game(), move_at("B2", :fork_right))) == totals(6, 2)
+  expect settled_score(island_game(20).game()) == totals(6, 4)
 }
 
-test "the verdict swings back and forth in game G" {
-  winners = List.filled_by(14, i => Outlook(game_g(10 + i).game()).winner)
+test "the verdict swings back and forth in the seesaw game" {
+  winners = List.filled_by(14, i => Outlook(seesaw_game(10 + i).game()).winner)
   expect winners.map(winner => winner?.title else "draw").map(word => word.first_bytes(1)).join("")
     == "dAIAIIIAAAAAAA"
-  expect moves_numbered("C3-4, C4-4, D3-3, D4-4").has(Outlook(game_g(10).game()).move)
-  expect moves_numbered("C5-4, C6-5").has(Outlook(game_g(16).game()).move)
+  expect moves_numbered("C3-4, C4-4, D3-3, D4-4").has(Outlook(seesaw_game(10).game()).move)
+  expect moves_numbered("C5-4, C6-5").has(Outlook(seesaw_game(16).game()).move)
 }
 
 fn position(seed: Int, count: Int) -> Game {

@@ -97,22 +97,6 @@ pub fn game_after(plate: Plate, list: Str) -> Game {
   game
 }
 
-// On three feet, from the left: a stump that's pinched off, four leaks and a leg.
-pub const leaky_rows: [Str; 4] = [
-  `\\ || .| .| .| |.`,
-  `|/ |. |. |. || .|`,
-  `.| .| .| .| .| |.`,
-  `|. |. |. |. |/ //`,
-]
-
-// On three feet, with ten spaces left. The Illusionist can win, but it takes the Master to see how.
-pub const masters_puzzle = `A6 |., D6 //, D1 |., D4 |., D3 |., B5 .|, A1 |., D5 |/, A5 //, B6 /|, `
-  + `C4 \\, C3 \\, B2 /|, A2 |/`
-
-// Another, which the Journeyman sees every time, and the Apprentice less than half the time.
-pub const journeymans_puzzle = `A4 //, B6 //, D4 //, A5 //, D1 |., B4 //, A6 |., D3 //, B5 //, `
-  + `B3 //, C4 //, C6 .|, A3 //, C5 /|`
-
 // Reads moves such as "A1-5, A2-2", where each tile goes by its number in the tray.
 pub fn moves_numbered(list: Str) -> List<Move> {
   list.split(',').list().map(entry => {
@@ -121,31 +105,9 @@ pub fn moves_numbered(list: Str) -> List<Move> {
   })
 }
 
-// It turns several times, is settled after 18 tiles, and ends 6 to 4 for the Anatomist.
-pub fn game_g(count: Int = 24) -> Contest {
-  moves = "A1-5, A2-2, A3-3, A4-3, A5-3, A6-1, B1-6, B2-1, B3-1, B4-1, B5-2, B6-3, "
-    + "C1-3, C2-3, C3-9, C4-9, C5-3, C6-1, D1-1, D2-2, D3-7, D4-1, D5-2, D6-3"
-  contest_of(Setup { rival: none }, moves_numbered(moves)[..count])
+// Reads moves as a link writes them, such as "A15-A22".
+pub fn moves_coded(list: Str) -> List<Move> {
+  list.split('-').list().map(word => {
+    move_at(word[..2], Tile.all[(word[2..].to_int() else panic("a move needs a tile")) - 1])
+  })
 }
-
-// A last join keeps it open until the twentieth tile. It has a region that touches nothing.
-pub fn game_h(count: Int = 24) -> Contest {
-  moves = "D6-4, A6-5, D3-6, C4-1, D4-4, A1-5, C5-1, B3-2, C3-7, A2-6, A5-3, A4-9, "
-    + "B6-2, C6-6, B4-5, D1-1, C1-3, B1-2, D2-1, B2-3, A3-9, D5-4, B5-5, C2-5"
-  contest_of(Setup { plate: :three_feet, rival: none }, moves_numbered(moves)[..count])
-}
-
-// Against the Apprentice, and already settled at ten tiles.
-pub fn game_s(count: Int = 10) -> Contest {
-  moves = "D5-2, C5-3, B5-4, B6-2, D2-2, C2-3, C6-9, B2-4, A3-9, B3-8"
-  contest_of(Setup {}, moves_numbered(moves)[..count])
-}
-
-// Those three games, as they're written in links.
-pub const code_g = "4-A15-A22-A33-A43-A53-A61-B16-B21-B31-B41-B52-B63-"
-  + "C13-C23-C39-C49-C53-C61-D11-D22-D37-D41-D52-D63"
-
-pub const code_h = "3-D64-A65-D36-C41-D44-A15-C51-B32-C37-A26-A53-A49-"
-  + "B62-C66-B45-D11-C13-B12-D21-B23-A39-D54-B55-C25"
-
-pub const code_s = "4-D52-C53-B54-B62-D22-C23-C69-B24-A39-B38"

@@ -1,10 +1,17 @@
 import json
-import ./helpers { code_g, code_h, code_s, contest_of, game_g, game_h, game_s, random_moves }
+import ./helpers { contest_of, random_moves }
+import ./samples {
+  apprentice_code, apprentice_game, island_code, island_game, seesaw_code, seesaw_game,
+}
 
 expect code_of(:five_feet, []) == "5"
 
 test "a game is written as its feet and its tiles, and read in either case" {
-  (contest, code) = each((game_g(), code_g), (game_h(), code_h), (game_s(), code_s))
+  (contest, code) = each(
+    (seesaw_game(), seesaw_code()),
+    (island_game(), island_code()),
+    (apprentice_game(), apprentice_code()),
+  )
   expect code_of(contest.setup.plate, contest.moves) == code
   expect read(code)?.moves == contest.moves and read(code.lower_ascii()) == read(code)
 }
@@ -57,7 +64,7 @@ test "a code is refused if the rules refuse one of its moves" {
     ("4", "-C31"),                  // No outline has reached it.
     ("4-A11", "-A27"),              // It leaves B1 with no tile.
     ("4-A39-A11-A49-A61", "-A59"),  // It's a third join.
-    (code_g, "-A15"),               // The board is full.
+    (seesaw_code(), "-A15"),        // The board is full.
   )
 
   expect read(allowed) is not none and read(allowed + refused) is none
@@ -85,7 +92,7 @@ fn run(session: Session, errand: Errand) -> Session {
 }
 
 test "whatever I do with links, Undo leads back to my own game" (errands: List<Errand>) {
-  mine = game_s()
+  mine = apprentice_game()
   var session = run(Session(mine), :open(0, 1))
   for errand in errands {
     session = run(session, errand)

@@ -1,11 +1,10 @@
 import ./board { Layout }
 import ./contest { Setup }
-import ./helpers {
-  contest_of, game_after, journeymans_puzzle, masters_puzzle, moves_listed, random_moves,
-}
+import ./helpers { contest_of, game_after, moves_listed, random_moves }
 import ./perfect_play { lanes_between, played, winning_moves }
 import ./plate { Plate }
 import ./regions
+import ./samples { journeymans_puzzle, masters_puzzle }
 
 // Plays a whole game, and returns the Anatomist's lead.
 fn lead_after(plate: Plate, anatomist: Int, illusionist: Int, seed: Int) -> Int {

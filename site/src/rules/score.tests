@@ -1,5 +1,6 @@
-import ./helpers { board_drawn, leaky_rows, random_boards }
+import ./helpers { board_drawn, random_boards }
 import ./plate { Plate }
+import ./samples { leaky_rows }
 import ./sketch { Sketch }
 
 fn verdicts(board: Board) -> Text {
