@@ -49,7 +49,7 @@ test "picking another space moves the choice, and picking the same one drops it"
 
 test "a move that's refused says why, and costs nothing" {
   tab = open_for_two()
-  play_moves(tab, "A1 |., A2 //")
+  play_moves(tab, "A11-A24")
   expect news(tab) == "That tile's outlines wouldn't meet the ones around A2."
   tab.click("Merge to the right")
   expect news(tab) == "That would leave B1 with no tile that fits."
@@ -61,14 +61,14 @@ test "a move that's refused says why, and costs nothing" {
 
 test "joins run out" {
   tab = open_for_two()
-  play_moves(tab, "A3 /|, A1 |., A4 /|, A6 |., A5 /|")
+  play_moves(tab, "A39-A11-A49-A61-A59")
   expect scores(tab) == "0, 0 leaks, 0 joins left, 0, 0 legs, 2 joins left"
   expect news(tab) == "You have no joins left." and tiles_placed(tab) == 4
 }
 
 test "a tile that has nowhere to go says why, and isn't picked up" {
   tab = open_for_two()
-  play_moves(tab, "A3 /|, A1 |., A4 /|, A6 |.")
+  play_moves(tab, "A39-A11-A49-A61")
   tab.click("Fork from the right")
   expect news(tab) == "You have no joins left."
   expect prompt(tab) == "The Illusionist's turn. Pick a dotted space."
@@ -82,7 +82,7 @@ test "a whole game is scored, and then shaded" {
   tab = open_for_two()
   play_each(tab, seesaw_game(23).moves)
   expect tab.count(css(".shading")) == 0
-  play_moves(tab, "D6 .|")
+  play_moves(tab, "D63")
   expect tab.count(css(".shading")) == 1
   expect scores(tab) == "4, 2 leaks, 0 joins left, 6, 2 legs, 1 join left"
   expect tab.texts(css(".medal")) == ["2", "2", "3", "3"]

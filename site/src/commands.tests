@@ -1,6 +1,6 @@
 import test_tabs { css, open_tab, wait }
 import ./rules/contest { Contest, Setup }
-import ./rules/helpers { game_after, moves_listed }
+import ./rules/helpers { contest_coded, game_coded }
 import ./rules/perfect_play { is_winning }
 import ./rules/samples { masters_puzzle, seesaw_game }
 import ./steps {
@@ -68,7 +68,7 @@ test "an arrow that's held goes on through the spaces" {
 
 test "the keys do nothing behind a dialog" {
   tab = open_for_two()
-  play_moves(tab, "A1 |.")
+  play_moves(tab, "A11")
   tab.press("n")
   tab.press("u")
   tab.click("Cancel")
@@ -87,11 +87,15 @@ test "a hint tries a move, and leaves it to the player to make" {
 
 test "a hint is the Master's move, even in a game against the Apprentice" {
   tab = open_tab("/")
-  load_game(tab, Setup { plate: :three_feet, rival: :apprentice }, moves_listed(masters_puzzle))
+  load_game(
+    tab,
+    Setup { plate: :three_feet, rival: :apprentice },
+    contest_coded(masters_puzzle).moves,
+  )
   tab.click("Hint")
   wait(5s)
   tab.click(css(".tile.hinted"))
-  expect is_winning(game_after(:three_feet, masters_puzzle), saved_game(tab).moves[14])
+  expect is_winning(game_coded(masters_puzzle), saved_game(tab).moves[14])
 }
 
 test "a hint shows its own tile, even if the focus was left on another" {

@@ -25,7 +25,7 @@ test "pointing at a tile tries it in the picture, until the pointer leaves" {
 
 test "a move that would score says so, but the score waits until it's made" {
   tab = open_for_two()
-  play_moves(tab, "A6 |., D5 ||")
+  play_moves(tab, "A61-D52")
   tab.click("C6")
   tab.hover("Continue on the left")
   expect news(tab) == "Continue on the left at C6. Body meets foot: 3 to the Anatomist."

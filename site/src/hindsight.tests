@@ -1,7 +1,7 @@
 import test_tabs { BrowserTab, css, open_tab, wait }
 import ./art/outlines
 import ./rules/contest { Setup }
-import ./rules/helpers { contest_of, moves_numbered, random_moves }
+import ./rules/helpers { contest_of, moves_coded, random_moves }
 import ./rules/perfect_play { played, winner_of }
 import ./rules/plate { Plate }
 import ./rules/samples { island_game, seesaw_game }
@@ -148,9 +148,9 @@ fn expect_seesaw_judged() {
     step_to(tab, count)
     expect (count, verdict(tab)) == (count, Text(seesaw_verdict(count)))
     expect match count {
-      11 => slips(moves_numbered("C3-4, C4-4, D3-3, D4-4"), "drawn").has(slip(tab))
+      11 => slips(moves_coded("C34-C44-D33-D44"), "drawn").has(slip(tab))
       12..=14 => slip(tab).ends_with(" would have won.")
-      17 => slips(moves_numbered("C5-4, C6-5"), "won").has(slip(tab))
+      17 => slips(moves_coded("C54-C65"), "won").has(slip(tab))
       else => slip(tab) == ""
     }
   }
@@ -225,12 +225,12 @@ fn hinted_move(tab: BrowserTab, game: Game) -> Move? {
 }
 
 test "from ten tiles on, a hint keeps the verdict, and is drawn but not placed" {
-  (count, keepers) = each((10, "C3-4, C4-4, D3-3, D4-4"), (16, "C5-4, C6-5"))
+  (count, keepers) = each((10, "C34-C44-D33-D44"), (16, "C54-C65"))
   (tab, game) = (look_back_at(seesaw_game(), count), seesaw_game(count).game())
   tab.click("Hint")
   wait(2s)
   move = hinted_move(tab, game) else panic("there's no hint")
-  expect moves_numbered(keepers).has(move) and tiles_placed(tab) == count
+  expect moves_coded(keepers).has(move) and tiles_placed(tab) == count
   expect tab.attribute(css(".outlines path"), "d")
     == outlines.layer(game.board.layout.after(move)).path
   expect saved_game(tab) == seesaw_game()

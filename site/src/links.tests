@@ -33,14 +33,14 @@ test "a typed link opens as a game between two people, in a browser that has nev
   expect prompt(tab) == "The Anatomist's turn. Pick a dotted space."
   expect tab.texts(css(".joins")) == ["1 join left", "2 joins left"]
   expect tab.is_disabled("Undo") and not tab.is_visible(not_a_game)
-  play_moves(tab, "C4 |.")
+  play_moves(tab, "C41")
   expect copy_query(tab) == "?game=3-D64-A65-D36-C41"
 }
 
 test "a reload keeps the moves that were made after a link was opened, and Undo stops at the link" {
   tab = open_tab("/?from=a-friend&game=3-D64-A65-D36#top")
   expect tab.address() == "/"
-  play_moves(tab, "C4 |.")
+  play_moves(tab, "C41")
   tab.reload()
   expect saved_game(tab).moves == island_game(4).moves and not offers_last_game(tab)
   tab.click("Undo")
@@ -85,7 +85,7 @@ test "my game stays set aside through more links, and through playing on from on
 // On four feet against the Apprentice, after my first tile and its answer.
 fn open_my_game() -> (BrowserTab, Contest) {
   tab = open_tab("/")
-  play_moves(tab, `A1 \\`)
+  play_moves(tab, "A15")
   wait(5s)
   (tab, saved_game(tab))
 }
@@ -101,7 +101,7 @@ fn undo_times(tab: BrowserTab, count: Int) -> List<Int> {
 test "my game stays behind a friend's, when I answer their link and open the reply" {
   (tab, mine) = open_my_game()
   tab.visit("/?game=4-A15")
-  play_moves(tab, "A2 ||")
+  play_moves(tab, "A22")
   tab.visit(each("/?game=4-A15-A22-A33", "/?game=4-A15"))
   expect undo_times(tab, 1) == [2] and not offers_last_game(tab)
   expect saved_game(tab).moves == seesaw_game(2).moves and saved_game(tab).setup.rival is none
@@ -114,9 +114,9 @@ test "my game stays behind a friend's, when I answer their link and open the rep
 test "a friend's game replaces only their earlier one, and both games outlast a reload" {
   (tab, mine) = open_my_game()
   tab.visit("/?game=4-A15")
-  play_moves(tab, "A2 ||")
+  play_moves(tab, "A22")
   tab.visit("/?game=4-A15-A22-A33")
-  play_moves(tab, "A4 .|")
+  play_moves(tab, "A43")
   tab.visit("/?game=4-A15-A22-A33-A43-A53")
   tab.reload()
   expect undo_times(tab, 3) == [4, 3, 2] and saved_game(tab) == mine
@@ -126,7 +126,7 @@ test "a friend's game replaces only their earlier one, and both games outlast a 
 test "a new game puts a friend's in front of mine, and replaces both once it's set aside itself" {
   (tab, mine) = open_my_game()
   tab.visit("/?game=3-D64-A65-D36")
-  play_moves(tab, "C4 |.")
+  play_moves(tab, "C41")
   tab.click("New game")
   expect not tab.has_text(css("dialog"), "rub out")
   for target in ["Four feet", "A friend", "Start"] { tab.click(target) }
@@ -134,7 +134,7 @@ test "a new game puts a friend's in front of mine, and replaces both once it's s
   if each(false, true) {
     expect undo_times(tab, 3) == [4, 3, 2] and saved_game(tab) == mine
   } else {
-    play_moves(tab, `A1 \\`)
+    play_moves(tab, "A15")
     tab.visit("/?game=5")
     expect undo_times(tab, 2) == [1, 0] and tab.is_disabled("Undo")
   }
@@ -144,9 +144,9 @@ test "a game that's played on from a link's is my own, so no link replaces it" {
   tab = open_tab("/?game={seesaw_code()}")
   for target in ["Look back", "Back", "Back", "Play on from here"] { tab.click(target) }
 
-  play_moves(tab, "D5 ||")
+  play_moves(tab, "D52")
   tab.visit("/?game=4-A15")
-  play_moves(tab, "A2 ||")
+  play_moves(tab, "A22")
   tab.visit("/?game=5")
   expect undo_times(tab, 4) == [2, 1, 23, 22] and tab.is_disabled("Undo")
 }
@@ -186,7 +186,7 @@ test "a link that was loaded ahead opens once, when it's shown, over the games a
   load_game(tab, seesaw_game().setup, seesaw_game(2).moves, is_heard: each(true, false))
   tab.show()
   expect saved_game(tab).moves == island_game(1).moves and tab.address() == "/"
-  play_moves(tab, `A6 \\`)
+  play_moves(tab, "A65")
   tab.hide()
   tab.show()
   expect undo_times(tab, 2) == [1, 2] and saved_game(tab) == seesaw_game(2)
@@ -250,7 +250,7 @@ test "a bad link is forgotten for good once I change the game, in any tab" {
   other = open_game(seesaw_game(3))
   tab = open_tab("/?game=6")
   expect tab.is_visible(not_a_game) and not other.is_visible(not_a_game)
-  play_moves(each(tab, other), "A4 .|")
+  play_moves(each(tab, other), "A43")
   expect not tab.is_visible(not_a_game)
   tab.click("Undo")
   expect not tab.is_visible(not_a_game)

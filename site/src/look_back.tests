@@ -20,7 +20,7 @@ test "playing on starts from the position shown, and Undo then brings back the f
   expect prompt(tab) == "The Illusionist's turn. Pick a dotted space." and tiles_placed(tab) == 16
   expect scores(tab) == "2, 1 leak, 0 joins left, 0, 0 legs, 1 join left"
   expect tab.count(css(".verdict, .slip")) == 0 and offers_last_game(tab)
-  play_moves(tab, "C5 //")
+  play_moves(tab, "C54")
   expect tab.texts(css(".points")) == ["4", "0"] and not offers_last_game(tab)
   tab.reload()
   tab.click("Undo")
@@ -86,7 +86,7 @@ test "a tab that's behind doesn't play on over a newer game" {
 test "the New game dialog doesn't call inherited tiles the page's opening" {
   tab = look_back_at(seesaw_game(), 16)
   tab.click("Play on from here")
-  play_moves(tab, "C5 //")
+  play_moves(tab, "C54")
   start_game(tab, [])
   for _ in 0..2 { tab.click("Undo") }
 

@@ -1,6 +1,6 @@
 import test_tabs { BrowserTab, css, open_tab, wait }
 import ./rules/contest { Setup }
-import ./rules/helpers { contest_of, moves_listed }
+import ./rules/helpers { contest_of, moves_coded }
 import ./rules/samples { seesaw_game }
 import ./steps {
   load_game, offers_last_game, open_for_two, open_spaces, play_each, play_moves, prompt, saved_game,
@@ -60,7 +60,7 @@ test "Undo takes back the new game's moves before it brings back the last game" 
   tab = open_tab("/")
   load_game(tab, Setup { rival: none }, seesaw_game().moves)
   tab.click("Play again")
-  play_moves(tab, `A1 \\`)
+  play_moves(tab, "A15")
   expect not offers_last_game(tab)
   tab.click("Undo")
   expect tiles_placed(tab) == 0 and offers_last_game(tab)
@@ -72,7 +72,7 @@ test "only one game of my own is set aside" {
   tab = open_tab("/")
   load_game(tab, Setup { rival: none }, seesaw_game().moves)
   tab.click("Play again")
-  play_moves(tab, `A1 \\`)
+  play_moves(tab, "A15")
   start_game(tab, [])
   tab.click("Undo")
   expect tiles_placed(tab) == 1 and tab.is_visible("A1: Bend right")
@@ -82,7 +82,7 @@ test "only one game of my own is set aside" {
 
 test "if a game comes back on the page's turn, the page answers once" {
   tab = open_tab("/")
-  play_moves(tab, `A1 \\`)
+  play_moves(tab, "A15")
   wait(each(0ms, 705ms, 715ms))
   start_game(tab, ["A friend"])
   wait(each(0s, 5s))
@@ -105,7 +105,7 @@ test "no pick, hint or move for the newer game reaches the one that's brought ba
   )
 
   tab = open_for_two()
-  play_moves(tab, "A1 |.")
+  play_moves(tab, "A11")
   before = tab.screen()
   undoing_tab = if each(false, true) { open_tab("/") } else { tab }
   start_game(tab, ["Apprentice", side])
@@ -133,13 +133,13 @@ test "the dialog says what Start will do to each game" {
   wait(5s)
   expect warning_on_starting(tab, "The Illusionist")
     == "Starting will rub out the page's opening tile."
-  play_moves(tab, "A1 |.")
+  play_moves(tab, "A11")
   expect warning_on_starting(tab, "The Illusionist")
     == "Starting will set aside the elephant that you have now. Undo can bring it back."
   expect warning_on_starting(tab, "The Anatomist") == stays
   wait(5s)
   expect warning_on_starting(tab, "The Illusionist") == stays
-  play_moves(tab, "A1 |.")
+  play_moves(tab, "A11")
   expect warning_on_starting(tab, "The Illusionist")
     == "Starting will set aside this elephant, and rub out the one that was set aside before."
 }
@@ -153,11 +153,11 @@ test "the dialog says which of two set-aside games Start will rub out" {
   )
 
   tab = open_for_two()
-  if is_mine_aside { play_moves(tab, "A1 |.") }
+  if is_mine_aside { play_moves(tab, "A11") }
   tab.visit("/?game=4")
-  play_moves(tab, "A1 |.")
+  play_moves(tab, "A11")
   if is_friends_on_page { tab.visit("/?game=4") } else { start_game(tab, []) }
-  play_moves(tab, "A1 |.")
+  play_moves(tab, "A11")
   tab.click("New game")
   expect tab.has_text(css("dialog"), "will set aside this elephant, and rub out {rubbed_out}")
 }
@@ -168,7 +168,7 @@ test "the offer of the last game doesn't move the tiles or the Undo button" {
   tab = open_for_two()
   tab.resize(width, height)
   places = (tab.bounding_box(css(".tray")), tab.bounding_box("Undo"))
-  load_game(tab, Setup { rival: none }, moves_listed("A1 |."))
+  load_game(tab, Setup { rival: none }, moves_coded("A11"))
   tab.press("n")
   tab.press("enter")
   expect offers_last_game(tab)

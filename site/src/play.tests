@@ -1,6 +1,6 @@
 import json
 import test_tabs { BrowserTab, css, open_tab, wait }
-import ./rules/helpers { contest_of, game_after, moves_listed, random_moves }
+import ./rules/helpers { contest_coded, contest_of, game_coded, moves_coded, random_moves }
 import ./rules/perfect_play { is_winning }
 import ./rules/plate { Plate }
 import ./rules/samples { journeymans_puzzle, masters_puzzle, seesaw_game }
@@ -15,7 +15,7 @@ with test_tabs
 test "the page answers a move, and no tile can be placed while it thinks" {
   tab = open_tab("/")
   expect prompt(tab) == "Your turn. Pick a dotted space."
-  play_moves(tab, "A1 |., A2 ||")
+  play_moves(tab, "A11-A22")
   expect prompt(tab) == "The Anatomist is tracing the outlines…"
   expect tiles_placed(tab) == 1 and open_spaces(tab) == ""
   wait(5s)
@@ -35,12 +35,12 @@ test "the page goes first when it's the Illusionist" {
 fn always_solves(tab: BrowserTab, puzzle: Str, tries: Int) -> Bool {
   var answers = Set<Move>()
   for _ in 0..tries {
-    load_game(tab, saved_game(tab).setup, moves_listed(puzzle))
+    load_game(tab, saved_game(tab).setup, contest_coded(puzzle).moves)
     wait(5s)
     answers.add(saved_game(tab).moves[14])
   }
 
-  answers.keys().all(move => is_winning(game_after(:three_feet, puzzle), move))
+  answers.keys().all(move => is_winning(game_coded(puzzle), move))
 }
 
 test "the page plays at the strength that was chosen" {
@@ -60,7 +60,7 @@ test "the page plays at the strength that was chosen" {
 test "with no worker, the page answers, and a hint arrives" with WorkerSupply = NoWorkers {} {
   set_time_limit(2m)
   tab = open_tab("/")
-  play_moves(tab, `A1 \\`)
+  play_moves(tab, "A15")
   wait(5s)
   expect tiles_placed(tab) == 2 and prompt(tab) == "Your turn. Pick a dotted space."
   tab.click("Hint")
@@ -79,7 +79,7 @@ test "with no worker, the page plays as well as ever" with WorkerSupply = NoWork
 
 test "a new game that's started while the page thinks doesn't get its tile" {
   tab = open_tab("/")
-  play_moves(tab, "A1 |.")
+  play_moves(tab, "A11")
   start_game(tab, ["Five feet"])
   wait(5s)
   expect tiles_placed(tab) == 0 and open_spaces(tab) == "A1 A2 A3 A4 A5 A6 B6 C1 D1 D2 D3 D4 D5 D6"
@@ -94,7 +94,7 @@ test "a new game drops what had been picked" {
 
 test "canceling a new game keeps the old one, and forgets the choices" {
   tab = open_for_two()
-  play_moves(tab, "A1 |.")
+  play_moves(tab, "A11")
   tab.click("New game")
   tab.click("Master")
   tab.click("Cancel")
@@ -107,7 +107,7 @@ test "canceling a new game keeps the old one, and forgets the choices" {
 test "Undo takes back a person's move along with the page's answer" {
   tab = open_tab("/")
   expect tab.is_disabled("Undo")
-  play_moves(tab, "A3 /|")
+  play_moves(tab, "A39")
   wait(5s)
   tab.click("Undo")
   wait(5s)
@@ -117,7 +117,7 @@ test "Undo takes back a person's move along with the page's answer" {
 
 test "Undo stops the page from answering a move that's gone" {
   tab = open_tab("/")
-  play_moves(tab, "A1 |.")
+  play_moves(tab, "A11")
   tab.click("Undo")
   wait(5s)
   expect tiles_placed(tab) == 0
@@ -132,7 +132,7 @@ test "the page's opening move can't be undone" {
 
 test "between two people, Undo takes back one move, and drops what had been picked" {
   tab = open_for_two()
-  play_moves(tab, "A1 |., A2 ||")
+  play_moves(tab, "A11-A22")
   tab.click("B1")
   tab.click("Undo")
   expect tiles_placed(tab) == 1 and prompt(tab) == "The Anatomist's turn. Pick a dotted space."
@@ -140,7 +140,7 @@ test "between two people, Undo takes back one move, and drops what had been pick
 
 test "a game outlasts a reload, even while the page is thinking" {
   tab = open_tab("/")
-  play_moves(tab, "A1 |.")
+  play_moves(tab, "A11")
   tab.reload()
   wait(5s)
   expect tiles_placed(tab) == 2 and tab.is_visible("A1: Continue on the left")
@@ -149,7 +149,7 @@ test "a game outlasts a reload, even while the page is thinking" {
 test "two tabs show one game, and the page answers only once" {
   (one, other) = (open_tab("/"), open_tab("/"))
   other.click("A1")
-  play_moves(one, "A1 |.")
+  play_moves(one, "A11")
   wait(5s)
   expect tiles_placed(one) == 2 and tiles_placed(other) == 2 and news(one) == news(other)
   expect prompt(other) == "Your turn. Pick a dotted space."
@@ -157,10 +157,10 @@ test "two tabs show one game, and the page answers only once" {
 
 test "a tab that missed some moves doesn't save its old game over them" {
   tab = open_for_two()
-  play_moves(tab, "A1 |.")
-  load_game(tab, Setup { rival: none }, moves_listed("A1 |., A2 ||, A3 .|, A4 .|"), is_heard: false)
-  play_moves(tab, "A6 |.")
-  expect saved_game(tab).moves == moves_listed("A1 |., A2 ||, A3 .|, A4 .|")
+  play_moves(tab, "A11")
+  load_game(tab, Setup { rival: none }, moves_coded("A11-A22-A33-A43"), is_heard: false)
+  play_moves(tab, "A61")
+  expect saved_game(tab).moves == moves_coded("A11-A22-A33-A43")
 }
 
 type Change = move | answer | undo | play_again | new_game
@@ -168,13 +168,13 @@ type Change = move | answer | undo | play_again | new_game
 // Shows a game to which this change can be made.
 fn set_up_for(tab: BrowserTab, change: Change) {
   setup = if change == :answer { Setup {} } else { Setup { rival: none } }
-  moves = if change == :play_again { seesaw_game().moves } else { moves_listed("A1 |.") }
+  moves = if change == :play_again { seesaw_game().moves } else { moves_coded("A11") }
   load_game(tab, setup, moves)
 }
 
 fn make(tab: BrowserTab, change: Change) {
   match change {
-    :move => play_moves(tab, "A2 ||")
+    :move => play_moves(tab, "A22")
     :answer => wait(5s)
     :undo => tab.click("Undo")
     :play_again => tab.click("Play again")
@@ -201,7 +201,7 @@ fn saved_session(tab: BrowserTab) -> Session {
 // Another tab sets a game aside, and plays a new one to the very position that this tab shows.
 fn replay_elsewhere(tab: BrowserTab, is_heard: Bool) -> Session {
   shown = saved_game(tab)
-  var newer = Session(contest_of(Setup {}, moves_listed("A6 |."))).with_new_game(shown.setup)
+  var newer = Session(contest_of(Setup {}, moves_coded("A61"))).with_new_game(shown.setup)
   for move in shown.moves { newer = newer.after(move) else panic("a move was refused") }
 
   tab.store(:local, "how-many-legs", json.encode(newer), is_heard: is_heard)
@@ -236,17 +236,17 @@ test "a hint doesn't reach another game, even one in the same position" {
 
 test "a tab that's behind doesn't bring back a game over a newer one" {
   tab = open_for_two()
-  play_moves(tab, "A1 |.")
+  play_moves(tab, "A11")
   start_game(tab, [])
-  load_game(tab, Setup { rival: none }, moves_listed("A1 |., A2 ||"), is_heard: false)
+  load_game(tab, Setup { rival: none }, moves_coded("A11-A22"), is_heard: false)
   tab.click("Undo")
-  expect tiles_placed(tab) == 2 and saved_game(tab).moves == moves_listed("A1 |., A2 ||")
+  expect tiles_placed(tab) == 2 and saved_game(tab).moves == moves_coded("A11-A22")
 }
 
 test "Undo brings back the last game, even if nothing can be saved" {
   tab = open_for_two()
   tab.set_storage_full(true)
-  play_moves(tab, "A1 |.")
+  play_moves(tab, "A11")
   start_game(tab, ["Five feet"])
   expect tiles_placed(tab) == 0
   tab.click("Undo")
@@ -262,19 +262,19 @@ test "however the game is changed, a tab that's up to date shows it, even if it 
   make(tab, change)
   expect tiles_placed(tab) == count
   start_game(tab, ["A friend", "Five feet"])
-  play_moves(tab, "A1 |., C1 |.")
+  play_moves(tab, "A11-C11")
   expect tiles_placed(tab) == 2
 }
 
 test "a saved game that breaks the rules is ignored" {
   tab = open_for_two()
-  play_moves(tab, "A1 |.")
+  play_moves(tab, "A11")
   text = tab.stored(:local, "how-many-legs") else ""
   tab.store(:local, "how-many-legs", text.replace("straight_left", "pair"))
   tab.reload()
   expect tiles_placed(tab) == 0 and prompt(tab) == "Your turn. Pick a dotted space."
-  play_moves(tab, "A6 |.")
-  expect saved_game(tab).moves == moves_listed("A6 |.")
+  play_moves(tab, "A61")
+  expect saved_game(tab).moves == moves_coded("A61")
 }
 
 // The seesaw game, as the page saved it before any game could be set aside.
@@ -304,27 +304,27 @@ test "a game that the earlier page saved opens, with nothing set aside" {
 
 test "a set-aside game that breaks the rules is ignored, and the current one goes on" {
   tab = open_for_two()
-  play_moves(tab, "A1 |., A6 |.")
+  play_moves(tab, "A11-A61")
   start_game(tab, ["Five feet"])
   text = tab.stored(:local, "how-many-legs") else ""
   tab.store(:local, "how-many-legs", text.replace(`"space":5`, `"space":0`))
   tab.reload()
   expect tab.count(css(`.footing path[stroke-width="3"]`)) == 5
   expect tab.is_disabled("Undo") and not offers_last_game(tab)
-  play_moves(tab, "C1 |.")
-  expect saved_game(tab).moves == moves_listed("C1 |.")
+  play_moves(tab, "C11")
+  expect saved_game(tab).moves == moves_coded("C11")
 }
 
 test "the game goes on when it can't be saved, and is saved again once there's room" {
   tab = open_tab("/")
   tab.set_storage_full(true)
-  play_moves(tab, "A1 |.")
+  play_moves(tab, "A11")
   wait(5s)
   expect tiles_placed(tab) == 2
   tab.set_storage_full(false)
   tab.click("Undo")
-  play_moves(tab, "A6 |.")
-  expect saved_game(tab).moves == moves_listed("A6 |.")
+  play_moves(tab, "A61")
+  expect saved_game(tab).moves == moves_coded("A61")
 }
 
 test "the picture has the feet that were chosen" {

@@ -65,7 +65,7 @@ test "on those screens, New game shows its longest warning and its buttons witho
   tab = open_phone(844, 390)
   for address in ["/", "/?game=4", "/?game=4"] {
     tab.visit(address)
-    play_moves(tab, "A1 |.")
+    play_moves(tab, "A11")
   }
 
   tab.tap("New game")

@@ -15,7 +15,7 @@ test "a settled game is finished with one press, which one Undo takes back after
   tab = open_game(seesaw_game(17))
   wait(2s)
   expect settled_news(tab) == "" and not tab.is_visible("Finish the picture")
-  play_moves(tab, "C6 |.")
+  play_moves(tab, "C61")
   wait(2s)
   expect tab.texts(css(".points")) == ["2", "6"] and settled_news(tab) == six_to_four
   tab.click("Finish the picture")
@@ -58,7 +58,7 @@ test "against the page, Undo takes back just the filled tiles, and the page plac
 test "a settled game can be played on by hand, and nothing is offered on the page's turn" {
   tab = open_game(contest_of(Setup {}, seesaw_game(18).moves))
   wait(2s)
-  play_moves(tab, "D1 |.")
+  play_moves(tab, "D11")
   wait(500ms)
   expect tiles_placed(tab) == 19 and settled_news(tab) == ""
   wait(2s)
@@ -71,7 +71,7 @@ test "a score is never shown for another position than its own" {
   tab.click("Undo")
   expect settled_news(tab) == ""
   wait(2s)
-  play_moves(tab, "B2 /|")
+  play_moves(tab, "B29")
   expect settled_news(tab) == ""
   wait(2s)
   expect settled_news(tab) == "The score is settled: the Anatomist will win, 6 to 2."
@@ -101,7 +101,7 @@ test "the offer moves nothing, and covers nothing of the game" {
   tab.visit("/")
   load_game(tab, seesaw_game().setup, seesaw_game(17).moves)
   before = tab.bounding_boxes(css(".picture, .scoreboard, .prompt, .tray, footer"))
-  play_moves(tab, "C6 |.")
+  play_moves(tab, "C61")
   wait(2s)
   offer = tab.bounding_box(css(".settled"))
   expect tab.bounding_boxes(css(".picture, .scoreboard, .prompt, .tray, footer")) == before

@@ -4,7 +4,7 @@ import test_tabs { BrowserTab, css, open_blank_tab, open_tab }
 import ./rules/board { Move }
 import ./rules/contest { Contest, Setup }
 import ./rules/grid
-import ./rules/helpers { contest_of, moves_listed }
+import ./rules/helpers { contest_of, moves_coded }
 import ./worker_supply { WorkerSupply }
 
 pub data NoWorkers {}
@@ -51,8 +51,8 @@ pub fn saved_game(tab: BrowserTab) -> Contest {
   json.decode<Contest>(tab.stored(:local, "how-many-legs") else panic("nothing has been saved"))
 }
 
-// Plays moves such as "A1 |., A2 ||", by picking each space and then its tile.
-pub fn play_moves(tab: BrowserTab, list: Str) { play_each(tab, moves_listed(list)) }
+// Plays moves such as "A11-A22", by picking each space and then its tile.
+pub fn play_moves(tab: BrowserTab, list: Str) { play_each(tab, moves_coded(list)) }
 
 pub fn play_each(tab: BrowserTab, moves: [Move]) {
   for move in moves {

@@ -1,15 +1,16 @@
-import ./rules/helpers { contest_of, game_after, move_at, random_moves }
+import ./rules/helpers { contest_of, game_coded, move_at, random_moves }
 import ./rules/plate { Plate }
+import ./rules/samples { seesaw_code }
 import ./rules/sketch { Sketch }
 
 test "a tile that finishes two strips tells of both" {
   // The bend sends the second stump down to the ground, and the sky beside it to the third foot.
-  game = game_after(:four_feet, `A3 .|, D3 \\, D4 |., C4 \\`)
+  game = game_coded("4-A33-D35-D41-C45")
   expect forecast(game, move_at("B3", :bend_right)) == "Bend right at B3. That makes 2 leaks."
 }
 
 test "a join that's free says so" {
-  game = game_after(:three_feet, "A3 /|, D3 |., A4 /|, D4 |., B3 ||, B4 |.")
+  game = game_coded("3-A39-D31-A49-D41-B32-B41")
   merge = move_at("C4", :merge_right)
   expect forecast(game, merge) == "Merge to the right at C4, free, as only a join fits."
   expect report(game, merge)
@@ -17,7 +18,7 @@ test "a join that's free says so" {
   expect forecast(Game(:three_feet), move_at("A1", :fork_left)) == "Fork from the left at A1."
 }
 
-expect answer(game_after(:five_feet, "A1 |., C1 |."))
+expect answer(game_coded("5-A11-C11"))
   == "4 if you count at the top, 5 at the bottom, and 1 if you follow them all the way down."
 
 // The numbers of legs and of leaks in a flooded picture.
@@ -71,11 +72,7 @@ test "each move's forecast and report announce just what it scores" (plate: Plat
 
 test "a join that fits nowhere isn't blamed on having no joins" {
   // The Illusionist has no joins, but D3 takes a merge for free, and no space would take a fork.
-  game = game_after(
-    :four_feet,
-    `A1 \\, A2 ||, A3 .|, A4 .|, A5 .|, A6 |., B1 |/, B2 |., B3 |., B4 |., B5 ||, B6 .|, `
-      + `C1 .|, C2 .|, C3 /|, C4 /|, C5 .|, C6 |., D1 |., D2 ||, D4 |., D5 ||`,
-  )
+  game = game_coded(seesaw_code(20) + "-D41-D52")
 
   expect game.joins_left(:illusionist) == 0 and game.allows(move_at("D3", :merge_right))
   expect why_unplayable(game, :fork_left) == "That tile can't go anywhere just now."

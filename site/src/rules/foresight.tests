@@ -1,5 +1,5 @@
 import ./contest { Setup }
-import ./helpers { contest_of, move_at, moves_numbered, random_moves }
+import ./helpers { contest_of, move_at, moves_coded, random_moves }
 import ./perfect_play { final_scores, played, winner_of }
 import ./plate { Plate }
 import ./samples { apprentice_game, island_game, seesaw_game }
@@ -24,8 +24,8 @@ test "the verdict swings back and forth in the seesaw game" {
   winners = List.filled_by(14, i => Outlook(seesaw_game(10 + i).game()).winner)
   expect winners.map(winner => winner?.title else "draw").map(word => word.first_bytes(1)).join("")
     == "dAIAIIIAAAAAAA"
-  expect moves_numbered("C3-4, C4-4, D3-3, D4-4").has(Outlook(seesaw_game(10).game()).move)
-  expect moves_numbered("C5-4, C6-5").has(Outlook(seesaw_game(16).game()).move)
+  expect moves_coded("C34-C44-D33-D44").has(Outlook(seesaw_game(10).game()).move)
+  expect moves_coded("C54-C65").has(Outlook(seesaw_game(16).game()).move)
 }
 
 fn position(seed: Int, count: Int) -> Game {

@@ -1,22 +1,22 @@
 import random
 import ./board { Layout }
-import ./helpers { game_after, move_at }
+import ./helpers { game_coded, move_at }
 import ./sketch { Sketch }
 
 test "the Illusionist begins, and the players take turns" {
   expect Game(:four_feet).to_move == :illusionist
-  expect game_after(:four_feet, "A1 |.").to_move == :anatomist
-  expect game_after(:four_feet, "A1 |., A2 ||").to_move == :illusionist
+  expect game_coded("4-A11").to_move == :anatomist
+  expect game_coded("4-A11-A22").to_move == :illusionist
 }
 
 test "a tile has to extend an outline" {
   expect Game(:four_feet).refusal(move_at("B3", :pair)) == some(:out_of_reach)
-  expect game_after(:four_feet, "A3 .|").allows(move_at("B3", :pair))
-  expect game_after(:four_feet, "A3 //").refusal(move_at("B3", :bend_left)) == some(:out_of_reach)
+  expect game_coded("4-A33").allows(move_at("B3", :pair))
+  expect game_coded("4-A34").refusal(move_at("B3", :bend_left)) == some(:out_of_reach)
 }
 
 test "each player has two joins of their own" {
-  game = game_after(:four_feet, "A3 /|, A1 |., A4 /|, A6 |.")
+  game = game_coded("4-A39-A11-A49-A61")
   expect game.joins_left(:illusionist) == 0 and game.joins_left(:anatomist) == 2
   expect game.refusal(move_at("A5", :fork_right)) == some(:no_joins_left)
   expect game.after(move_at("A2", :pair))?.allows(move_at("A5", :fork_right)) == some(true)
@@ -24,7 +24,7 @@ test "each player has two joins of their own" {
 
 test "a join is free where nothing else would go" {
   // Two outlines come down to C4 from B3 and B4, and only one goes on, to D4.
-  game = game_after(:three_feet, "A3 /|, D3 |., A4 /|, D4 |., B3 ||, B4 |.")
+  game = game_coded("3-A39-D31-A49-D41-B32-B41")
   expect game.joins_left(:illusionist) == 0
   expect game.after(move_at("C4", :merge_right))?.joins_left(:illusionist) == some(0)
 
@@ -47,7 +47,7 @@ test "any game fills every space, and no score ever falls" (plate: Plate, seed: 
 
 test "whoever has more points leads, and level scores have no leader" {
   expect Game(:four_feet).leader() is none
-  expect game_after(:four_feet, "A6 |., D5 ||, C6 |.").leader() == some(:anatomist)
+  expect game_coded("4-A61-D52-C61").leader() == some(:anatomist)
 }
 
 // The tiles that fit a space in the sketch, and leave a tile for every other empty space.

@@ -3,6 +3,7 @@ import ./board { Board, Move }
 import ./contest { Contest, Setup }
 import ./game { Game }
 import ./grid { Space, space_count }
+import ./opponent { Level }
 import ./plate { Plate }
 import ./tile { Tile }
 
@@ -80,34 +81,32 @@ pub fn contest_of(setup: Setup, moves: [Move]) -> Contest {
   contest
 }
 
-// Reads moves such as "A1 |., A2 ||".
-pub fn moves_listed(list: Str) -> List<Move> {
-  list.split(',').list().filter(entry => not entry.is_blank()).map(entry => {
-    (name, symbol) = entry.trim().cut(' ')
-    move_at(name, tile_drawn_as(symbol else "") else panic("a move needs a tile"))
-  })
+// Tests write moves as a link does, so any position here can be opened in the page. They have their
+// own reader and this table, so that a slip in link.stet can't change what they mean.
+table tile_numbered(digit: Str) -> Tile {
+  "1"  => :straight_left
+  "2"  => :pair
+  "3"  => :straight_right
+  "4"  => :bend_left
+  "5"  => :bend_right
+  "6"  => :merge_left
+  "7"  => :merge_right
+  "8"  => :fork_left
+  "9"  => :fork_right
+  else => panic("there's no such tile")
 }
 
-pub fn game_after(plate: Plate, list: Str) -> Game {
-  var game = Game(plate)
-  for move in moves_listed(list) {
-    if not game.play(move) { panic("a move was refused") }
-  }
-
-  game
-}
-
-// Reads moves such as "A1-5, A2-2", where each tile goes by its number in the tray.
-pub fn moves_numbered(list: Str) -> List<Move> {
-  list.split(',').list().map(entry => {
-    (name, number) = entry.trim().cut('-')
-    move_at(name, Tile.all[((number else "").to_int() else panic("a move needs a tile")) - 1])
-  })
-}
-
-// Reads moves as a link writes them, such as "A15-A22".
+// Reads moves such as "A15-A22", which is tile 5 at A1 and then tile 2 at A2.
 pub fn moves_coded(list: Str) -> List<Move> {
-  list.split('-').list().map(word => {
-    move_at(word[..2], Tile.all[(word[2..].to_int() else panic("a move needs a tile")) - 1])
-  })
+  list.split('-').list().map(word => move_at(word[..2], tile_numbered(word[2..])))
 }
+
+// Reads the number of feet and then any moves, as in "4-A15-A22". Two people play, unless there's a
+// rival.
+pub fn contest_coded(code: Str, rival: Level? = none) -> Contest {
+  (feet, list) = code.cut('-')
+  plate = Plate.all.first_where(it => "{it.foot_count}" == feet) else panic("there's no such plate")
+  contest_of(Setup { plate, rival }, list.map(it => moves_coded(it)) else [])
+}
+
+pub fn game_coded(code: Str) -> Game { contest_coded(code).game() }

@@ -1,10 +1,11 @@
 import json
-import ./helpers { contest_of, random_moves }
+import ./helpers { contest_of, move_at, random_moves }
 import ./samples {
   apprentice_code, apprentice_game, island_code, island_game, seesaw_code, seesaw_game,
 }
 
 expect code_of(:five_feet, []) == "5"
+expect code_of(:four_feet, [move_at("A1", :bend_right), move_at("D6", :pair)]) == "4-A15-D62"
 
 test "a game is written as its feet and its tiles, and read in either case" {
   (contest, code) = each(

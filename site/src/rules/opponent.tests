@@ -1,6 +1,6 @@
 import ./board { Layout }
 import ./contest { Setup }
-import ./helpers { contest_of, game_after, moves_listed, random_moves }
+import ./helpers { contest_of, game_coded, moves_coded, random_moves }
 import ./perfect_play { lanes_between, played, winning_moves }
 import ./plate { Plate }
 import ./regions
@@ -73,27 +73,15 @@ fn times_chosen(game: Game, moves: [Move], level: Level = :journeyman) -> Int {
   [0, 1, 2, 3, 4].count(seed => choose(game, level.effort, seed) is some(move) and moves.has(move))
 }
 
-const join_wins_with_7_left = `A2 ||, B2 ||, A3 /|, B3 ||, A1 \\, C2 ||, B1 ||, A4 //, D6 .|, `
-  + `A6 |., C1 .|, B5 /|, B6 .|, D1 |/, C6 |., A5 //, B4 //`
+const join_wins_with_7_left =
+  "4-A22-B22-A39-B32-A15-C22-B12-A44-D63-A61-C13-B59-B63-D16-C61-A54-B44"
 
 test "it pays for a join when nothing else would win, well before the end" {
   game = each(
-    game_after(:four_feet, join_wins_with_7_left),
-    game_after(
-      :five_feet,
-      `D3 |., C3 .|, B6 .|, A1 |., B3 |., C1 ||, D1 \\, A3 .|, A6 |., D6 .|, `
-        + `D2 |\, B5 .|, A2 ||, A4 .|, B2 |.`,
-    ),
-    game_after(
-      :five_feet,
-      `A2 |/, B1 ||, C2 \\, D4 ||, A1 \\, D2 ||, C4 ||, A4 .|, B6 ||, C1 /|, `
-        + `C6 //, D6 .|, C3 ||, A5 /|, B5 |., D1 \\`,
-    ),
-    game_after(
-      :three_feet,
-      `A5 .|, A6 |., A1 \\, D3 |., D2 //, A4 .|, B1 |., D6 //, D5 //, C6 //, `
-        + `B4 \\, D4 |/, C4 \\, B5 |/`,
-    ),
+    game_coded(join_wins_with_7_left),
+    game_coded("5-D31-C33-B63-A11-B31-C12-D15-A33-A61-D63-D28-B53-A22-A43-B21"),
+    game_coded("5-A26-B12-C25-D42-A15-D22-C42-A43-B62-C19-C64-D63-C32-A59-B51-D15"),
+    game_coded("3-A53-A61-A15-D31-D24-A43-B11-D64-D54-C64-B45-D46-C45-B56"),
   )
 
   wins = winning_moves(game)
@@ -107,7 +95,7 @@ fn endings(game: Game) -> List<Layout> {
 }
 
 test "the games that it plays out reach every ending, including those that need a paid join" {
-  game = game_after(:four_feet, join_wins_with_7_left)
+  game = game_coded(join_wins_with_7_left)
   expect game.legal_moves().any(move => game.costs_a_join(move))
 
   var rng = random.new(1), reached = Set<Layout>()
@@ -126,7 +114,7 @@ fn ends_with_a_strip_at(start: Game, gap: Int) -> Bool {
 }
 
 test "its join keeps the sky out of a foot that's two spaces away" {
-  game = game_after(:four_feet, join_wins_with_7_left)
+  game = game_coded(join_wins_with_7_left)
   join = choose(game, Level.journeyman.effort, 0) else panic("there's no move")
   expect join.tile.is_join() and grid.name_of(join.space) is "C3" | "D2"
   expect not ends_with_a_strip_at(played(game, join), 9)
@@ -135,33 +123,12 @@ test "its join keeps the sky out of a foot that's two spaces away" {
 
 test "it answers a join far across the board, with a move that would otherwise lose" {
   (game, last) = each(
-    (
-      game_after(
-        :five_feet,
-        `D2 /|, B6 .|, D5 ||, D3 //, C5 .|, A1 |\, C1 |., C6 |\, C3 //, D6 \|, `
-          + `C4 ||, D1 .|, C2 |/, D4 |\, B1 \\, A6 |.`,
-      ),
-      "B5 /|",
-    ),
-    (
-      game_after(
-        :five_feet,
-        `C1 //, B6 |/, C6 ||, D4 ||, D3 |., D6 \\, C5 |., A5 //, C4 .|, D2 ||, `
-          + `C2 |\, B5 .|, D5 /|, C3 ||, A6 |\, D1 .|`,
-      ),
-      `B1 |\`,
-    ),
-    (
-      game_after(
-        :three_feet,
-        `D2 //, D5 |., B6 ||, D1 |/, C3 ||, C1 .|, D4 |., C4 .|, C2 //, C5 \\, `
-          + `D3 |., A6 \\, D6 |/, A1 \\, C6 \|`,
-      ),
-      "A2 |/",
-    ),
+    (game_coded("5-D29-B63-D52-D34-C53-A18-C11-C68-C34-D67-C42-D13-C26-D48-B15-A61"), "B59"),
+    (game_coded("5-C14-B66-C62-D42-D31-D65-C51-A54-C43-D22-C28-B53-D59-C32-A68-D13"), "B18"),
+    (game_coded("3-D24-D51-B62-D16-C32-C13-D41-C43-C24-C55-D31-A65-D66-A15-C67"), "A26"),
   )
 
-  join = moves_listed(last)[0]
+  join = moves_coded(last)[0]
   (joined, unjoined) = (played(game, join), played(game, Move { ..join, tile: :pair }))
   (answers, usual) = (winning_moves(joined), winning_moves(unjoined))
   expect answers.all(move => lanes_between(move, join) >= 5)
@@ -171,16 +138,8 @@ test "it answers a join far across the board, with a move that would otherwise l
 
 test "it avoids the moves that would lose only to a join" {
   game = each(
-    game_after(
-      :three_feet,
-      `D4 |., B6 //, C4 \\, D5 |., A2 ||, A4 //, D6 |., B2 \\, A1 |., C6 .|, `
-        + `A3 .|, B3 ||, C3 \|, C1 \\, A5 //`,
-    ),
-    game_after(
-      :four_feet,
-      `B6 .|, D2 ||, A1 |., A3 //, A5 //, B2 //, A6 |., B5 .|, B4 .|, C2 /|, `
-        + `A2 |/, C3 //, D5 /|, D6 .|, A4 //, B1 //`,
-    ),
+    game_coded("3-D41-B64-C45-D51-A22-A44-D61-B25-A11-C63-A33-B32-C37-C15-A54"),
+    game_coded("4-B63-D22-A11-A34-A54-B24-A61-B53-B43-C29-A26-C34-D59-D63-A44-B14"),
   )
 
   traps = game.legal_moves().map(move => played(game, move)).filter(next => {
@@ -199,7 +158,7 @@ test "each strength finds a win that the one below it misses" {
     (journeymans_puzzle, Level.journeyman, Level.apprentice),
   )
 
-  game = game_after(:three_feet, puzzle)
+  game = game_coded(puzzle)
   wins = winning_moves(game)
   expect times_chosen(game, wins, level: stronger) == 5
   expect times_chosen(game, wins, level: weaker) < 5

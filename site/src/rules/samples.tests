@@ -1,14 +1,12 @@
 // The games and positions that several files of tests share. Each game is written once, as its
 // link's code, and can be had after any number of its tiles.
-import ./contest { Contest, Setup }
-import ./helpers { contest_of, moves_coded }
+import ./contest { Contest }
+import ./helpers { contest_coded }
 
 // Between two people. Its verdict swings back and forth, its score is settled after 18 tiles, and
 // it ends 6 to 4 for the Anatomist. From the left it has a stump that's pinched off, sky in a foot,
 // a stump that drains into the ground, a foot that's pinched off, and two legs.
-pub fn seesaw_game(count: Int = 24) -> Contest {
-  contest_of(Setup { rival: none }, moves_coded(seesaw_code()[2..])[..count])
-}
+pub fn seesaw_game(count: Int = 24) -> Contest { contest_coded(seesaw_code(count)) }
 
 pub fn seesaw_code(count: Int = 24) -> Text {
   first_tiles(
@@ -20,9 +18,7 @@ pub fn seesaw_code(count: Int = 24) -> Text {
 
 // Between two people. It has a region that touches nothing, and a last join keeps its score open
 // until the twentieth tile.
-pub fn island_game(count: Int = 24) -> Contest {
-  contest_of(Setup { plate: :three_feet, rival: none }, moves_coded(island_code()[2..])[..count])
-}
+pub fn island_game(count: Int = 24) -> Contest { contest_coded(island_code(count)) }
 
 pub fn island_code(count: Int = 24) -> Text {
   first_tiles(
@@ -34,7 +30,7 @@ pub fn island_code(count: Int = 24) -> Text {
 
 // Against the Apprentice, and already settled at ten tiles.
 pub fn apprentice_game(count: Int = 10) -> Contest {
-  contest_of(Setup {}, moves_coded(apprentice_code()[2..])[..count])
+  contest_coded(apprentice_code(count), rival: :apprentice)
 }
 
 pub fn apprentice_code(count: Int = 10) -> Text {
@@ -43,13 +39,11 @@ pub fn apprentice_code(count: Int = 10) -> Text {
 
 fn first_tiles(code: Str, count: Int) -> Text { code[..1 + 4 * count] }
 
-// On three feet, with ten spaces left. The Illusionist can win, but it takes the Master to see how.
-pub const masters_puzzle = `A6 |., D6 //, D1 |., D4 |., D3 |., B5 .|, A1 |., D5 |/, A5 //, B6 /|, `
-  + `C4 \\, C3 \\, B2 /|, A2 |/`
+// A puzzle with ten spaces left. The Illusionist can win, but it takes the Master to see how.
+pub const masters_puzzle = "3-A61-D64-D11-D41-D31-B53-A11-D56-A54-B69-C45-C35-B29-A26"
 
 // Another, which the Journeyman sees every time, and the Apprentice less than half the time.
-pub const journeymans_puzzle = `A4 //, B6 //, D4 //, A5 //, D1 |., B4 //, A6 |., D3 //, B5 //, `
-  + `B3 //, C4 //, C6 .|, A3 //, C5 /|`
+pub const journeymans_puzzle = "3-A44-B64-D44-A54-D11-B44-A61-D34-B54-B34-C44-C63-A34-C59"
 
 // On three feet, from the left: a stump that's pinched off, four leaks and a leg.
 pub const leaky_rows: [Str; 4] = [

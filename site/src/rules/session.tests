@@ -1,4 +1,4 @@
-import ./helpers { contest_of, moves_listed }
+import ./helpers { contest_of, moves_coded }
 
 // As the first release with a set-aside game wrote it.
 const current_text = `{"setup":{"plate":"five_feet","rival":"master","side":"anatomist"},`
@@ -8,12 +8,12 @@ const set_aside_text = `{"setup":{"plate":"four_feet","rival":null,"side":"anato
   + `"moves":[{"space":0,"tile":"bend_right"}]}}`
 
 fn current() -> Contest {
-  contest_of(Setup { plate: :five_feet, rival: :master, side: :anatomist }, moves_listed(`A1 |\`))
+  contest_of(Setup { plate: :five_feet, rival: :master, side: :anatomist }, moves_coded("A18"))
 }
 
 test "both games are read as they were saved" {
   session = Session.from_text(current_text + set_aside_text) else panic("it wasn't read")
-  last = contest_of(Setup { rival: none, side: :anatomist }, moves_listed(`A1 \\`))
+  last = contest_of(Setup { rival: none, side: :anatomist }, moves_coded("A15"))
   expect session.current() == current() and session.own_aside == last
   expect session.owner == :own and session.friends_aside is none
 }
@@ -58,8 +58,8 @@ fn read_three(own: Str, friends: Str) -> Session {
 test "all three games are read as they were saved" {
   session = read_three(own_text, friends_text)
   expect session.current() == current() and session.owner == :friend
-  expect session.own_aside?.moves == moves_listed(`A1 \\`)
-  expect session.friends_aside?.moves == moves_listed("A1 |.")
+  expect session.own_aside?.moves == moves_coded("A15")
+  expect session.friends_aside?.moves == moves_coded("A11")
 
   // Cutting out a damaged game relies on the order in which they're written.
   expect json.encode(session).replace(`,"inherited":0`, "") == three_games(own_text, friends_text)
