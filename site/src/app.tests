@@ -1,10 +1,9 @@
-import test_tabs { css, open_blank_tab, open_tab, role, wait }
-import ./rules/contest { Setup }
+import test_tabs { css, open_tab, role, wait }
 import ./rules/grid
 import ./rules/samples { apprentice_game, island_game, seesaw_code, seesaw_game }
 import ./steps {
   expect_all_in_view, load_game, news, offers_last_game, open_for_two, open_phone, open_spaces,
-  play_each, play_moves, prompt, scores, tiles_placed,
+  outlines_drawn, play_each, play_moves, prompt, scores, tiles_placed,
 }
 
 with test_tabs
@@ -26,8 +25,7 @@ test "picking a space and then a tile draws it, and passes the turn" {
   expect news(tab) == "The Illusionist bent an outline at A3."
   expect prompt(tab) == "The Anatomist's turn. Pick a dotted space."
   expect tab.texts(css(".player[aria-current=true] small")) == ["Second player"]
-  drawn = tab.attribute(css(".outlines path"), "d") else ""
-  expect drawn.starts_with("M558.0 424.0C558.0 446.0 510.0 468.0 510.0 490.0")
+  expect outlines_drawn(tab).starts_with("M558.0 424.0C558.0 446.0 510.0 468.0 510.0 490.0")
 }
 
 test "the tile can be picked first" {
@@ -73,7 +71,7 @@ test "a tile that has nowhere to go says why, and isn't picked up" {
   expect news(tab) == "You have no joins left."
   expect prompt(tab) == "The Illusionist's turn. Pick a dotted space."
 
-  load_game(tab, Setup { rival: none }, seesaw_game(23).moves)
+  load_game(tab, seesaw_game(23))
   tab.click("Continue both")
   expect news(tab) == "That tile can't go anywhere just now."
 }
@@ -116,7 +114,7 @@ test "on a phone on its side, a game is played and looked back over without scro
   set_time_limit(3m)
   (width, height) = each((844, 390), (932, 430))
   tab = open_phone(width, height)
-  load_game(tab, island_game().setup, [])
+  load_game(tab, island_game(0))
   tray = tab.bounding_box(css(".tray"))
   for move in island_game().moves {
     wait(30ms)
@@ -140,14 +138,12 @@ test "on a phone on its side, a game is played and looked back over without scro
 test "on a phone on its side, a link can be copied at any stage, with all else in view" {
   set_time_limit(2m)
   (width, height) = each((844, 390), (932, 430), (667, 375))
-  tab = open_blank_tab()
-  tab.add_touch_screen()
-  tab.resize(width, height)
+  tab = open_phone(width, height)
 
   // The most that the page ever says: a bad link, a game set aside, and an offer or a slip.
   for (tile_count, steps_back) in [(18, none), (24, none), (24, some(7))] {
     tab.visit("/")
-    load_game(tab, island_game().setup, island_game().moves)
+    load_game(tab, island_game())
     tab.visit("/?game={seesaw_code(tile_count)}")
     tab.visit("/?game=6")
     if steps_back is some(count) {
@@ -167,7 +163,7 @@ test "on a short phone with my game set aside, the offer, the ending and looking
   set_time_limit(2m)
   (width, height) = each((640, 300), (800, 304), (844, 340))
   tab = open_phone(width, height)
-  load_game(tab, apprentice_game().setup, apprentice_game(2).moves)
+  load_game(tab, apprentice_game(2))
   tab.visit("/?game={seesaw_code(18)}")
   wait(2s)
   expect tab.is_visible("Finish the picture") and offers_last_game(tab)
@@ -186,7 +182,7 @@ test "on a short phone, the offer's arrival moves no space or tile" {
   set_time_limit(2m)
   (width, height) = each((640, 300), (800, 304), (844, 340), (568, 320))
   tab = open_phone(width, height)
-  load_game(tab, apprentice_game().setup, apprentice_game(2).moves)
+  load_game(tab, apprentice_game(2))
   tab.visit("/?game={seesaw_code(18)}")
   before = tab.bounding_boxes(css(".space, .tile"))
   expect not tab.is_visible("Finish the picture")

@@ -4,7 +4,7 @@ import ./rules/helpers { contest_coded, game_coded }
 import ./rules/perfect_play { is_winning }
 import ./rules/samples { masters_puzzle, seesaw_game }
 import ./steps {
-  load_game, news, open_for_two, play_each, play_moves, prompt, saved_game, tiles_placed,
+  load_game, news, open_for_two, open_game, play_each, play_moves, prompt, saved_game, tiles_placed,
 }
 
 with test_tabs
@@ -45,8 +45,7 @@ test "holding U takes back one move, and not the whole game" {
 test "a shortcut acts once, however long its key is held" {
   keys = general.map(command => Text(command.keys)) + Tile.all.map(tile => "{Int(tile) + 1}")
   key = keys[each(0..keys.size)]
-  tab = open_tab("/")
-  load_game(tab, Setup { rival: none }, late_game().moves)
+  tab = open_game(late_game())
   if each(false, true) { tab.click("D2") }
   tab.key_down(key)
   wait(5s)
@@ -86,12 +85,7 @@ test "a hint tries a move, and leaves it to the player to make" {
 }
 
 test "a hint is the Master's move, even in a game against the Apprentice" {
-  tab = open_tab("/")
-  load_game(
-    tab,
-    Setup { plate: :three_feet, rival: :apprentice },
-    contest_coded(masters_puzzle).moves,
-  )
+  tab = open_game(contest_coded(masters_puzzle, rival: :apprentice))
   tab.click("Hint")
   wait(5s)
   tab.click(css(".tile.hinted"))
@@ -99,8 +93,7 @@ test "a hint is the Master's move, even in a game against the Apprentice" {
 }
 
 test "a hint shows its own tile, even if the focus was left on another" {
-  tab = open_tab("/")
-  load_game(tab, Setup { rival: none }, late_game().moves)
+  tab = open_game(late_game())
   tab.press_in("Fork from the left", "h")
   wait(5s)
   expect news(tab).starts_with("{tab.name_of(css(".hinted"))} at ")
@@ -126,8 +119,7 @@ test "a hint that's still being worked out is dropped if the position changes" {
 }
 
 test "a tile goes in the space that was picked, even if a hint was on its way" {
-  tab = open_tab("/")
-  load_game(tab, Setup { rival: none }, late_game().moves)
+  tab = open_game(late_game())
   tab.click("Hint")
   tab.click("D5")
   wait(5s)
@@ -146,7 +138,7 @@ test "a player who goes on without a hint sees just what they would if they hadn
 
   screens = ["asked", "other"].map(name => {
     tab = open_tab("/", browser: name)
-    load_game(tab, Setup { rival: none }, late_game().moves)
+    load_game(tab, late_game())
     tab.click(held)
     if name == "asked" { tab.press("h") }
     if next == "escape" { tab.press(next) } else { tab.click(next) }

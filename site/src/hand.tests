@@ -1,18 +1,16 @@
-import test_tabs { BrowserTab, css, open_blank_tab, open_tab, wait }
-import ./rules/contest { Setup }
+import test_tabs { BrowserTab, css, open_tab, wait }
 import ./rules/helpers { move_at }
 import ./rules/samples { seesaw_game }
 import ./steps {
-  load_game, news, open_for_two, play_moves, prompt, saved_game, scores, tiles_placed,
+  news, open_for_two, open_game, open_screen, outlines_drawn, play_moves, prompt, saved_game,
+  scores, tiles_placed,
 }
 
 with test_tabs
 
 const bend_at_a3 = "M558.0 424.0C558.0 446.0 510.0 468.0 510.0 490.0"
 
-fn shows(tab: BrowserTab, outline: Str) -> Bool {
-  (tab.attribute(css(".outlines path"), "d") else "").contains(outline)
-}
+fn shows(tab: BrowserTab, outline: Str) -> Bool { outlines_drawn(tab).contains(outline) }
 
 test "pointing at a tile tries it in the picture, until the pointer leaves" {
   tab = open_for_two()
@@ -39,9 +37,7 @@ test "a move that would score says so, but the score waits until it's made" {
 }
 
 test "a finger's first tap tries a move, and its second makes it" {
-  tab = open_blank_tab()
-  tab.add_touch_screen()
-  tab.visit("/")
+  tab = open_screen(1280, 800, has_touch: true)
   tab.tap("A3")
   tab.tap("Continue on the right")
   tab.tap("Bend left")
@@ -52,9 +48,7 @@ test "a finger's first tap tries a move, and its second makes it" {
 }
 
 test "tapping another space drops the move that was being tried" {
-  tab = open_blank_tab()
-  tab.add_touch_screen()
-  tab.visit("/")
+  tab = open_screen(1280, 800, has_touch: true)
   tab.tap("A3")
   tab.tap("Bend left")
   tab.tap("A4")
@@ -82,8 +76,7 @@ fn indicate(tab: BrowserTab, gesture: Gesture, tile: Tile) -> Tile {
 
 test "the move that's tried is the latest that was indicated, in whatever way" {
   (first, second) = (Gesture.all[each(0..Gesture.all.size)], Gesture.all[each(0..Gesture.all.size)])
-  tab = open_tab("/")
-  load_game(tab, Setup { rival: none }, seesaw_game(18).moves)
+  tab = open_game(seesaw_game(18))
   tab.click("D1")
   _ = indicate(tab, first, :straight_left)
   tile = indicate(tab, second, :fork_left)
@@ -92,8 +85,7 @@ test "the move that's tried is the latest that was indicated, in whatever way" {
 }
 
 test "nothing is still pointed at after the ending has taken the buttons away" {
-  tab = open_tab("/")
-  load_game(tab, Setup { rival: none }, seesaw_game(23).moves)
+  tab = open_game(seesaw_game(23))
   tab.press("3")
   if each(false, true) { tab.click("D6") } else { tab.press_in("D6", "enter") }
   tab.press_in("Play again", "enter")

@@ -6,8 +6,8 @@ import ./rules/perfect_play { played, winner_of }
 import ./rules/plate { Plate }
 import ./rules/samples { island_game, seesaw_game }
 import ./steps {
-  load_game, look_back_at, news, open_game, prompt, saved_game, scores, start_game, step_to,
-  tiles_placed,
+  layers_drawn, load_game, look_back_at, news, open_game, outlines_drawn, prompt, saved_game,
+  saved_text, scores, start_game, step_to, tiles_placed,
 }
 import ./words
 import ./worker_supply { WorkerSupply }
@@ -19,7 +19,7 @@ const seesaw_ending = "The Anatomist wins, 6 to 4."
 test "only a finished game can be looked back over, by the buttons or the arrows" {
   tab = open_game(seesaw_game(23))
   expect not tab.is_visible("Look back")
-  load_game(tab, seesaw_game().setup, seesaw_game().moves)
+  load_game(tab, seesaw_game())
   tab.click("Look back")
   expect prompt(tab) == "Tile 24 of 24"
   for (control, count) in [
@@ -39,17 +39,12 @@ test "an arrow that's held goes on through the game" {
   expect prompt(tab) == "Tile 20 of 24"
 }
 
-fn position_shown(tab: BrowserTab) -> List<Text> {
-  paths = [".washes", ".outlines", ".loose-ends", ".shading"].flat_map(group => {
-    List.filled_by(tab.count(css("{group} path")), i => {
-      path = css("{group} path:nth-child({i + 1})")
-      "{tab.attribute(path, "d") else "?"} {tab.attribute(path, "fill") else "?"}"
-    })
-  })
-
-  paths
-    + tab.texts(css(".medal:not(.promised), .player[aria-current=true] h2, figcaption"))
+// The picture's layers, and all that the page says of the position.
+fn position_shown(tab: BrowserTab) -> (List<(Text?, Text?)>, List<Text>) {
+  groups = ["washes", "outlines", "loose-ends", "shading"]
+  said = tab.texts(css(".medal:not(.promised), .player[aria-current=true] h2, figcaption"))
     + [scores(tab), news(tab), tab.name_of(css(".picture"))]
+  (groups.flat_map(group => layers_drawn(tab, group)), said)
 }
 
 test "each position is shown as it was in play" {
@@ -58,7 +53,7 @@ test "each position is shown as it was in play" {
   (past, playing) = (look_back_at(game, 24), open_tab("/", browser: "another"))
   for count in reverse 0..=24 {
     step_to(past, count)
-    load_game(playing, game.setup, game.moves[..count])
+    load_game(playing, contest_of(game.setup, game.moves[..count]))
     expect position_shown(past) == position_shown(playing)
     if 0 < count < 24 {
       expect past.name_of(css(".latest")) == playing.name_of(css(".latest"))
@@ -71,7 +66,7 @@ test "each position is shown as it was in play" {
 test "looking back changes nothing, in this tab or another" {
   tab = open_game(seesaw_game())
   other = open_tab("/")
-  (screen, saved) = (tab.screen(), tab.stored(:local, "how-many-legs"))
+  (screen, saved) = (tab.screen(), saved_text(tab))
   tab.click("Save the print")
   tab.click("Look back")
   step_to(tab, 16)
@@ -81,7 +76,7 @@ test "looking back changes nothing, in this tab or another" {
   wait(5s)
   expect tiles_placed(tab) == 16
   expect scores(tab) == "2, 1 leak, 0 joins left, 0, 0 legs, 1 join left"
-  expect other.screen() == screen and tab.stored(:local, "how-many-legs") == saved
+  expect other.screen() == screen and saved_text(tab) == saved
   tab.press("escape")
   expect tab.screen() == screen and tab.is_focused("Look back")
   tab.click("Save the print")
@@ -117,11 +112,11 @@ test "any change to the game closes it, and it stays closed if the game comes ba
     0 => tab.click("Undo")
     1 => start_game(tab, [])
     2 => open_tab("/").click("Undo")
-    else => load_game(tab, island_game().setup, island_game().moves)
+    else => load_game(tab, island_game())
   }
 
   expect not tab.is_visible("Forward") and saved_game(tab) != seesaw_game()
-  load_game(tab, seesaw_game().setup, seesaw_game().moves)
+  load_game(tab, seesaw_game())
   expect prompt(tab) == seesaw_ending
 }
 
@@ -189,7 +184,7 @@ test "a tile that was a slip is never shown with a verdict alone" {
 test "one game's verdicts aren't shown for the next" {
   tab = look_back_at(seesaw_game(), 16)
   wait(each(25ms, 2s))
-  load_game(tab, island_game().setup, island_game().moves)
+  load_game(tab, island_game())
   tab.click("Look back")
   step_to(tab, 16)
   expect verdict(tab) == "Working out the best play…"
@@ -231,8 +226,7 @@ test "from ten tiles on, a hint keeps the verdict, and is drawn but not placed" 
   wait(2s)
   move = hinted_move(tab, game) else panic("there's no hint")
   expect moves_coded(keepers).has(move) and tiles_placed(tab) == count
-  expect tab.attribute(css(".outlines path"), "d")
-    == outlines.layer(game.board.layout.after(move)).path
+  expect outlines_drawn(tab) == outlines.layer(game.board.layout.after(move)).path
   expect saved_game(tab) == seesaw_game()
 }
 
@@ -257,7 +251,7 @@ test "a step, closing or a change drops a hint, whether or not it has come" {
   match each(0..3) {
     0 => step_to(tab, 15)
     1 => tab.press("escape")
-    else => load_game(tab, island_game().setup, island_game().moves)
+    else => load_game(tab, island_game())
   }
 
   shown = prompt(tab)

@@ -5,31 +5,19 @@ import ./rules/samples {
   apprentice_code, apprentice_game, island_code, island_game, seesaw_code, seesaw_game,
 }
 import ./steps {
-  expect_all_in_view, load_game, look_back_at, news, offers_last_game, open_game, open_phone,
-  play_moves, prompt, saved_game, scores, start_game, step_to, tiles_placed,
+  copy_query, expect_all_in_view, feet_drawn, load_game, look_back_at, news, offers_last_game,
+  open_game, open_phone, play_moves, print_of, prompt, saved_game, saved_text, scores, start_game,
+  step_to, storage_key, tiles_placed,
 }
 
 with test_tabs
 
 const not_a_game = "That link isn't a game."
 
-fn saved_text(tab: BrowserTab) -> Text? { tab.stored(:local, "how-many-legs") }
-
-// Presses the button, and returns the link from its "?" on.
-fn copy_query(tab: BrowserTab) -> Text {
-  tab.click("Copy a link")
-  "?" + ((tab.copied() else panic("nothing was copied")).cut('?').1 else panic("it has no query"))
-}
-
-fn print_of(tab: BrowserTab) -> Text {
-  tab.click("Save the print")
-  (tab.downloads().last() else panic("nothing was saved")).text()
-}
-
 test "a typed link opens as a game between two people, in a browser that has never had the page" {
   tab = open_tab("/?game=3-d64-a65-d36")
   wait(5s)
-  expect tab.count(css(`.footing path[stroke-width="3"]`)) == 3 and tiles_placed(tab) == 3
+  expect feet_drawn(tab) == 3 and tiles_placed(tab) == 3
   expect prompt(tab) == "The Anatomist's turn. Pick a dotted space."
   expect tab.texts(css(".joins")) == ["1 join left", "2 joins left"]
   expect tab.is_disabled("Undo") and not tab.is_visible(not_a_game)
@@ -178,12 +166,12 @@ test "a page that's never shown saves nothing, whatever its address and whoever'
   mine.close()
   unseen = load_unseen(address)
   wait(1m)
-  expect saved_text(unseen) == before and unseen.stored_keys(:local) == ["how-many-legs"]
+  expect saved_text(unseen) == before and unseen.stored_keys(:local) == [storage_key]
 }
 
 test "a link that was loaded ahead opens once, when it's shown, over the games as they are then" {
   tab = load_unseen("/?game=3-D64")
-  load_game(tab, seesaw_game().setup, seesaw_game(2).moves, is_heard: each(true, false))
+  load_game(tab, seesaw_game(2), is_heard: each(true, false))
   tab.show()
   expect saved_game(tab).moves == island_game(1).moves and tab.address() == "/"
   play_moves(tab, "A65")
@@ -194,14 +182,14 @@ test "a link that was loaded ahead opens once, when it's shown, over the games a
 
 test "a bad link that was loaded ahead is reported when it's shown, whatever was played meanwhile" {
   tab = load_unseen("/?game=6")
-  load_game(tab, seesaw_game().setup, seesaw_game(2).moves, is_heard: each(true, false))
+  load_game(tab, seesaw_game(2), is_heard: each(true, false))
   tab.show()
   expect tab.is_visible(not_a_game) and tiles_placed(tab) == 2
 }
 
 test "once a page has been shown, it takes its turn, even if it's hidden again" {
   tab = load_unseen("/")
-  load_game(tab, apprentice_game().setup, apprentice_game(9).moves, is_heard: false)
+  load_game(tab, apprentice_game(9), is_heard: false)
   tab.show()
   tab.hide()
   wait(5s)
@@ -329,7 +317,7 @@ test "a link can be copied while the page thinks, and the page still moves" {
 
 test "a tab that's behind copies what it shows, and saves nothing" {
   tab = open_game(seesaw_game(2))
-  load_game(tab, island_game().setup, island_game().moves, is_heard: false)
+  load_game(tab, island_game(), is_heard: false)
   expect copy_query(tab) == "?game=4-A15-A22" and saved_game(tab) == island_game()
 }
 

@@ -1,15 +1,13 @@
-import test_tabs { BrowserTab, css, wait }
+import test_tabs { css, wait }
 import ./rules/contest { Setup }
 import ./rules/helpers { contest_of }
 import ./rules/samples { apprentice_game, seesaw_game }
 import ./steps {
-  load_game, look_back_at, offers_last_game, open_game, play_moves, prompt, saved_game, scores,
-  start_game, step_to, tiles_placed,
+  load_game, look_back_at, offers_last_game, open_game, outlines_drawn, play_moves, prompt,
+  saved_game, scores, start_game, step_to, tiles_placed,
 }
 
 with test_tabs
-
-fn outlines(tab: BrowserTab) -> Text? { tab.attribute(css(".outlines path"), "d") }
 
 test "playing on starts from the position shown, and Undo then brings back the finished game" {
   tab = look_back_at(seesaw_game(), 16)
@@ -33,14 +31,14 @@ test "the page plays on if it's its turn, and the game that comes back is still 
   tab = open_game(apprentice_game())
   wait(2s)
   tab.click("Finish the picture")
-  picture = outlines(tab)
+  picture = outlines_drawn(tab)
   tab.click("Look back")
   step_to(tab, 9)
   tab.click("Play on from here")
   wait(5s)
   expect tiles_placed(tab) == 10 and offers_last_game(tab)
   tab.click("Undo")
-  expect prompt(tab) == "The Anatomist wins, 3 to 2." and outlines(tab) == picture
+  expect prompt(tab) == "The Anatomist wins, 3 to 2." and outlines_drawn(tab) == picture
   tab.click("Undo")
   expect saved_game(tab) == apprentice_game()
 }
@@ -78,7 +76,7 @@ test "a game that only the page finished doesn't replace the one that a person p
 
 test "a tab that's behind doesn't play on over a newer game" {
   tab = look_back_at(seesaw_game(), 16)
-  load_game(tab, seesaw_game().setup, seesaw_game(3).moves, is_heard: false)
+  load_game(tab, seesaw_game(3), is_heard: false)
   tab.click("Play on from here")
   expect saved_game(tab) == seesaw_game(3) and tiles_placed(tab) == 3 and not offers_last_game(tab)
 }

@@ -1,10 +1,9 @@
 import test_tabs { BrowserTab, css, open_tab, wait }
-import ./rules/contest { Setup }
-import ./rules/helpers { contest_of, moves_coded }
-import ./rules/samples { seesaw_game }
+import ./rules/helpers { contest_coded }
+import ./rules/samples { seesaw_code, seesaw_game }
 import ./steps {
-  load_game, offers_last_game, open_for_two, open_spaces, play_each, play_moves, prompt, saved_game,
-  scores, start_game, tiles_placed,
+  load_game, offers_last_game, open_for_two, open_game, open_spaces, play_each, play_moves, prompt,
+  saved_game, scores, start_game, tiles_placed,
 }
 
 with test_tabs
@@ -29,8 +28,7 @@ test "Undo brings back the engraving that Play again replaced, even after a relo
 }
 
 test "Undo brings back a game against the page, before or after the next one's opening tile" {
-  tab = open_tab("/")
-  load_game(tab, Setup {}, seesaw_game().moves)
+  tab = open_game(contest_coded(seesaw_code(), rival: :apprentice))
   ending = tab.screen()
   tab.click("Play the other side")
 
@@ -45,20 +43,17 @@ test "Undo brings back a game against the page, before or after the next one's o
 }
 
 test "a game in which no person has moved doesn't replace the one that's set aside" {
-  tab = open_tab("/")
-  moves = seesaw_game().moves
-  load_game(tab, Setup { rival: none }, moves[..23])
+  tab = open_game(seesaw_game(23))
   start_game(tab, ["Three feet"])
   start_game(tab, ["Five feet"])
   tab.press("u")
-  expect saved_game(tab) == contest_of(Setup { rival: none }, moves[..23])
+  expect saved_game(tab) == seesaw_game(23)
   expect tiles_placed(tab) == 23 and open_spaces(tab) == "D6"
   expect scores(tab) == "4, 2 leaks, 0 joins left, 6, 2 legs, 1 join left"
 }
 
 test "Undo takes back the new game's moves before it brings back the last game" {
-  tab = open_tab("/")
-  load_game(tab, Setup { rival: none }, seesaw_game().moves)
+  tab = open_game(seesaw_game())
   tab.click("Play again")
   play_moves(tab, "A15")
   expect not offers_last_game(tab)
@@ -69,8 +64,7 @@ test "Undo takes back the new game's moves before it brings back the last game" 
 }
 
 test "only one game of my own is set aside" {
-  tab = open_tab("/")
-  load_game(tab, Setup { rival: none }, seesaw_game().moves)
+  tab = open_game(seesaw_game())
   tab.click("Play again")
   play_moves(tab, "A15")
   start_game(tab, [])
@@ -168,7 +162,7 @@ test "the offer of the last game doesn't move the tiles or the Undo button" {
   tab = open_for_two()
   tab.resize(width, height)
   places = (tab.bounding_box(css(".tray")), tab.bounding_box("Undo"))
-  load_game(tab, Setup { rival: none }, moves_coded("A11"))
+  load_game(tab, contest_coded("4-A11"))
   tab.press("n")
   tab.press("enter")
   expect offers_last_game(tab)

@@ -5,16 +5,9 @@ import ./rules/contest { Setup }
 import ./rules/grid
 import ./rules/helpers { contest_of, random_moves }
 import ./rules/plate { Plate }
-import ./steps { load_game }
+import ./steps { layers_drawn, load_game }
 
 with test_tabs
-
-fn drawn(tab: BrowserTab, group: Str) -> List<(Text?, Text?)> {
-  List.filled_by(tab.count(css(".{group} path")), i => {
-    path = css(".{group} path:nth-child({i + 1})")
-    (tab.attribute(path, "d"), tab.attribute(path, "fill"))
-  })
-}
 
 fn written(layers: [Layer]) -> List<(Text?, Text?)> {
   layers.map(layer => (some(layer.path), some(Text(layer.fill.css))))
@@ -22,9 +15,9 @@ fn written(layers: [Layer]) -> List<(Text?, Text?)> {
 
 // The tests in art/ check these layers against a flooded picture.
 fn expect_picture_of(tab: BrowserTab, layout: Layout) {
-  expect drawn(tab, "washes") == written(washes.layers(layout))
-  expect drawn(tab, "outlines") == written([outlines.layer(layout)])
-  expect drawn(tab, "loose-ends") == written([outlines.loose_ends(layout)])
+  expect layers_drawn(tab, "washes") == written(washes.layers(layout))
+  expect layers_drawn(tab, "outlines") == written([outlines.layer(layout)])
+  expect layers_drawn(tab, "loose-ends") == written([outlines.loose_ends(layout)])
 }
 
 test "the picture shows the game, or else the move that's being tried, and is shaded at the end" {
@@ -32,17 +25,17 @@ test "the picture shows the game, or else the move that's being tried, and is sh
   setup = Setup { plate, rival: none }
   (tab, moves) = (open_tab("/"), random_moves(plate, 5))
   for count in [3, 12, 23] {
-    load_game(tab, setup, moves[..count])
+    load_game(tab, contest_of(setup, moves[..count]))
     layout = contest_of(setup, moves[..count]).game().board.layout
     expect_picture_of(tab, layout)
     tab.click(grid.name_of(moves[count].space))
     tab.hover(moves[count].tile.label)
     expect_picture_of(tab, layout.after(moves[count]))
-    expect drawn(tab, "shading").is_empty()
+    expect layers_drawn(tab, "shading").is_empty()
   }
 
   tab.click(moves[23].tile.label)
-  expect drawn(tab, "shading")
+  expect layers_drawn(tab, "shading")
     == written([shading.layer(contest_of(setup, moves).game().board.layout)])
 }
 

@@ -5,8 +5,8 @@ import ./rules/perfect_play { is_winning }
 import ./rules/plate { Plate }
 import ./rules/samples { journeymans_puzzle, masters_puzzle, seesaw_game }
 import ./steps {
-  NoWorkers, load_game, news, offers_last_game, open_for_two, open_spaces, play_moves, prompt,
-  saved_game, scores, start_game, tiles_placed,
+  NoWorkers, feet_drawn, load_game, news, offers_last_game, open_for_two, open_game, open_spaces,
+  play_moves, prompt, save_text, saved_game, saved_text, scores, start_game, tiles_placed,
 }
 import ./worker_supply { WorkerSupply }
 
@@ -35,7 +35,7 @@ test "the page goes first when it's the Illusionist" {
 fn always_solves(tab: BrowserTab, puzzle: Str, tries: Int) -> Bool {
   var answers = Set<Move>()
   for _ in 0..tries {
-    load_game(tab, saved_game(tab).setup, contest_coded(puzzle).moves)
+    load_game(tab, contest_of(saved_game(tab).setup, contest_coded(puzzle).moves))
     wait(5s)
     answers.add(saved_game(tab).moves[14])
   }
@@ -158,7 +158,7 @@ test "two tabs show one game, and the page answers only once" {
 test "a tab that missed some moves doesn't save its old game over them" {
   tab = open_for_two()
   play_moves(tab, "A11")
-  load_game(tab, Setup { rival: none }, moves_coded("A11-A22-A33-A43"), is_heard: false)
+  load_game(tab, contest_coded("4-A11-A22-A33-A43"), is_heard: false)
   play_moves(tab, "A61")
   expect saved_game(tab).moves == moves_coded("A11-A22-A33-A43")
 }
@@ -169,7 +169,7 @@ type Change = move | answer | undo | play_again | new_game
 fn set_up_for(tab: BrowserTab, change: Change) {
   setup = if change == :answer { Setup {} } else { Setup { rival: none } }
   moves = if change == :play_again { seesaw_game().moves } else { moves_coded("A11") }
-  load_game(tab, setup, moves)
+  load_game(tab, contest_of(setup, moves))
 }
 
 fn make(tab: BrowserTab, change: Change) {
@@ -188,14 +188,14 @@ test "however the game is changed, a tab that's behind catches up, and saves not
   newer = contest_of(Setup { plate, rival: none }, random_moves(plate, 7)[..count])
   tab = open_tab("/")
   set_up_for(tab, change)
-  load_game(tab, newer.setup, newer.moves, is_heard: false)
+  load_game(tab, newer, is_heard: false)
   make(tab, change)
   expect saved_game(tab) == newer and tiles_placed(tab) == count
   expect not saved_session(tab).has_a_game_aside()
 }
 
 fn saved_session(tab: BrowserTab) -> Session {
-  json.decode<Session>(tab.stored(:local, "how-many-legs") else panic("nothing has been saved"))
+  json.decode<Session>(saved_text(tab) else panic("nothing has been saved"))
 }
 
 // Another tab sets a game aside, and plays a new one to the very position that this tab shows.
@@ -204,7 +204,7 @@ fn replay_elsewhere(tab: BrowserTab, is_heard: Bool) -> Session {
   var newer = Session(contest_of(Setup {}, moves_coded("A61"))).with_new_game(shown.setup)
   for move in shown.moves { newer = newer.after(move) else panic("a move was refused") }
 
-  tab.store(:local, "how-many-legs", json.encode(newer), is_heard: is_heard)
+  save_text(tab, json.encode(newer), is_heard: is_heard)
   newer
 }
 
@@ -226,8 +226,7 @@ test "the page still takes its turn, after it finds that it was behind only on w
 }
 
 test "a hint doesn't reach another game, even one in the same position" {
-  tab = open_tab("/")
-  load_game(tab, Setup { rival: none }, seesaw_game(20).moves)
+  tab = open_game(seesaw_game(20))
   tab.click("Hint")
   _ = replay_elsewhere(tab, is_heard: true)
   wait(5s)
@@ -238,7 +237,7 @@ test "a tab that's behind doesn't bring back a game over a newer one" {
   tab = open_for_two()
   play_moves(tab, "A11")
   start_game(tab, [])
-  load_game(tab, Setup { rival: none }, moves_coded("A11-A22"), is_heard: false)
+  load_game(tab, contest_coded("4-A11-A22"), is_heard: false)
   tab.click("Undo")
   expect tiles_placed(tab) == 2 and saved_game(tab).moves == moves_coded("A11-A22")
 }
@@ -269,8 +268,8 @@ test "however the game is changed, a tab that's up to date shows it, even if it 
 test "a saved game that breaks the rules is ignored" {
   tab = open_for_two()
   play_moves(tab, "A11")
-  text = tab.stored(:local, "how-many-legs") else ""
-  tab.store(:local, "how-many-legs", text.replace("straight_left", "pair"))
+  text = saved_text(tab) else ""
+  save_text(tab, text.replace("straight_left", "pair"))
   tab.reload()
   expect tiles_placed(tab) == 0 and prompt(tab) == "Your turn. Pick a dotted space."
   play_moves(tab, "A61")
@@ -294,7 +293,7 @@ const old_save = `{"setup":{"plate":"four_feet","rival":null,"side":"illusionist
 
 test "a game that the earlier page saved opens, with nothing set aside" {
   tab = open_tab("/")
-  tab.store(:local, "how-many-legs", old_save)
+  save_text(tab, old_save)
   tab.reload()
   expect prompt(tab) == "The Anatomist wins, 6 to 4." and tab.is_visible("Elephas bipes")
   for _ in 0..24 { tab.click("Undo") }
@@ -306,10 +305,10 @@ test "a set-aside game that breaks the rules is ignored, and the current one goe
   tab = open_for_two()
   play_moves(tab, "A11-A61")
   start_game(tab, ["Five feet"])
-  text = tab.stored(:local, "how-many-legs") else ""
-  tab.store(:local, "how-many-legs", text.replace(`"space":5`, `"space":0`))
+  text = saved_text(tab) else ""
+  save_text(tab, text.replace(`"space":5`, `"space":0`))
   tab.reload()
-  expect tab.count(css(`.footing path[stroke-width="3"]`)) == 5
+  expect feet_drawn(tab) == 5
   expect tab.is_disabled("Undo") and not offers_last_game(tab)
   play_moves(tab, "C11")
   expect saved_game(tab).moves == moves_coded("C11")
@@ -331,6 +330,6 @@ test "the picture has the feet that were chosen" {
   tab = open_tab("/")
   for (choice, count) in [("Three feet", 3), ("Five feet", 5), ("Four feet", 4)] {
     start_game(tab, [choice])
-    expect tab.count(css(`.footing path[stroke-width="3"]`)) == count
+    expect feet_drawn(tab) == count
   }
 }

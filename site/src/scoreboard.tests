@@ -38,20 +38,15 @@ fn medals(tab: BrowserTab) -> List<Text> {
   })
 }
 
-fn count_of(picture: Sketch) -> (Int, Int) {
-  verdicts = picture.verdicts()
-  (verdicts.count(it => it == "leg"), verdicts.count(it => it != "leg"))
-}
-
 test "all through a game, the points and the medals are those of a flooded picture" {
   set_time_limit(2m)
   seed = each(0..9)
   setup = Setup { plate: Plate.all[seed % 3], rival: none }
   (tab, moves) = (open_tab("/"), random_moves(setup.plate, u32(seed)))
   for count in 6..=24 by 3 {
-    load_game(tab, setup, moves[..count])
+    load_game(tab, contest_of(setup, moves[..count]))
     picture = Sketch(contest_of(setup, moves[..count]).game().board.layout)
-    (legs, leaks) = count_of(picture)
+    (legs, leaks) = picture.legs_and_leaks()
     expect medals(tab) == expected_medals(picture) and tab.count(css(".promised")) == 0
     expect tab.texts(css(".points, .tally")) == [
       "{2 * leaks}",
@@ -70,12 +65,12 @@ test "a move that's tried shows the medals that it would leave, with the new one
   for count in 11..24 by 2 {
     game = contest_of(setup, moves[..count]).game()
     (before, after) = (Sketch(game.board.layout), Sketch(game.board.layout.after(moves[count])))
-    load_game(tab, setup, moves[..count])
+    load_game(tab, contest_of(setup, moves[..count]))
     tab.click(grid.name_of(moves[count].space))
     tab.hover(moves[count].tile.label)
     expect medals(tab) == expected_medals(after)
     expect tab.count(css(".promised")) == after.verdicts().size - before.verdicts().size
-    (legs, leaks) = count_of(before)
+    (legs, leaks) = before.legs_and_leaks()
     expect tab.texts(css(".points")) == ["{2 * leaks}", "{3 * legs}"]
   }
 }

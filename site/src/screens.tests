@@ -1,6 +1,7 @@
 // Tries the page at its wordiest on screens of many sizes.
 import test_tabs { BoundingBox, BrowserTab, css, wait }
-import ./rules/samples { apprentice_game, seesaw_game }
+import ./rules/helpers { contest_coded }
+import ./rules/samples { apprentice_game, seesaw_code }
 import ./steps { expect_all_in_view, load_game, open_phone, play_moves }
 
 with test_tabs
@@ -20,7 +21,7 @@ type Stage = offer | ending | ending_against_the_page | slip
 // Shows all the notes too: a bad link, a copied one, and any game that Undo would bring back.
 fn open_wordiest(stage: Stage) -> BrowserTab {
   tab = open_phone(844, 390)
-  load_game(tab, apprentice_game().setup, seesaw_game().moves)
+  load_game(tab, contest_coded(seesaw_code(), rival: :apprentice))
   match stage {
     :offer => tab.visit("/?game={wordy_settled_game}")
     :ending | :slip => tab.visit("/?game={wordy_game}")
@@ -92,7 +93,7 @@ fn places_at_each_size(tab: BrowserTab) -> List<List<BoundingBox>> {
 test "on a screen of any size, the offer's arrival moves no space or tile" {
   set_time_limit(3m)
   tab = open_phone(844, 390)
-  load_game(tab, apprentice_game().setup, apprentice_game(2).moves)
+  load_game(tab, apprentice_game(2))
   tab.visit("/?game={wordy_settled_game}")
   before = places_at_each_size(tab)
   expect not tab.is_visible("Finish the picture")

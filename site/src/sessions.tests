@@ -9,7 +9,8 @@ import ./rules/perfect_play { final_scores }
 import ./rules/plate { Plate }
 import ./rules/score { Player }
 import ./steps {
-  load_game, offers_last_game, saved_game, scores, start_game, step_to, tiles_placed,
+  copy_query, load_game, offers_last_game, outlines_drawn, saved_game, saved_text, scores,
+  start_game, step_to, tiles_placed,
 }
 
 with test_tabs
@@ -37,7 +38,7 @@ const moment = 25ms
 
 fn look_of(tab: BrowserTab) -> Text {
   wait(moment)
-  tab.screen() + (tab.attribute(css(".outlines path"), "d") else panic("there's no picture"))
+  tab.screen() + outlines_drawn(tab)
 }
 
 // The games that would stay set aside if the one on the page were replaced.
@@ -116,11 +117,10 @@ fn Model.play_on_from(edit self, tab: BrowserTab, count: Int) {
 
 // Opens the link to the position on the page, here and in a friend's browser.
 fn Model.follow_link(edit self, tab: BrowserTab, friend: BrowserTab) {
-  before = tab.stored(:local, "how-many-legs")
+  before = saved_text(tab)
   position = position_of(tab)
-  tab.click("Copy a link")
-  expect tab.stored(:local, "how-many-legs") == before
-  address = "/?" + ((tab.copied() else "").cut('?').1 else panic("no link was copied"))
+  address = "/" + copy_query(tab)
+  expect saved_text(tab) == before
 
   // A reload drops "Link copied.", which won't be there when this game is brought back.
   tab.reload()
@@ -135,9 +135,9 @@ fn Model.follow_link(edit self, tab: BrowserTab, friend: BrowserTab) {
 }
 
 // The tiles, points, joins and turn.
-fn position_of(tab: BrowserTab) -> (Text?, Text, List<Text>) {
+fn position_of(tab: BrowserTab) -> (Text, Text, List<Text>) {
   turn = tab.texts(css(".player[aria-current=true] .goal"))
-  (tab.attribute(css(".outlines path"), "d"), scores(tab), turn)
+  (outlines_drawn(tab), scores(tab), turn)
 }
 
 fn Model.undo(edit self, tab: BrowserTab, is_by_key: Bool) {
@@ -177,7 +177,7 @@ test "in any session, Undo takes back moves, and then brings back the last game 
   for move in random_moves(setup.plate, u32(seed))[..tile_count] { model.sheet.place(move) }
 
   first = open_tab("/")
-  load_game(first, setup, model.sheet.contest().moves)
+  load_game(first, model.sheet.contest())
   tabs = [first, open_tab("/")]
   friend = open_blank_tab(browser: "friend")
   for _ in 0..26 {
@@ -202,7 +202,7 @@ test "while playing by message, Undo reaches a friend's game and then mine, each
   var model = Model { sheet: Sheet { setup: Setup { rival: none } } }
   tabs = [open_tab("/"), open_tab("/")]
   friend = open_blank_tab(browser: "friend")
-  load_game(tabs[0], model.sheet.setup, [])
+  load_game(tabs[0], model.sheet.contest())
   model.go_on(tabs[0], edit rng)
   for _ in 0..12 {
     tab = tabs[rng.below(2)]

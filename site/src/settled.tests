@@ -1,9 +1,10 @@
-import test_tabs { BoundingBox, css, open_blank_tab, wait }
+import test_tabs { BoundingBox, css, wait }
 import ./rules/contest { Setup }
 import ./rules/helpers { contest_of }
 import ./rules/samples { apprentice_game, island_game, seesaw_game }
 import ./steps {
-  load_game, open_game, play_moves, prompt, saved_game, settled_news, start_game, tiles_placed,
+  load_game, open_game, open_screen, play_moves, prompt, saved_game, settled_news, start_game,
+  tiles_placed,
 }
 import ./worker_supply { WorkerSupply }
 
@@ -80,7 +81,7 @@ test "a score is never shown for another position than its own" {
 test "a tab that's behind doesn't finish its old game over a newer one" {
   tab = open_game(seesaw_game(18))
   wait(2s)
-  load_game(tab, seesaw_game().setup, seesaw_game(17).moves, is_heard: false)
+  load_game(tab, seesaw_game(17), is_heard: false)
   tab.click("Finish the picture")
   expect saved_game(tab) == seesaw_game(17) and tiles_placed(tab) == 17 and settled_news(tab) == ""
 }
@@ -93,13 +94,10 @@ test "a settled score is found with no worker" with WorkerSupply = steps.NoWorke
 
 test "the offer moves nothing, and covers nothing of the game" {
   (width, height) = each((1280, 800), (360, 740), (844, 390))
-  tab = open_blank_tab()
 
   // A touch screen has taller buttons.
-  if width < 1000 { tab.add_touch_screen() }
-  tab.resize(width, height)
-  tab.visit("/")
-  load_game(tab, seesaw_game().setup, seesaw_game(17).moves)
+  tab = open_screen(width, height, has_touch: width < 1000)
+  load_game(tab, seesaw_game(17))
   before = tab.bounding_boxes(css(".picture, .scoreboard, .prompt, .tray, footer"))
   play_moves(tab, "C61")
   wait(2s)
@@ -117,11 +115,8 @@ fn is_inside(inner: BoundingBox, outer: BoundingBox, room: F64) -> Bool {
 
 test "the offer's text is clear of its border, and its border is clear of the screen's edge" {
   (width, height) = each((390, 800), (1280, 800), (844, 390))
-  tab = open_blank_tab()
-  if each(false, true) { tab.add_touch_screen() }
-  tab.resize(width, height)
-  tab.visit("/")
-  load_game(tab, seesaw_game().setup, seesaw_game(18).moves)
+  tab = open_screen(width, height, has_touch: each(false, true))
+  load_game(tab, seesaw_game(18))
   wait(2s)
   screen = BoundingBox { x: 0.0, y: 0.0, width: F64(width), height: F64(height) }
   offer = tab.bounding_box(css(".settled"))

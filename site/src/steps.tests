@@ -2,9 +2,9 @@
 import json
 import test_tabs { BrowserTab, css, open_blank_tab, open_tab }
 import ./rules/board { Move }
-import ./rules/contest { Contest, Setup }
+import ./rules/contest { Contest }
 import ./rules/grid
-import ./rules/helpers { contest_of, moves_coded }
+import ./rules/helpers { moves_coded }
 import ./worker_supply { WorkerSupply }
 
 pub data NoWorkers {}
@@ -27,28 +27,41 @@ pub fn open_for_two() -> BrowserTab {
   tab
 }
 
-pub fn open_phone(width: Int, height: Int) -> BrowserTab {
+pub fn open_screen(width: Int, height: Int, has_touch: Bool) -> BrowserTab {
   tab = open_blank_tab()
-  tab.add_touch_screen()
+  if has_touch { tab.add_touch_screen() }
   tab.resize(width, height)
   tab.visit("/")
   tab
 }
 
-// Puts a game on the page, as another tab would by saving it. A tab that's frozen or busy may not
-// have heard of that yet.
-pub fn load_game(tab: BrowserTab, setup: Setup, moves: [Move], is_heard: Bool = true) {
-  tab.store(:local, "how-many-legs", json.encode(contest_of(setup, moves)), is_heard: is_heard)
+pub fn open_phone(width: Int, height: Int) -> BrowserTab {
+  open_screen(width, height, has_touch: true)
+}
+
+// It's written out apart from play.stet's, since a new key there would lose everyone's games.
+pub const storage_key = "how-many-legs"
+
+pub fn saved_text(tab: BrowserTab) -> Text? { tab.stored(:local, storage_key) }
+
+pub fn saved_game(tab: BrowserTab) -> Contest {
+  json.decode<Contest>(saved_text(tab) else panic("nothing has been saved"))
+}
+
+// Saves as another tab would. A tab that's frozen or busy may not have heard of that yet.
+pub fn save_text(tab: BrowserTab, text: Str, is_heard: Bool = true) {
+  tab.store(:local, storage_key, text, is_heard: is_heard)
+}
+
+// Puts a game on the page in that way, with nothing set aside.
+pub fn load_game(tab: BrowserTab, contest: Contest, is_heard: Bool = true) {
+  save_text(tab, json.encode(contest), is_heard: is_heard)
 }
 
 pub fn open_game(contest: Contest) -> BrowserTab {
   tab = open_tab("/")
-  load_game(tab, contest.setup, contest.moves)
+  load_game(tab, contest)
   tab
-}
-
-pub fn saved_game(tab: BrowserTab) -> Contest {
-  json.decode<Contest>(tab.stored(:local, "how-many-legs") else panic("nothing has been saved"))
 }
 
 // Plays moves such as "A11-A22", by picking each space and then its tile.
@@ -73,6 +86,31 @@ pub fn open_spaces(tab: BrowserTab) -> Text {
 }
 
 pub fn tiles_placed(tab: BrowserTab) -> Int { tab.count(css(".space:not(.empty-space)")) }
+
+pub fn feet_drawn(tab: BrowserTab) -> Int { tab.count(css(`.footing path[stroke-width="3"]`)) }
+
+pub fn outlines_drawn(tab: BrowserTab) -> Text {
+  tab.attribute(css(".outlines path"), "d") else panic("there's no picture")
+}
+
+// The path and the fill of each layer in one of the picture's groups.
+pub fn layers_drawn(tab: BrowserTab, group: Str) -> List<(Text?, Text?)> {
+  List.filled_by(tab.count(css(".{group} path")), i => {
+    path = css(".{group} path:nth-child({i + 1})")
+    (tab.attribute(path, "d"), tab.attribute(path, "fill"))
+  })
+}
+
+// Presses the button, and returns the link from its "?" on.
+pub fn copy_query(tab: BrowserTab) -> Text {
+  tab.click("Copy a link")
+  "?" + ((tab.copied() else panic("nothing was copied")).cut('?').1 else panic("it has no query"))
+}
+
+pub fn print_of(tab: BrowserTab) -> Text {
+  tab.click("Save the print")
+  (tab.downloads().last() else panic("nothing was saved")).text()
+}
 
 pub fn offers_last_game(tab: BrowserTab) -> Bool {
   tab.is_visible("Undo brings back your last game.")

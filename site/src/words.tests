@@ -21,15 +21,9 @@ test "a join that's free says so" {
 expect answer(game_coded("5-A11-C11"))
   == "4 if you count at the top, 5 at the bottom, and 1 if you follow them all the way down."
 
-// The numbers of legs and of leaks in a flooded picture.
-fn counted(game: Game) -> (Int, Int) {
-  verdicts = Sketch(game.board.layout).verdicts()
-  (verdicts.count(it => it == "leg"), verdicts.count(it => it != "leg"))
-}
-
 test "the ending tells of the picture that was drawn" (setup: Setup, seed: u32) {
   game = contest_of(setup, random_moves(setup.plate, seed)).game()
-  (legs, leaks) = counted(game)
+  (legs, leaks) = Sketch(game.board.layout).legs_and_leaks()
   expect species(game) == "Elephas {["levitans", "monopus", "bipes", "tripes", "quadrupes"][legs]}"
   expect answer(game).ends_with("and {legs} if you follow them all the way down.")
 
@@ -61,9 +55,10 @@ fn announced(sentence: Str) -> (Int, Int) {
 test "each move's forecast and report announce just what it scores" (plate: Plate, seed: u32) {
   var game = Game(plate)
   for move in random_moves(plate, seed) {
-    (before, sentences) = (counted(game), [forecast(game, move), report(game, move)])
+    (before, sentences) =
+      (Sketch(game.board.layout).legs_and_leaks(), [forecast(game, move), report(game, move)])
     expect game.play(move)
-    after = counted(game)
+    after = Sketch(game.board.layout).legs_and_leaks()
     for sentence in sentences {
       expect announced(sentence) == (after.0 - before.0, after.1 - before.1)
     }

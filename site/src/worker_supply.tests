@@ -1,4 +1,5 @@
 import test_tabs { BrowserTab, css, open_tab, wait }
+import ./rules/helpers { contest_of }
 import ./rules/samples { apprentice_game, seesaw_game }
 import ./steps { load_game, prompt, settled_news, step_to, tiles_placed }
 
@@ -25,8 +26,8 @@ fn ask_for(tab: BrowserTab, job: Job) {
     :verdict | :early_hint | :late_hint => seesaw_game()
   }
 
-  load_game(tab, contest.setup, [])
-  load_game(tab, contest.setup, contest.moves)
+  load_game(tab, contest_of(contest.setup, []))
+  load_game(tab, contest)
   if contest == seesaw_game() {
     tab.click("Look back")
     step_to(tab, if job == :early_hint { 9 } else { 16 })

@@ -118,6 +118,11 @@ fn Sketch.flood(edit self, start: Cell) -> Region {
 
 pub fn Sketch.verdicts(self) -> List<Text> { @regions().flat_map(region => region.verdicts()) }
 
+pub fn Sketch.legs_and_leaks(self) -> (Int, Int) {
+  verdicts = @verdicts()
+  (verdicts.count(it => it == "leg"), verdicts.count(it => it != "leg"))
+}
+
 // For each corner of a space, the mark just over or under it, and the mark that a tile has there.
 fn Sketch.borders(self, space: Int, tile: Tile?) -> List<(u8, u8)> {
   Cell { x, y } = corner(space)
