@@ -1,43 +1,22 @@
 #!/usr/bin/env python3
 """Once one worker has started, another that stalls holds up no job, and a slow one isn't dropped."""
 import concurrent.futures
-import os
-import pathlib
 import time
 
-from support.browser import Browser, Site, seesaw_link, wait_until
+from support.browser import Browser, seesaw_link, wait_until
+from support.workers import real_script, site_whose_worker, stalls
 
-[WORKER] = pathlib.Path(os.environ["SITE"]).glob("assets/worker-*.js")
+# A worker's first job only shows that it has started, so that one stays quick.
+SEVEN_SECONDS_A_JOB = """addEventListener("message", event => {
+  const job = JSON.stringify(event.data)
+  self.firstJob ??= job
+  if (job != self.firstJob) for (const end = Date.now() + 7000; Date.now() < end;);
+});"""
 
 
 def serving_one_worker():
-    class OneWorker(Site):
-        scripts = [WORKER.read_text()]
-
-        def do_GET(self):
-            if not self.path.endswith(WORKER.name):
-                super().do_GET()
-            elif self.scripts:
-                self.reply("text/javascript", self.scripts.pop())
-            else:
-                time.sleep(600)
-
-    return OneWorker
-
-
-class SlowWorkers(Site):
-    # A worker's first job only shows that it has started, so that one stays quick.
-    SEVEN_SECONDS_A_JOB = """addEventListener("message", event => {
-      const job = JSON.stringify(event.data)
-      self.firstJob ??= job
-      if (job != self.firstJob) for (const end = Date.now() + 7000; Date.now() < end;);
-    });"""
-
-    def do_GET(self):
-        if self.path.endswith(WORKER.name):
-            self.reply("text/javascript", self.SEVEN_SECONDS_A_JOB + WORKER.read_text())
-        else:
-            super().do_GET()
+    scripts = [real_script()]
+    return site_whose_worker(lambda: scripts.pop() if scripts else stalls())
 
 
 def replacing_a_stopped_worker():
@@ -63,7 +42,7 @@ def beside_a_busy_worker():
 
 
 def behind_a_slow_job(cores):
-    with Browser(SlowWorkers) as browser:
+    with Browser(site_whose_worker(lambda: SEVEN_SECONDS_A_JOB + real_script())) as browser:
         tab = browser.open_tab("/")
         tab.call("Emulation.setHardwareConcurrencyOverride", hardwareConcurrency=cores)
         began = time.monotonic()

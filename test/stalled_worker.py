@@ -3,33 +3,8 @@
 import concurrent.futures
 import time
 
-from support.browser import Browser, Site, seesaw_link, wait_until
-
-
-def is_for_the_worker(request):
-    return "/worker-" in request.path
-
-
-class HeldOpen(Site):
-    def do_GET(self):
-        if is_for_the_worker(self):
-            time.sleep(600)
-        super().do_GET()
-
-
-class Empty(Site):
-    def do_GET(self):
-        if is_for_the_worker(self):
-            self.reply("text/javascript", "")
-        else:
-            super().do_GET()
-
-
-class Late(Site):
-    def do_GET(self):
-        if is_for_the_worker(self):
-            time.sleep(15)
-        super().do_GET()
+from support.browser import Browser, seesaw_link, wait_until
+from support.workers import site_whose_worker, stalls
 
 
 def await_answer(tab, tile_count, seconds):
@@ -42,8 +17,8 @@ def place_the_hint(tab):
     tab.evaluate("document.querySelector('.tile.hinted').click()")
 
 
-def carries_on(site):
-    with Browser(site) as browser:
+def carries_on(get_script):
+    with Browser(site_whose_worker(get_script)) as browser:
         tab = browser.open_tab("/")
         tab.click("A1", "Bend right")
         await_answer(tab, 2, seconds=10)
@@ -60,8 +35,8 @@ def carries_on(site):
         wait_until("the verdict", lambda: tab.text(".verdict") == verdict)
 
 
-def moves_once(site):
-    with Browser(site) as browser:
+def moves_once(get_script):
+    with Browser(site_whose_worker(get_script)) as browser:
         tab = browser.open_tab("/")
         tab.click("A1", "Bend right")
         await_answer(tab, 2, seconds=10)
@@ -71,6 +46,6 @@ def moves_once(site):
 
 
 with concurrent.futures.ThreadPoolExecutor() as pool:
-    for run in [pool.submit(carries_on, HeldOpen), pool.submit(carries_on, Empty),
-                pool.submit(moves_once, Late)]:
+    for run in [pool.submit(carries_on, stalls), pool.submit(carries_on, lambda: ""),
+                pool.submit(moves_once, lambda: stalls(seconds=15))]:
         run.result()
