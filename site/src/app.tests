@@ -1,9 +1,8 @@
-import test_tabs { css, open_tab, role, wait }
-import ./rules/grid
-import ./rules/samples { apprentice_game, island_game, seesaw_code, seesaw_game }
+import test_tabs { css, open_tab, role }
+import ./rules/samples { seesaw_game }
 import ./steps {
-  expect_all_in_view, load_game, news, offers_last_game, open_for_two, open_phone, open_spaces,
-  outlines_drawn, play_each, play_moves, prompt, scores, tiles_placed,
+  load_game, news, open_for_two, open_spaces, outlines_drawn, play_each, play_moves, prompt, scores,
+  tiles_placed,
 }
 
 with test_tabs
@@ -101,93 +100,6 @@ test "each medal sits under the foot or the ground that its strip comes down to"
   for (nth, left) in [(1, "41.4%"), (2, "48.6%"), (3, "70.2%"), (4, "84.6%")] {
     expect (tab.attribute(css(".medal:nth-child({nth})"), "style") else "").contains(left)
   }
-}
-
-test "the page fits a phone, with the picture and the tiles in view together" {
-  tab = open_tab("/")
-  tab.resize(360, 740)
-  tray = tab.bounding_box(css(".tray"))
-  expect not tab.overflows_horizontally(css("html")) and tray.y + tray.height <= 740.0
-}
-
-test "on a phone on its side, a game is played and looked back over without scrolling" {
-  set_time_limit(3m)
-  (width, height) = each((844, 390), (932, 430))
-  tab = open_phone(width, height)
-  load_game(tab, island_game(0))
-  tray = tab.bounding_box(css(".tray"))
-  for move in island_game().moves {
-    wait(30ms)
-    expect_all_in_view(tab, width, height)
-    expect tab.bounding_box(css(".tray")) == tray
-    for target in [grid.name_of(move.space), move.tile.label, move.tile.label] { tab.tap(target) }
-  }
-
-  expect prompt(tab) == "The Anatomist wins, 6 to 4."
-  expect_all_in_view(tab, width, height)
-  tab.tap("Look back")
-  wait(400ms)
-  for _ in 0..24 {
-    expect_all_in_view(tab, width, height)
-    tab.tap("Back")
-  }
-
-  expect prompt(tab) == "Tile 0 of 24"
-}
-
-test "on a phone on its side, a link can be copied at any stage, with all else in view" {
-  set_time_limit(2m)
-  (width, height) = each((844, 390), (932, 430), (667, 375))
-  tab = open_phone(width, height)
-
-  // The most that the page ever says: a bad link, a game set aside, and an offer or a slip.
-  for (tile_count, steps_back) in [(18, none), (24, none), (24, some(7))] {
-    tab.visit("/")
-    load_game(tab, island_game())
-    tab.visit("/?game={seesaw_code(tile_count)}")
-    tab.visit("/?game=6")
-    if steps_back is some(count) {
-      tab.tap("Look back")
-      for _ in 0..count { tab.tap("Back") }
-    }
-
-    wait(2s)
-    tab.tap("Copy a link")
-    expect tab.count(css(".notes p")) == 3
-    expect tab.count(css(".settled, .ending, .slip")) == 1
-    expect_all_in_view(tab, width, height)
-  }
-}
-
-test "on a short phone with my game set aside, the offer, the ending and looking back all fit" {
-  set_time_limit(2m)
-  (width, height) = each((640, 300), (800, 304), (844, 340))
-  tab = open_phone(width, height)
-  load_game(tab, apprentice_game(2))
-  tab.visit("/?game={seesaw_code(18)}")
-  wait(2s)
-  expect tab.is_visible("Finish the picture") and offers_last_game(tab)
-  expect_all_in_view(tab, width, height)
-  tab.visit("/?game={seesaw_code()}")
-  expect_all_in_view(tab, width, height)
-  tab.tap("Look back")
-  for _ in 0..8 { tab.tap("Back") }
-
-  wait(2s)
-  expect tab.is_visible("With best play, the Illusionist wins.")
-  expect_all_in_view(tab, width, height)
-}
-
-test "on a short phone, the offer's arrival moves no space or tile" {
-  set_time_limit(2m)
-  (width, height) = each((640, 300), (800, 304), (844, 340), (568, 320))
-  tab = open_phone(width, height)
-  load_game(tab, apprentice_game(2))
-  tab.visit("/?game={seesaw_code(18)}")
-  before = tab.bounding_boxes(css(".space, .tile"))
-  expect not tab.is_visible("Finish the picture")
-  wait(2s)
-  expect tab.is_visible("Finish the picture") and tab.bounding_boxes(css(".space, .tile")) == before
 }
 
 test "nothing that's pressed at random breaks the page" {

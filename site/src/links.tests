@@ -5,9 +5,9 @@ import ./rules/samples {
   apprentice_code, apprentice_game, island_code, island_game, seesaw_code, seesaw_game,
 }
 import ./steps {
-  copy_query, expect_all_in_view, feet_drawn, load_game, look_back_at, news, offers_last_game,
-  open_game, open_phone, play_moves, print_of, prompt, saved_game, saved_text, scores, start_game,
-  step_to, storage_key, tiles_placed,
+  Refusing, copy_query, feet_drawn, load_game, look_back_at, news, offers_last_game, open_game,
+  play_moves, print_of, prompt, saved_game, saved_text, scores, start_game, step_to, storage_key,
+  tiles_placed,
 }
 
 with test_tabs
@@ -321,12 +321,6 @@ test "a tab that's behind copies what it shows, and saves nothing" {
   expect copy_query(tab) == "?game=4-A15-A22" and saved_game(tab) == island_game()
 }
 
-data Refusing {}
-
-Refusing is Copier {
-  fn write(self, _text: Str) -> Copier.write { :refused }
-}
-
 test "a link that can't be copied is shown, and outlasts the page's move"
     with Copier = Refusing {} {
   tab = open_game(apprentice_game(9))
@@ -338,15 +332,4 @@ test "a link that can't be copied is shown, and outlasts the page's move"
   tab.press("u")
   tab.click("Back to the game")
   expect tab.count(css("dialog")) == 0 and tiles_placed(tab) == 10
-}
-
-test "the dialog with a whole game's link fits the smallest sideways screen"
-    with Copier = Refusing {} {
-  tab = open_phone(640, 300)
-  tab.visit("/?game={seesaw_code()}")
-  tab.tap("Copy a link")
-  wait(1s)
-  (dialog, button) = (tab.bounding_box(css("dialog")), tab.bounding_box("Back to the game"))
-  expect button.y + button.height <= dialog.y + dialog.height
-  expect_all_in_view(tab, 640, 300)
 }

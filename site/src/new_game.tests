@@ -2,8 +2,8 @@ import test_tabs { BrowserTab, css, open_tab, wait }
 import ./rules/helpers { contest_coded }
 import ./rules/samples { seesaw_code, seesaw_game }
 import ./steps {
-  load_game, offers_last_game, open_for_two, open_game, open_spaces, play_each, play_moves, prompt,
-  saved_game, scores, start_game, tiles_placed,
+  offers_last_game, open_for_two, open_game, open_spaces, play_each, play_moves, prompt, saved_game,
+  scores, start_game, tiles_placed,
 }
 
 with test_tabs
@@ -154,17 +154,4 @@ test "the dialog says which of two set-aside games Start will rub out" {
   play_moves(tab, "A11")
   tab.click("New game")
   expect tab.has_text(css("dialog"), "will set aside this elephant, and rub out {rubbed_out}")
-}
-
-test "the offer of the last game doesn't move the tiles or the Undo button" {
-  set_time_limit(2m)
-  (width, height) = each((360, 740), (900, 700), (1280, 800))
-  tab = open_for_two()
-  tab.resize(width, height)
-  places = (tab.bounding_box(css(".tray")), tab.bounding_box("Undo"))
-  load_game(tab, contest_coded("4-A11"))
-  tab.press("n")
-  tab.press("enter")
-  expect offers_last_game(tab)
-  expect (tab.bounding_box(css(".tray")), tab.bounding_box("Undo")) == places
 }

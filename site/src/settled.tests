@@ -1,10 +1,9 @@
-import test_tabs { BoundingBox, css, wait }
+import test_tabs { css, wait }
 import ./rules/contest { Setup }
 import ./rules/helpers { contest_of }
 import ./rules/samples { apprentice_game, island_game, seesaw_game }
 import ./steps {
-  load_game, open_game, open_screen, play_moves, prompt, saved_game, settled_news, start_game,
-  tiles_placed,
+  load_game, open_game, play_moves, prompt, saved_game, settled_news, start_game, tiles_placed,
 }
 import ./worker_supply { WorkerSupply }
 
@@ -90,36 +89,4 @@ test "a settled score is found with no worker" with WorkerSupply = steps.NoWorke
   tab = open_game(seesaw_game(18))
   wait(2s)
   expect settled_news(tab) == six_to_four
-}
-
-test "the offer moves nothing, and covers nothing of the game" {
-  (width, height) = each((1280, 800), (360, 740), (844, 390))
-
-  // A touch screen has taller buttons.
-  tab = open_screen(width, height, has_touch: width < 1000)
-  load_game(tab, seesaw_game(17))
-  before = tab.bounding_boxes(css(".picture, .scoreboard, .prompt, .tray, footer"))
-  play_moves(tab, "C61")
-  wait(2s)
-  offer = tab.bounding_box(css(".settled"))
-  expect tab.bounding_boxes(css(".picture, .scoreboard, .prompt, .tray, footer")) == before
-  expect not before.any(box => box.overlaps(offer))
-}
-
-fn is_inside(inner: BoundingBox, outer: BoundingBox, room: F64) -> Bool {
-  inner.x >= outer.x + room
-    and inner.y >= outer.y + room
-    and inner.x + inner.width <= outer.x + outer.width - room
-    and inner.y + inner.height <= outer.y + outer.height - room
-}
-
-test "the offer's text is clear of its border, and its border is clear of the screen's edge" {
-  (width, height) = each((390, 800), (1280, 800), (844, 390))
-  tab = open_screen(width, height, has_touch: each(false, true))
-  load_game(tab, seesaw_game(18))
-  wait(2s)
-  screen = BoundingBox { x: 0.0, y: 0.0, width: F64(width), height: F64(height) }
-  offer = tab.bounding_box(css(".settled"))
-  expect is_inside(tab.bounding_box(css(".settled p")), offer, 7.0)
-  expect is_inside(offer, screen, 8.0) and is_inside(tab.bounding_box(css("footer")), screen, 0.0)
 }

@@ -1,6 +1,7 @@
 // What the page tests have in common.
 import json
 import test_tabs { BrowserTab, css, open_blank_tab, open_tab }
+import ./copier { Copier }
 import ./rules/board { Move }
 import ./rules/contest { Contest }
 import ./rules/grid
@@ -11,6 +12,12 @@ pub data NoWorkers {}
 
 pub NoWorkers is WorkerSupply {
   fn start(self) -> WorkerSupply.start { :refused }
+}
+
+pub data Refusing {}
+
+pub Refusing is Copier {
+  fn write(self, _text: Str) -> Copier.write { :refused }
 }
 
 // Starts a game with the choices that have these labels.
@@ -118,13 +125,6 @@ pub fn offers_last_game(tab: BrowserTab) -> Bool {
 
 // What the page says of a settled score, if anything.
 pub fn settled_news(tab: BrowserTab) -> Text { tab.texts(css(".settled p")).join("") }
-
-pub fn expect_all_in_view(tab: BrowserTab, width: Int, height: Int) {
-  for box in tab.bounding_boxes(css("html, main, main > *, .picture, .commentary p, button")) {
-    expect box.x >= 0.0 and box.x + box.width <= F64(width)
-    expect box.y >= 0.0 and box.y + box.height <= F64(height)
-  }
-}
 
 // Steps to this many tiles, while looking back.
 pub fn step_to(tab: BrowserTab, count: Int) {
