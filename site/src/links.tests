@@ -1,13 +1,12 @@
 import test_tabs { BrowserTab, css, open_blank_tab, open_tab, wait }
 import ./copier { Copier }
-import ./rules/contest { Contest }
 import ./rules/samples {
   apprentice_code, apprentice_game, island_code, island_game, seesaw_code, seesaw_game,
 }
 import ./steps {
   Refusing, copy_query, feet_drawn, load_game, look_back_at, news, offers_last_game, open_game,
   play_moves, print_of, prompt, saved_game, saved_text, scores, start_game, step_to, storage_key,
-  tiles_placed,
+  tiles_placed, undo_times,
 }
 
 with test_tabs
@@ -44,109 +43,6 @@ test "a finished game's link shows its ending, and can be printed and looked bac
     expect prompt(tab) == "Tile {count} of 24" and tiles_placed(tab) == count
     tab.click("Back")
   }
-}
-
-test "a link sets my game aside, in every tab, and Undo brings it back" {
-  mine = open_game(apprentice_game())
-  expect copy_query(mine) == "?game={apprentice_code()}"
-  tab = open_tab("/?game={seesaw_code()}")
-  for shown in [tab, mine] {
-    expect prompt(shown) == "The Anatomist wins, 6 to 4." and offers_last_game(shown)
-  }
-
-  tab.click("Undo")
-  tab.reload()
-  wait(5s)
-  expect saved_game(tab) == apprentice_game() and prompt(tab) == "Your turn. Pick a dotted space."
-  expect tab.texts(css(".player small")) == ["You", "Apprentice"]
-}
-
-test "my game stays set aside through more links, and through playing on from one" {
-  tab = open_game(apprentice_game())
-  for code in [island_code(), "5", seesaw_code(), seesaw_code()] { tab.visit("/?game={code}") }
-
-  for target in ["Look back", "Back", "Play on from here", "Undo"] { tab.click(target) }
-
-  expect saved_game(tab) == apprentice_game()
-}
-
-// On four feet against the Apprentice, after my first tile and its answer.
-fn open_my_game() -> (BrowserTab, Contest) {
-  tab = open_tab("/")
-  play_moves(tab, "A15")
-  wait(5s)
-  (tab, saved_game(tab))
-}
-
-// Presses Undo this many times, and lists how many tiles each press leaves.
-fn undo_times(tab: BrowserTab, count: Int) -> List<Int> {
-  List.filled_by(count, _ => {
-    tab.click("Undo")
-    tiles_placed(tab)
-  })
-}
-
-test "my game stays behind a friend's, when I answer their link and open the reply" {
-  (tab, mine) = open_my_game()
-  tab.visit("/?game=4-A15")
-  play_moves(tab, "A22")
-  tab.visit(each("/?game=4-A15-A22-A33", "/?game=4-A15"))
-  expect undo_times(tab, 1) == [2] and not offers_last_game(tab)
-  expect saved_game(tab).moves == seesaw_game(2).moves and saved_game(tab).setup.rival is none
-  expect undo_times(tab, 1) == [1] and offers_last_game(tab)
-  expect undo_times(tab, 1) == [2] and saved_game(tab) == mine
-  expect prompt(tab) == "Your turn. Pick a dotted space."
-  expect tab.texts(css(".player small")) == ["You", "Apprentice"]
-}
-
-test "a friend's game replaces only their earlier one, and both games outlast a reload" {
-  (tab, mine) = open_my_game()
-  tab.visit("/?game=4-A15")
-  play_moves(tab, "A22")
-  tab.visit("/?game=4-A15-A22-A33")
-  play_moves(tab, "A43")
-  tab.visit("/?game=4-A15-A22-A33-A43-A53")
-  tab.reload()
-  expect undo_times(tab, 3) == [4, 3, 2] and saved_game(tab) == mine
-  expect undo_times(tab, 1) == [0] and tab.is_disabled("Undo")
-}
-
-test "a new game puts a friend's in front of mine, and replaces both once it's set aside itself" {
-  (tab, mine) = open_my_game()
-  tab.visit("/?game=3-D64-A65-D36")
-  play_moves(tab, "C41")
-  tab.click("New game")
-  expect not tab.has_text(css("dialog"), "rub out")
-  for target in ["Four feet", "A friend", "Start"] { tab.click(target) }
-
-  if each(false, true) {
-    expect undo_times(tab, 3) == [4, 3, 2] and saved_game(tab) == mine
-  } else {
-    play_moves(tab, "A15")
-    tab.visit("/?game=5")
-    expect undo_times(tab, 2) == [1, 0] and tab.is_disabled("Undo")
-  }
-}
-
-test "a game that's played on from a link's is my own, so no link replaces it" {
-  tab = open_tab("/?game={seesaw_code()}")
-  for target in ["Look back", "Back", "Back", "Play on from here"] { tab.click(target) }
-
-  play_moves(tab, "D52")
-  tab.visit("/?game=4-A15")
-  play_moves(tab, "A22")
-  tab.visit("/?game=5")
-  expect undo_times(tab, 4) == [2, 1, 23, 22] and tab.is_disabled("Undo")
-}
-
-test "the page's answer in my game doesn't reach a link's game, even in the same position" {
-  mine = open_game(apprentice_game(9))
-  tab = open_tab("/?game={apprentice_code(9)}")
-  wait(5s)
-  expect tiles_placed(tab) == 9 and tiles_placed(mine) == 9
-  tab.click("Undo")
-  wait(5s)
-  expect tiles_placed(tab) == 10
 }
 
 // A page is hidden while it's prerendered, as it is in a background tab.

@@ -4,7 +4,7 @@ import ./rules/helpers { contest_of }
 import ./rules/samples { apprentice_game, seesaw_game }
 import ./steps {
   load_game, look_back_at, offers_last_game, open_game, outlines_drawn, play_moves, prompt,
-  saved_game, scores, start_game, step_to, tiles_placed,
+  saved_game, scores, step_to, tiles_placed,
 }
 
 with test_tabs
@@ -62,33 +62,9 @@ test "a hint's tile isn't inherited" {
   expect tiles_placed(tab) == 16 and tab.count(css(".hinted, .suggested, .promised")) == 0
 }
 
-test "a game that only the page finished doesn't replace the one that a person played" {
-  played = contest_of(Setup {}, seesaw_game().moves)
-  tab = look_back_at(played, 23)
-  tab.click("Play on from here")
-  wait(5s)
-  tab.click("Look back")
-  step_to(tab, 12)
-  tab.click("Play on from here")
-  tab.click("Undo")
-  expect saved_game(tab) == played
-}
-
 test "a tab that's behind doesn't play on over a newer game" {
   tab = look_back_at(seesaw_game(), 16)
   load_game(tab, seesaw_game(3), is_heard: false)
   tab.click("Play on from here")
   expect saved_game(tab) == seesaw_game(3) and tiles_placed(tab) == 3 and not offers_last_game(tab)
-}
-
-test "the New game dialog doesn't call inherited tiles the page's opening" {
-  tab = look_back_at(seesaw_game(), 16)
-  tab.click("Play on from here")
-  play_moves(tab, "C54")
-  start_game(tab, [])
-  for _ in 0..2 { tab.click("Undo") }
-
-  expect tiles_placed(tab) == 16 and tab.is_disabled("Undo")
-  tab.click("New game")
-  expect tab.has_text(css("dialog"), "Starting will rub out this elephant")
 }

@@ -1,114 +1,44 @@
 import test_tabs { BrowserTab, css, open_tab, wait }
-import ./rules/helpers { contest_coded }
-import ./rules/samples { seesaw_code, seesaw_game }
+import ./rules/samples { seesaw_game }
 import ./steps {
-  offers_last_game, open_for_two, open_game, open_spaces, play_each, play_moves, prompt, saved_game,
-  scores, start_game, tiles_placed,
+  feet_drawn, look_back_at, open_for_two, open_spaces, play_moves, prompt, start_game, tiles_placed,
 }
 
 with test_tabs
 
-test "Undo brings back the engraving that Play again replaced, even after a reload" {
-  tab = open_for_two()
-  play_each(tab, seesaw_game().moves)
-  tab.click("Save the print")
-  tab.click("Play again")
-  expect tiles_placed(tab) == 0 and tab.is_enabled("Undo") and offers_last_game(tab)
-
-  tab.reload()
-  tab.click("Undo")
-  expect prompt(tab) == "The Anatomist wins, 6 to 4." and tab.is_visible("Elephas bipes")
-  expect not offers_last_game(tab)
-  tab.click("Save the print")
-  [before, after] = tab.downloads() else panic("there should be two files")
-  expect after == before
-
-  tab.click("Undo")
-  expect tiles_placed(tab) == 23 and prompt(tab) == "The Anatomist's turn. Pick a dotted space."
-}
-
-test "Undo brings back a game against the page, before or after the next one's opening tile" {
-  tab = open_game(contest_coded(seesaw_code(), rival: :apprentice))
-  ending = tab.screen()
-  tab.click("Play the other side")
-
-  // The page is pausing, is starting a worker, is thinking, or has moved.
-  (delay, count) = each((0ms, 0), (705ms, 0), (715ms, 0), (5s, 1))
-  wait(delay)
-  expect tiles_placed(tab) == count and offers_last_game(tab)
-  tab.click("Undo")
-  expect tab.screen() == ending and tab.texts(css(".player small")) == ["You", "Apprentice"]
-  wait(5s)
-  expect tab.screen() == ending
-}
-
-test "a game in which no person has moved doesn't replace the one that's set aside" {
-  tab = open_game(seesaw_game(23))
-  start_game(tab, ["Three feet"])
-  start_game(tab, ["Five feet"])
-  tab.press("u")
-  expect saved_game(tab) == seesaw_game(23)
-  expect tiles_placed(tab) == 23 and open_spaces(tab) == "D6"
-  expect scores(tab) == "4, 2 leaks, 0 joins left, 6, 2 legs, 1 join left"
-}
-
-test "Undo takes back the new game's moves before it brings back the last game" {
-  tab = open_game(seesaw_game())
-  tab.click("Play again")
-  play_moves(tab, "A15")
-  expect not offers_last_game(tab)
-  tab.click("Undo")
-  expect tiles_placed(tab) == 0 and offers_last_game(tab)
-  tab.click("Undo")
-  expect prompt(tab) == "The Anatomist wins, 6 to 4."
-}
-
-test "only one game of my own is set aside" {
-  tab = open_game(seesaw_game())
-  tab.click("Play again")
-  play_moves(tab, "A15")
-  start_game(tab, [])
-  tab.click("Undo")
-  expect tiles_placed(tab) == 1 and tab.is_visible("A1: Bend right")
-  tab.click("Undo")
-  expect tiles_placed(tab) == 0 and tab.is_disabled("Undo") and not offers_last_game(tab)
-}
-
-test "if a game comes back on the page's turn, the page answers once" {
+test "a new game that's started while the page thinks doesn't get its tile" {
   tab = open_tab("/")
-  play_moves(tab, "A15")
-  wait(each(0ms, 705ms, 715ms))
-  start_game(tab, ["A friend"])
-  wait(each(0s, 5s))
-  expect tiles_placed(tab) == 0
-  tab.click("Undo")
-  expect tiles_placed(tab) == 1
+  play_moves(tab, "A11")
+  start_game(tab, ["Five feet"])
   wait(5s)
-  expect tiles_placed(tab) == 2 and prompt(tab) == "Your turn. Pick a dotted space."
+  expect tiles_placed(tab) == 0 and open_spaces(tab) == "A1 A2 A3 A4 A5 A6 B6 C1 D1 D2 D3 D4 D5 D6"
 }
 
-test "no pick, hint or move for the newer game reaches the one that's brought back" {
-  set_time_limit(2m)
-  (side, button, delay) = each(
-    ("The Illusionist", "A2", 0ms),
-    ("The Illusionist", "Hint", 0ms),
-    ("The Illusionist", "Hint", 5s),
-    ("The Anatomist", "A2", 0ms),
-    ("The Anatomist", "A2", 705ms),
-    ("The Anatomist", "A2", 715ms),
-  )
+test "a new game drops what had been picked" {
+  tab = open_tab("/")
+  tab.click("A1")
+  start_game(tab, [])
+  expect prompt(tab) == "Your turn. Pick a dotted space."
+}
 
+test "canceling a new game keeps the old one, and forgets the choices" {
   tab = open_for_two()
   play_moves(tab, "A11")
-  before = tab.screen()
-  undoing_tab = if each(false, true) { open_tab("/") } else { tab }
-  start_game(tab, ["Apprentice", side])
-  tab.click(button)
-  wait(delay)
-  undoing_tab.press("u")
-  expect tab.screen() == before
+  tab.click("New game")
+  tab.click("Master")
+  tab.click("Cancel")
   wait(5s)
-  expect tab.screen() == before
+  expect tiles_placed(tab) == 1
+  tab.click("New game")
+  expect tab.is_checked("A friend")
+}
+
+test "the picture has the feet that were chosen" {
+  tab = open_tab("/")
+  for (choice, count) in [("Three feet", 3), ("Five feet", 5), ("Four feet", 4)] {
+    start_game(tab, [choice])
+    expect feet_drawn(tab) == count
+  }
 }
 
 // Starts a game, and returns what the dialog warned of.
@@ -154,4 +84,16 @@ test "the dialog says which of two set-aside games Start will rub out" {
   play_moves(tab, "A11")
   tab.click("New game")
   expect tab.has_text(css("dialog"), "will set aside this elephant, and rub out {rubbed_out}")
+}
+
+test "the New game dialog doesn't call inherited tiles the page's opening" {
+  tab = look_back_at(seesaw_game(), 16)
+  tab.click("Play on from here")
+  play_moves(tab, "C54")
+  start_game(tab, [])
+  for _ in 0..2 { tab.click("Undo") }
+
+  expect tiles_placed(tab) == 16 and tab.is_disabled("Undo")
+  tab.click("New game")
+  expect tab.has_text(css("dialog"), "Starting will rub out this elephant")
 }

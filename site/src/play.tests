@@ -6,7 +6,7 @@ import ./rules/plate { Plate }
 import ./rules/samples { journeymans_puzzle, masters_puzzle, seesaw_game }
 import ./steps {
   NoWorkers, feet_drawn, load_game, news, offers_last_game, open_for_two, open_game, open_spaces,
-  play_moves, prompt, save_text, saved_game, saved_text, scores, start_game, tiles_placed,
+  play_moves, prompt, save_text, saved_game, saved_text, start_game, tiles_placed,
 }
 import ./worker_supply { WorkerSupply }
 
@@ -75,67 +75,6 @@ test "with no worker, the page plays as well as ever" with WorkerSupply = NoWork
   tab = open_tab("/")
   start_game(tab, ["Three feet", "Master", "The Anatomist"])
   expect always_solves(tab, masters_puzzle, 2)
-}
-
-test "a new game that's started while the page thinks doesn't get its tile" {
-  tab = open_tab("/")
-  play_moves(tab, "A11")
-  start_game(tab, ["Five feet"])
-  wait(5s)
-  expect tiles_placed(tab) == 0 and open_spaces(tab) == "A1 A2 A3 A4 A5 A6 B6 C1 D1 D2 D3 D4 D5 D6"
-}
-
-test "a new game drops what had been picked" {
-  tab = open_tab("/")
-  tab.click("A1")
-  start_game(tab, [])
-  expect prompt(tab) == "Your turn. Pick a dotted space."
-}
-
-test "canceling a new game keeps the old one, and forgets the choices" {
-  tab = open_for_two()
-  play_moves(tab, "A11")
-  tab.click("New game")
-  tab.click("Master")
-  tab.click("Cancel")
-  wait(5s)
-  expect tiles_placed(tab) == 1
-  tab.click("New game")
-  expect tab.is_checked("A friend")
-}
-
-test "Undo takes back a person's move along with the page's answer" {
-  tab = open_tab("/")
-  expect tab.is_disabled("Undo")
-  play_moves(tab, "A39")
-  wait(5s)
-  tab.click("Undo")
-  wait(5s)
-  expect tiles_placed(tab) == 0 and tab.is_disabled("Undo")
-  expect scores(tab) == "0, 0 leaks, 2 joins left, 0, 0 legs, 2 joins left"
-}
-
-test "Undo stops the page from answering a move that's gone" {
-  tab = open_tab("/")
-  play_moves(tab, "A11")
-  tab.click("Undo")
-  wait(5s)
-  expect tiles_placed(tab) == 0
-}
-
-test "the page's opening move can't be undone" {
-  tab = open_tab("/")
-  start_game(tab, ["The Anatomist"])
-  wait(5s)
-  expect tiles_placed(tab) == 1 and tab.is_disabled("Undo")
-}
-
-test "between two people, Undo takes back one move, and drops what had been picked" {
-  tab = open_for_two()
-  play_moves(tab, "A11-A22")
-  tab.click("B1")
-  tab.click("Undo")
-  expect tiles_placed(tab) == 1 and prompt(tab) == "The Anatomist's turn. Pick a dotted space."
 }
 
 test "a game outlasts a reload, even while the page is thinking" {
@@ -324,12 +263,4 @@ test "the game goes on when it can't be saved, and is saved again once there's r
   tab.click("Undo")
   play_moves(tab, "A61")
   expect saved_game(tab).moves == moves_coded("A61")
-}
-
-test "the picture has the feet that were chosen" {
-  tab = open_tab("/")
-  for (choice, count) in [("Three feet", 3), ("Five feet", 5), ("Four feet", 4)] {
-    start_game(tab, [choice])
-    expect feet_drawn(tab) == count
-  }
 }

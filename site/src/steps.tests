@@ -1,6 +1,6 @@
 // What the page tests have in common.
 import json
-import test_tabs { BrowserTab, css, open_blank_tab, open_tab }
+import test_tabs { BrowserTab, css, open_blank_tab, open_tab, wait }
 import ./copier { Copier }
 import ./rules/board { Move }
 import ./rules/contest { Contest }
@@ -69,6 +69,22 @@ pub fn open_game(contest: Contest) -> BrowserTab {
   tab = open_tab("/")
   load_game(tab, contest)
   tab
+}
+
+// On four feet against the Apprentice, after my first tile and its answer.
+pub fn open_my_game() -> (BrowserTab, Contest) {
+  tab = open_tab("/")
+  play_moves(tab, "A15")
+  wait(5s)
+  (tab, saved_game(tab))
+}
+
+// Presses Undo this many times, and lists how many tiles each press leaves.
+pub fn undo_times(tab: BrowserTab, count: Int) -> List<Int> {
+  List.filled_by(count, _ => {
+    tab.click("Undo")
+    tiles_placed(tab)
+  })
 }
 
 // Plays moves such as "A11-A22", by picking each space and then its tile.
