@@ -1,13 +1,13 @@
 // Undo: first taking back moves, and then bringing back the games that were set aside.
 // sessions.tests tries the same rules on random sessions.
 import test_tabs { css, open_tab, wait }
+import ./rules/contest { Setup }
 import ./rules/helpers { contest_coded, contest_of }
 import ./rules/samples { apprentice_code, apprentice_game, island_code, seesaw_code, seesaw_game }
 import ./steps {
   copy_query, look_back_at, offers_last_game, open_for_two, open_game, open_my_game, open_spaces,
   play_each, play_moves, prompt, saved_game, scores, start_game, step_to, tiles_placed, undo_times,
 }
-import ./rules/contest { Setup }
 
 with test_tabs
 
