@@ -4,7 +4,7 @@ import ./rules/contest { Setup }
 import ./rules/helpers { contest_of, moves_coded, random_moves }
 import ./rules/perfect_play { played, winner_of }
 import ./rules/plate { Plate }
-import ./rules/samples { island_game, seesaw_game }
+import ./rules/samples { island_game, seesaw_game, tied_code }
 import ./steps {
   layers_drawn, load_game, look_back_at, news, open_game, outlines_drawn, prompt, saved_game,
   saved_text, scores, start_game, step_to, tiles_placed,
@@ -155,6 +155,22 @@ test "the seesaw game has a verdict from ten tiles on, and five slips" { expect_
 
 test "it's judged the same with no worker" with WorkerSupply = steps.NoWorkers {} {
   expect_seesaw_judged()
+}
+
+test "a tile that turns a win into a draw is a slip" {
+  tab = open_tab("/?game={tied_code()}")
+  expect tab.texts(css(".tally")) == ["3 leaks", "2 legs"] and tab.is_visible("Elephas bipes")
+  expect tab.is_visible(
+    "4 if you count at the top, 5 at the bottom, and 2 if you follow them all the way down."
+  )
+
+  tab.click("Look back")
+  wait(2s)
+  step_to(tab, 14)
+  expect verdict(tab) == "With best play, it's a draw."
+  expect slip(tab) == "A slip: Continue both at B5 would have won."
+  step_to(tab, 13)
+  expect verdict(tab) == "With best play, the Anatomist wins." and slip(tab) == ""
 }
 
 test "a step doesn't wait for a verdict, and one that comes late isn't shown elsewhere" {

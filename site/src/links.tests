@@ -5,8 +5,8 @@ import ./rules/samples {
 }
 import ./steps {
   Refusing, copy_query, feet_drawn, load_game, look_back_at, news, offers_last_game, open_game,
-  play_moves, print_of, prompt, saved_game, saved_text, scores, start_game, step_to, storage_key,
-  tiles_placed, undo_times,
+  open_my_game, play_moves, print_of, prompt, saved_game, saved_text, scores, start_game, step_to,
+  storage_key, tiles_placed, undo_times,
 }
 
 with test_tabs
@@ -120,6 +120,17 @@ test "a link that isn't a game says so, and changes nothing" {
   expect (saved_text(tab), scores(tab)) == before
 }
 
+test "only the first parameter that's spelled game is a link, and it may be percent-encoded" {
+  (tab, mine) = open_my_game()
+  tab.visit("/?Game=3-D64")
+  expect saved_game(tab) == mine and not tab.is_visible(not_a_game)
+  expect tab.address() == "/?Game=3-D64"
+  tab.visit("/?game=3-D64&game=5")
+  expect feet_drawn(tab) == 3 and tiles_placed(tab) == 1
+  tab.visit("/?game=4%2DA15%2DA22%2DA33")
+  expect feet_drawn(tab) == 4 and tiles_placed(tab) == 3
+}
+
 test "a bad link is reported through a pick, a reload and the page's own move" {
   tab = open_game(apprentice_game(9))
   tab.visit("/?game=6")
@@ -228,4 +239,19 @@ test "a link that can't be copied is shown, and outlasts the page's move"
   tab.press("u")
   tab.click("Back to the game")
   expect tab.count(css("dialog")) == 0 and tiles_placed(tab) == 10
+}
+
+test "while looking back, the dialog with a link keeps the keys until Esc closes it"
+    with Copier = Refusing {} {
+  tab = open_tab("/?game={seesaw_code()}")
+  tab.click("Look back")
+  step_to(tab, 16)
+  tab.click("Copy a link")
+  expect tab.value(css("dialog textarea")).ends_with("-C49")
+  tab.press("n")
+  expect tab.texts(css("dialog h2")) == ["Copy a link"]
+  tab.press("escape")
+  expect tab.count(css("dialog")) == 0 and prompt(tab) == "Tile 16 of 24"
+  tab.press("escape")
+  expect prompt(tab) == "The Anatomist wins, 6 to 4."
 }

@@ -2,6 +2,7 @@ import test_tabs { BrowserTab, css, open_tab, wait }
 import ./rules/samples { seesaw_game }
 import ./steps {
   feet_drawn, look_back_at, open_for_two, open_spaces, play_moves, prompt, start_game, tiles_placed,
+  undo_times,
 }
 
 with test_tabs
@@ -41,10 +42,10 @@ test "the picture has the feet that were chosen" {
   }
 }
 
-// Starts a game, and returns what the dialog warned of.
-fn warning_on_starting(tab: BrowserTab, side: Str) -> Text {
+// Starts a game with this choice, and returns what the dialog warned of.
+fn warning_on_starting(tab: BrowserTab, choice: Str) -> Text {
   tab.press("n")
-  tab.click(side)
+  tab.click(choice)
   text = tab.texts(css("dialog p")).join("")
   tab.click("Start")
   (text.cut_text("the Anatomist the last.").1 else panic("the dialog has changed")).trim()
@@ -96,4 +97,13 @@ test "the New game dialog doesn't call inherited tiles the page's opening" {
   expect tiles_placed(tab) == 16 and tab.is_disabled("Undo")
   tab.click("New game")
   expect tab.has_text(css("dialog"), "Starting will rub out this elephant")
+}
+
+test "Start drops a link's game in which I haven't moved, and keeps the friend's that's set aside" {
+  tab = open_tab("/?game=4-A15")
+  play_moves(tab, "A22")
+  tab.visit("/?game=4-A15-A22-A33")
+  expect warning_on_starting(tab, "A friend")
+    == "Starting will drop this elephant, but your last game will stay set aside."
+  expect undo_times(tab, 2) == [2, 1] and tab.is_disabled("Undo")
 }

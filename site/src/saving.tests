@@ -1,14 +1,14 @@
 // Saving the games: reloads, several tabs, full storage, and saves that are old or damaged.
 import json
-import test_tabs { BrowserTab, open_tab, wait }
+import test_tabs { BrowserTab, css, open_tab, wait }
 import ./rules/contest { Contest, Setup }
 import ./rules/helpers { contest_coded, contest_of, moves_coded, random_moves }
 import ./rules/plate { Plate }
 import ./rules/samples { seesaw_game }
 import ./rules/session { Session }
 import ./steps {
-  feet_drawn, load_game, news, offers_last_game, open_for_two, open_game, play_moves, prompt,
-  save_text, saved_game, saved_text, start_game, tiles_placed,
+  feet_drawn, load_game, news, offers_last_game, open_for_two, open_game, open_my_game, play_moves,
+  prompt, save_text, saved_game, saved_text, start_game, tiles_placed, undo_times,
 }
 
 with test_tabs
@@ -187,6 +187,29 @@ test "a set-aside game that breaks the rules is ignored, and the current one goe
   expect tab.is_disabled("Undo") and not offers_last_game(tab)
   play_moves(tab, "C11")
   expect saved_game(tab).moves == moves_coded("C11")
+}
+
+// Replaces the first match in the save, and reloads.
+fn damage_save(tab: BrowserTab, from: Str, to: Str) {
+  (before, after) = (saved_text(tab) else "").cut_text(from)
+  save_text(tab, before + to + (after else panic("that isn't in the save")))
+  tab.reload()
+}
+
+test "if a save's owner is damaged, the current game is kept, with nothing set aside" {
+  (tab, _) = open_my_game()
+  tab.visit("/?game=4-A15-A22-A33")
+  play_moves(tab, "A43")
+  damage_save(tab, `"owner":"friend"`, `"owner":"stranger"`)
+  expect tiles_placed(tab) == 4 and undo_times(tab, 1) == [3] and tab.is_disabled("Undo")
+}
+
+test "a damaged current game takes the one that's set aside with it" {
+  (tab, _) = open_my_game()
+  tab.visit("/?game=4-A15-A22-A33")
+  damage_save(tab, `"space":1,`, `"space":0,`)
+  expect tiles_placed(tab) == 0 and prompt(tab) == "Your turn. Pick a dotted space."
+  expect tab.texts(css(".player small")) == ["You", "Apprentice"] and tab.is_disabled("Undo")
 }
 
 test "the game goes on when it can't be saved, and is saved again once there's room" {

@@ -1,7 +1,7 @@
-import test_tabs { css, wait }
+import test_tabs { css, open_tab, wait }
 import ./rules/contest { Setup }
 import ./rules/helpers { contest_of }
-import ./rules/samples { apprentice_game, island_game, seesaw_game }
+import ./rules/samples { apprentice_game, island_game, seesaw_game, tied_code }
 import ./steps {
   load_game, open_game, play_moves, prompt, saved_game, settled_news, start_game, tiles_placed,
 }
@@ -28,6 +28,15 @@ test "a settled game is finished with one press, which one Undo takes back after
   expect tiles_placed(tab) == 17 and settled_news(tab) == ""
   wait(2s)
   expect settled_news(tab) == ""
+}
+
+test "a score can be settled as a draw" {
+  tab = open_tab("/?game={tied_code(14)}")
+  wait(2s)
+  expect tab.texts(css(".points")) == ["4", "3"]
+  expect settled_news(tab) == "The score is settled: it will be a draw, at 6 each."
+  tab.click("Finish the picture")
+  expect prompt(tab) == "It's a draw, at 6 each."
 }
 
 test "nothing is called settled while a last join could stop a leak" {

@@ -197,6 +197,18 @@ test "a friend's game replaces only their earlier one, and both games outlast a 
   expect undo_times(tab, 1) == [0] and tab.is_disabled("Undo")
 }
 
+test "a friend's game that I only finished is set aside, in front of mine" {
+  (tab, mine) = open_my_game()
+  tab.visit("/?game={seesaw_code(18)}")
+  wait(2s)
+  tab.click("Finish the picture")
+  tab.visit("/?game=5")
+  tab.click("Undo")
+  expect prompt(tab) == "The Anatomist wins, 6 to 4."
+  expect undo_times(tab, 1) == [18] and saved_game(tab).moves == seesaw_game(18).moves
+  expect undo_times(tab, 1) == [2] and saved_game(tab) == mine
+}
+
 test "a new game puts a friend's in front of mine, and replaces both once it's set aside itself" {
   (tab, mine) = open_my_game()
   tab.visit("/?game=3-D64-A65-D36")

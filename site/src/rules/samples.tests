@@ -37,6 +37,15 @@ pub fn apprentice_code(count: Int = 10) -> Text {
   first_tiles("4-D52-C53-B54-B62-D22-C23-C69-B24-A39-B38", count)
 }
 
+// Between two people. The Anatomist's fourteenth tile throws away a win, and settles it as a draw.
+pub fn tied_code(count: Int = 24) -> Text {
+  first_tiles(
+    "5-C14-A22-B28-C22-D48-C31-A53-B63-A15-A61-D63-C48-"
+      + "B35-B57-A33-D52-B12-D13-A43-D22-C61-B45-D34-C55",
+    count,
+  )
+}
+
 fn first_tiles(code: Str, count: Int) -> Text { code[..1 + 4 * count] }
 
 // A puzzle with ten spaces left. The Illusionist can win, but it takes the Master to see how.
