@@ -51,19 +51,3 @@ h2 small { display: block; color: var(--ink); font-size: .8rem; font-weight: 400
 @media (forced-colors: active) {
   .player[aria-current="true"] { border-color: Highlight; outline: 3px solid Highlight }
 }
-
-@media (orientation: portrait) { .player { row-gap: 3px; padding-block: 4px 6px } }
-
-@media (orientation: landscape) and (max-height: 600px), (orientation: landscape) and (width < 860px) {
-  .player { grid-template: "name points" auto "tally joins" auto / 1fr auto; gap: 0 6px; padding: 2px 8px 3px }
-  h2 { font-size: .95rem }
-  .points { font-size: 1.7rem }
-  .goal { display: none }
-}
-
-@media (orientation: landscape) and (max-height: 380px) {
-  .player { padding: 1px 6px; line-height: 1.1 }
-  h2 { font-size: .9rem }
-  h2 small { font-size: .75rem }
-  .tally, .joins { font-size: .8rem }
-}

@@ -13,8 +13,3 @@
 
 p { margin-block: 3px }
 button { flex: none; padding-inline: 8px; font-size: inherit }
-
-@media (orientation: landscape) and (max-height: 380px) {
-  .settled { padding: 2px 2px 2px 8px; font-size: .8rem; line-height: 1.1 }
-  p { margin-block: 0 }
-}

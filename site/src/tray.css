@@ -33,12 +33,3 @@ h2 { margin-bottom: 6px; color: var(--soft-ink); font-size: .75rem; font-weight:
   .tile[aria-disabled="true"] { border: 1px dashed GrayText; opacity: 1 }
   .tile[aria-disabled="true"] :is(.digit, :global(g)) { color: GrayText; stroke: GrayText }
 }
-
-@media (orientation: landscape) and (max-height: 600px), (orientation: landscape) and (width < 860px) {
-  h2 { position: absolute; clip-path: inset(50%) }
-  .tray { display: grid; gap: 7px; padding-bottom: 4px }
-  .tiles { gap: 6px }
-  .tile svg { max-height: 11dvh }
-}
-
-@media (orientation: landscape) and (max-height: 380px) { .tile svg { max-height: max(28px, 28px + (100dvh - 300px) * .17) } }
