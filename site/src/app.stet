@@ -5,7 +5,6 @@ import ./commands
 import ./commentary { Commentary }
 import ./copier { Copier, ToClipboard }
 import ./ending { Ending }
-import ./hand
 import ./help { Help }
 import ./hindsight
 import ./links { CopyByHand }
@@ -15,6 +14,7 @@ import ./picture { Picture }
 import ./play
 import ./scoreboard { Medals, Scoreboard }
 import ./settled { Settled }
+import ./shown
 import ./spaces { PastSpaces, Spaces }
 import ./tray { Tray }
 import ./words
@@ -36,7 +36,7 @@ view Page() {
     if not key.repeat or action is :step(_) { commands.run(action) }
   }
 
-  <main class="light turn-{hindsight.shown_game.to_move.name}" on.keydown={press(event)}>
+  <main class="light turn-{shown.game.to_move.name}" on.keydown={press(event)}>
     <header>
       <h1>"How Many Legs"</h1>
       <p>"Take turns drawing the missing outlines. Is each strip a leg, or the gap between two?"</p>
@@ -58,12 +58,7 @@ view Page() {
 
 view Toolbar() {
   <footer>
-    <button
-      disabled={not (play.can_move or hindsight.is_unfinished)}
-      on.click={commands.run(:hint)}
-    >
-      "Hint"
-    </button>
+    <button disabled={not shown.can_hint} on.click={commands.run(:hint)}>"Hint"</button>
     <button disabled={not play.can_undo} on.click={commands.run(:undo)}>"Undo"</button>
     <button on.click={commands.run(:new_game)}>"New game"</button>
     <button on.click={links.copy_link()}>"Copy a link"</button>
@@ -72,19 +67,16 @@ view Toolbar() {
 }
 
 view Plate() {
-  live game = hindsight.shown_game
-  live preview = if hindsight.is_open { hindsight.preview } else { hand.preview }
-
   <figure>
     <div class="sheet">
       <Picture
-        layout={@preview.board.layout}
-        is_finished={@game.is_over()}
-        description={words.description(@game)}
+        layout={shown.preview.board.layout}
+        is_finished={shown.game.is_over()}
+        description={words.description(shown.game)}
       />
-      if hindsight.is_open { <PastSpaces/> } else if not @game.is_over() { <Spaces/> }
-      <Medals game={@preview}/>
+      if hindsight.is_open { <PastSpaces/> } else if not shown.game.is_over() { <Spaces/> }
+      <Medals game={shown.preview}/>
     </div>
-    <figcaption>{words.species(@game)}</figcaption>
+    <figcaption>{words.species(shown.game)}</figcaption>
   </figure>
 }

@@ -4,6 +4,7 @@ import ./hand
 import ./hindsight { Step }
 import ./play
 import ./rules/tile { Tile }
+import ./shown
 
 pub type Action = hint | undo | new_game | help | put_down | pick(Tile) | step(Step) | stop_looking
 pub type Popup = new_game | help
@@ -33,7 +34,7 @@ pub live all = if hindsight.is_open { looking_back + general } else { general + 
 
 pub fn run(action: Action) {
   match action {
-    :hint => if hindsight.is_open { hindsight.suggest() } else { hand.suggest() }
+    :hint => shown.find_hint()
     :undo => play.undo()
     :new_game => @popup = :new_game
     :help => @popup = :help

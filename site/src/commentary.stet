@@ -1,9 +1,10 @@
 // The lines under the scores: what to do next, and what has just happened or would happen.
 import ./hand
-import ./hindsight
+import ./hindsight { Judgment }
 import ./links
 import ./play
 import ./rules/grid
+import ./shown
 import ./words
 
 live whose_turn = if play.contest.setup.rival is none {
@@ -13,48 +14,47 @@ live whose_turn = if play.contest.setup.rival is none {
 }
 
 live prompt = match hand.held {
-  _ if hindsight.is_open => "Tile {hindsight.shown_count} of {grid.space_count}"
+  _ if hindsight.is_open => "Tile {shown.tile_count} of {grid.space_count}"
   _ if play.game.is_over() => words.result(play.game, play.contest.setup)
   _ if play.is_rivals_turn => "The {play.game.to_move.title} is tracing the outlines…"
-  _ if hand.suggest.running => "Looking for a good move…"
+  _ if shown.is_finding_hint => "Looking for a good move…"
   _ if hand.tapped is not none => "Tap again to place it."
-  _ if hand.hint is some(move) => "Try the marked tile at {grid.name_of(move.space)}."
+  _ if shown.hint is some(move) => "Try the marked tile at {grid.name_of(move.space)}."
   none => "{@whose_turn} Pick a dotted space."
   some(:space(space)) => "Now pick a tile for {grid.name_of(space)}."
   some(:tile(_)) => "Now pick a space for that tile."
 }
 
-live verdict = match hindsight.judgment {
-  :too_early => "Too early to be sure."
-  :pending => "Working out the best play…"
-  :sure(winner, _) => words.verdict(winner)
-  :finished => words.result(play.game, play.contest.setup)
+fn verdict(judgment: Judgment) -> Text {
+  match judgment {
+    :too_early => "Too early to be sure."
+    :pending => "Working out the best play…"
+    :sure(winner, _) => words.verdict(winner)
+    :finished => words.result(play.game, play.contest.setup)
+  }
 }
 
 // What the latest move did, or else how to begin.
-live report = match hindsight.latest_move {
-  some(move) => words.report(play.contest.game_after(hindsight.shown_count - 1), move)
+live report = match shown.latest_move {
+  some(move) => words.report(play.contest.game_after(shown.tile_count - 1), move)
   none => "Each tile carries the outlines through one space. Fill all 24, and count the legs."
 }
 
-live news = if hindsight.suggest.running {
-  "Looking for a good move…"
-} else if hindsight.hint is some(move) {
-  "Hint: {words.forecast(hindsight.shown_game, move)}"
-} else if not hand.complaint.is_empty() {
-  hand.complaint
-} else if hand.trial is some(move) {
-  words.forecast(play.game, move)
-} else {
-  @report
+// In play the prompt tells of a hint. While looking back it counts the tiles, so this line does.
+live news = match hand.trial {
+  _ if hindsight.is_open and shown.is_finding_hint => "Looking for a good move…"
+  _ if hindsight.is_open and shown.hint is some(move) => "Hint: {words.forecast(shown.game, move)}"
+  _ if not hand.complaint.is_empty() => hand.complaint
+  some(move) => words.forecast(play.game, move)
+  none => @report
 }
 
 pub view Commentary() {
   <div class="commentary" class.looking-back={hindsight.is_open} role="status">
     <p class="prompt" class.result={play.game.is_over() and not hindsight.is_open}>{@prompt}</p>
-    if hindsight.is_open {
-      <p class="verdict">{@verdict}</p>
-      if hindsight.judgment is :sure(_, some(slip)) { <p class="slip">{words.slip(slip)}</p> }
+    if hindsight.judgment is some(judgment) {
+      <p class="verdict">{verdict(judgment)}</p>
+      if judgment is :sure(_, some(slip)) { <p class="slip">{words.slip(slip)}</p> }
     }
     <p class="news" class.complaint={not hand.complaint.is_empty()}>{@news}</p>
     <div class="notes">

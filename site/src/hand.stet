@@ -18,7 +18,7 @@ var pointed: Pick? = none
 // A finger can't hover, so its first tap only tries a move, and the second makes it.
 pub var tapped: Move? = none
 
-// The move that the page has suggested. It's tried until the player points at another.
+// The move that the page has hinted at. It's tried until the player points at another.
 pub var hint: Move? = none
 
 // Why the latest pick was refused.
@@ -71,7 +71,7 @@ pub fn choose(pick: Pick, is_touch: Bool = false) {
     return
   }
 
-  suggest.stop()
+  find_hint.stop()
   @complaint = ""
   match move_with(pick) {
     some(move) if is_touch and @tapped != move => {
@@ -97,7 +97,7 @@ fn objection_to(pick: Pick) -> Text {
 
 // Drops what's picked, and any hint that's on its way.
 pub fn clear() {
-  suggest.stop()
+  find_hint.stop()
   drop_picks()
 }
 
@@ -109,7 +109,7 @@ fn drop_picks() {
 }
 
 // Picks the space that the Master would, and tries its tile there, unless the player picks first.
-pub action suggest() {
+pub action find_hint() {
   skip if running
 
   if not play.can_move { return }

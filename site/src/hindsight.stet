@@ -17,21 +17,16 @@ var visit: Visit? = none
 
 pub live is_open = @visit is some(visit) and visit.session == play.session
 
-// The position that's on the page, whether or not that's an earlier one.
-pub live shown_count: Size = match @visit {
-  some(visit) if @is_open => visit.count
-  else => play.contest.moves.size
-}
-
-pub live shown_game: Game = if @is_open { play.contest.game_after(@shown_count) } else { play.game }
-pub live latest_move: Move? = play.contest.moves[..@shown_count].last()
+// The position that's being looked back at. These are none while it's closed.
+pub live tile_count: Size? = if @is_open { @visit?.count } else { none }
+pub live past_game: Game? = play.contest.game_after(try @tile_count)
 
 pub fn open() {
   if play.game.is_over() { @visit = Visit { session: play.session, count: space_count } }
 }
 
 pub fn close() {
-  suggest.stop()
+  find_hint.stop()
   @visit = none
 }
 
@@ -44,38 +39,39 @@ task close_on_change {
 
 // Returns none if the step leads nowhere.
 pub fn count_after(step: Step) -> Size? {
+  now = try @tile_count
   count = match step {
     :first => 0
-    :back => @shown_count - 1
-    :forward => @shown_count + 1
+    :back => now - 1
+    :forward => now + 1
     :last => space_count
   }
 
-  if @is_open and count != @shown_count and 0 <= count <= space_count { count } else { none }
+  if count != now and 0 <= count <= space_count { count } else { none }
 }
 
 pub fn take_step(step: Step) {
   count = count_after(step) else return
-  suggest.stop()
+  find_hint.stop()
   @visit = Visit { session: play.session, count }
 }
 
-pub live is_unfinished = @is_open and @shown_count < space_count
+pub live is_unfinished = @tile_count is some(count) and count < space_count
 pub live hint: Move? = if @is_open { @visit?.hint } else { none }
 
 // The position as it would be after the hint.
-pub live preview: Game = if @hint is some(move) {
-  @shown_game.after(move) else panic("a hint isn't legal")
+pub live preview: Game? = if @hint is some(move) {
+  @past_game?.after(move) else panic("a hint isn't legal")
 } else {
-  @shown_game
+  @past_game
 }
 
 // Finds a move for whoever was to play, unless the person steps away first.
-pub action suggest() {
+pub action find_hint() {
   skip if running
 
   if not @is_unfinished { return }
-  (asked, game) = (@visit else return, @shown_game)
+  (asked, game) = (@visit else return, @past_game else return)
   move = if asked.count < tiles_to_be_sure {
     await play.think(game, :master)
   } else {
@@ -103,14 +99,14 @@ task judge_the_game {
 
 pub type Judgment = too_early | pending | sure(winner: Player?, slip: Slip?) | finished
 
-pub live judgment = judge_shown_game()
+pub live judgment: Judgment? = judge(try @past_game, try @tile_count)
 
 // A verdict waits for the one before it, or a slip would look like a good move in the meantime.
-fn judge_shown_game() -> Judgment {
-  if @shown_count == space_count { return :finished }
-  if @shown_count < tiles_to_be_sure { return :too_early }
-  now = @outlooks.get(@shown_game) else return :pending
-  if @shown_count == tiles_to_be_sure { return :sure(now.winner, none) }
-  before = @outlooks.get(play.contest.game_after(@shown_count - 1)) else return :pending
+fn judge(game: Game, count: Size) -> Judgment {
+  if count == space_count { return :finished }
+  if count < tiles_to_be_sure { return :too_early }
+  now = @outlooks.get(game) else return :pending
+  if count == tiles_to_be_sure { return :sure(now.winner, none) }
+  before = @outlooks.get(play.contest.game_after(count - 1)) else return :pending
   :sure(now.winner, foresight.slip_between(before, now))
 }

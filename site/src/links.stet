@@ -3,13 +3,12 @@ import browser
 import router
 import widgets/dialog
 import ./copier { Copier }
-import ./hindsight
 import ./play
 import ./rules/link
 import ./rules/session { Session }
+import ./shown
 
-live shown_code =
-  link.code_of(play.contest.setup.plate, play.contest.moves[..hindsight.shown_count])
+live shown_code = link.code_of(play.contest.setup.plate, play.contest.moves[..shown.tile_count])
 
 // The code is kept, so that a copy that ends late can't be reported for another position.
 var copied: Text? = none

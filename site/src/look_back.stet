@@ -2,6 +2,7 @@
 import ./commands
 import ./hindsight { Step }
 import ./play
+import ./shown
 
 table label_of(step: Step) -> Str {
   :first   => "First"
@@ -25,7 +26,7 @@ pub view LookBack() {
     <button
       class="long primary"
       disabled={not hindsight.is_unfinished}
-      on.click={play.play_on_from(hindsight.shown_count)}
+      on.click={play.play_on_from(shown.tile_count)}
     >
       "Play on from here"
     </button>

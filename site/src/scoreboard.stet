@@ -1,10 +1,10 @@
 // Each player's points and joins, and a medal under each strip that has scored.
 import ./art/sheet
-import ./hindsight
 import ./play
 import ./rules/game { Game }
 import ./rules/regions
 import ./rules/score { Player, Strip }
+import ./shown
 import ./words
 
 table goal_of(player: Player) -> Str {
@@ -28,17 +28,17 @@ pub view Scoreboard() {
 }
 
 view PlayerCard(player: Player) {
-  live joins = hindsight.shown_game.joins_left(player)
+  live joins = shown.game.joins_left(player)
 
   <section
     class="player side-{player.name}"
     aria-label={player.title}
-    aria-current={hindsight.shown_game.to_move == player and not hindsight.shown_game.is_over()}
+    aria-current={shown.game.to_move == player and not shown.game.is_over()}
   >
     <h2>{player.title} <small>{seat_of(player)}</small></h2>
-    <p class="points">{hindsight.shown_game.points(player)}</p>
+    <p class="points">{shown.game.points(player)}</p>
     <p class="goal">{goal_of(player)}</p>
-    <p class="tally">{words.tally(hindsight.shown_game.strips(), player)}</p>
+    <p class="tally">{words.tally(shown.game.strips(), player)}</p>
     <p class="joins">"{@joins.with_noun("join", "joins")} left"</p>
   </section>
 }
@@ -48,7 +48,7 @@ pub view Medals(game: Game) {
     for strip in game.strips() key strip.region {
       <li
         class="medal side-{strip.verdict.player.name}"
-        class.promised={not hindsight.shown_game.strips().has(strip)}
+        class.promised={not shown.game.strips().has(strip)}
         style.left="{100.0 * landing_of(game, strip) / sheet.width}%"
         aria-label={words.outcome(strip.verdict)}
       >

@@ -1,9 +1,9 @@
 // The buttons that lie over the picture, one for each space.
 import ./art/sheet
 import ./hand { PickButton }
-import ./hindsight
 import ./rules/grid { Space, columns, space_count }
 import ./rules/tile { Tile }
+import ./shown
 
 // The one space that Tab stops at. The arrows reach the rest.
 var cursor: Space = 0
@@ -28,7 +28,7 @@ pub view Spaces() {
   </div>
 }
 
-fn tile_at(space: Space) -> Tile? { hindsight.shown_game.board.layout.tiles[space] }
+fn tile_at(space: Space) -> Tile? { shown.game.board.layout.tiles[space] }
 
 fn label_of(space: Space) -> Text {
   name = grid.name_of(space)
@@ -56,7 +56,7 @@ view SpaceButton(space: Space) {
     tabindex={if @cursor == space { 0 } else { -1 }}
     on.focusin={@cursor = space}
     class.empty-space={tile_at(space) is none}
-    class.latest={hindsight.latest_move?.space == space}
+    class.latest={shown.latest_move?.space == space}
     style.left="{@place.x}%"
     style.top="{@place.y}%"
     style.width="{@place.width}%"
@@ -75,9 +75,9 @@ pub view PastSpaces() {
       <div
         class="space"
         role="img"
-        class.suggested={hindsight.hint?.space == space}
+        class.suggested={shown.hint?.space == space}
         class.empty-space={tile_at(space) is none}
-        class.latest={hindsight.latest_move?.space == space}
+        class.latest={shown.latest_move?.space == space}
         style.left="{place.x}%"
         style.top="{place.y}%"
         style.width="{place.width}%"
