@@ -17,7 +17,7 @@ MARKS = {
     "a tried space": (".space.tried", "it.classList.remove('tried'); it.ariaPressed = false"),
     "a tried tile": (".tile.tried", "it.classList.remove('tried', 'hinted'); it.ariaPressed = false"),
     "a hinted tile": (".tile.hinted:not(.tried)", "it.classList.remove('hinted')"),
-    "a hinted space": (".suggested", "it.classList.remove('suggested')"),
+    "a hinted space": (".space.hinted", "it.classList.remove('hinted')"),
 }
 
 unseen = []
@@ -70,7 +70,7 @@ def go_through_a_turn(tile_count):
 
     tab.visit(seesaw_link(24))
     tab.click("Look back", *["Back"] * (24 - tile_count), "Hint")
-    wait_until("a hint", lambda: tab.count(".suggested"))
+    wait_until("a hint", lambda: tab.count(".space.hinted"))
     expect_all_marks()
 
 

@@ -36,7 +36,7 @@ def beside_a_busy_worker():
     with Browser(serving_one_worker()) as browser:
         tab = browser.open_tab(seesaw_link(24))
         tab.click("Look back", "First", "Hint")
-        wait_until("the hint", lambda: tab.count(".suggested"))
+        wait_until("the hint", lambda: tab.count(".space.hinted"))
         tab.click(*["Forward"] * 10)
         wait_until("the last verdict", lambda: tab.text(".verdict").startswith("With best play"))
 

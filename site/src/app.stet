@@ -15,7 +15,7 @@ import ./play
 import ./scoreboard { Medals, Scoreboard }
 import ./settled { Settled }
 import ./shown
-import ./spaces { PastSpaces, Spaces }
+import ./spaces { Spaces }
 import ./tray { Tray }
 import ./words
 import ./worker_supply { BrowserWorkers, WorkerSupply }
@@ -74,7 +74,7 @@ view Plate() {
         is_finished={shown.game.is_over()}
         description={words.description(shown.game)}
       />
-      if hindsight.is_open { <PastSpaces/> } else if not shown.game.is_over() { <Spaces/> }
+      if hindsight.is_open or not play.game.is_over() { <Spaces/> }
       <Medals game={shown.preview}/>
     </div>
     <figcaption>{words.species(shown.game)}</figcaption>

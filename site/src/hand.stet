@@ -133,6 +133,7 @@ task clear_on_change {
 // A button for one half of a move.
 pub view PickButton(pick: Pick, children: view(), ...button) {
   <button
+    class="plain"
     aria-pressed={@held == pick}
     aria-disabled={not is_possible(pick)}
     class.hinted={@hint is some(move) and pick == :tile(move.tile)}

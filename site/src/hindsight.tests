@@ -231,7 +231,7 @@ test "late in any game, the verdicts and slips are those of trying every ending"
 fn hinted_move(tab: BrowserTab, game: Game) -> Move? {
   game.legal_moves().first_where(move => {
     news(tab) == "Hint: {words.forecast(game, move)}"
-      and tab.name_of(css(".suggested")) == grid.name_of(move.space)
+      and tab.name_of(css(".space.hinted")) == grid.name_of(move.space)
   })
 }
 
@@ -273,7 +273,7 @@ test "a step, closing or a change drops a hint, whether or not it has come" {
   shown = prompt(tab)
   wait(2s)
   expect prompt(tab) == shown and news(tab).starts_with("The ")
-  expect tab.count(css(".suggested, .promised")) == 0
+  expect tab.count(css(".space.hinted, .promised")) == 0
 }
 
 // After nine tiles of these games the Master finds the win, and the others seldom do.

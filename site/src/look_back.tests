@@ -59,7 +59,7 @@ test "a hint's tile isn't inherited" {
   wait(each(0ms, 2s))
   tab.click("Play on from here")
   wait(2s)
-  expect tiles_placed(tab) == 16 and tab.count(css(".hinted, .suggested, .promised")) == 0
+  expect tiles_placed(tab) == 16 and tab.count(css(".hinted, .promised")) == 0
 }
 
 test "a tab that's behind doesn't play on over a newer game" {

@@ -1,5 +1,9 @@
+.place { position: absolute }
+
 .space {
   position: absolute;
+  width: 100%;
+  height: 100%;
   display: grid;
   place-items: center;
   min-width: 0;
@@ -23,15 +27,15 @@
 .space[aria-pressed="true"]::after { border: max(2px, .35cqi) solid var(--side) }
 .space.tried { color: transparent }
 .space.tried::after { inset: 0; border-style: solid }
-.space.suggested { color: transparent }
-.space.suggested::after { inset: 0; border: max(2px, .35cqi) dashed var(--side) }
+.space.hinted { color: transparent }
+.space.hinted::after { inset: 0; border: max(2px, .35cqi) dashed var(--side) }
 .space.latest { box-shadow: inset 0 0 0 max(1.5px, .25cqi) #c08a12 }
 .space:focus-visible { z-index: 1; outline: 2px solid var(--ink); outline-offset: 0 }
 
 /* The theme's own border and highlight would hide the picture, so the usual marks are made bolder. */
 @media (forced-colors: active) {
   .space, .space[aria-pressed="true"] { border: 0; background: none }
-  .space:not(.tried, .suggested) { color: var(--ink) }
+  .space:not(.tried, .hinted) { color: var(--ink) }
   .space[aria-disabled="false"]::after { border-width: max(2px, .3cqi) }
   .space[aria-pressed="true"]::after, .space.tried::after { border-width: max(3px, .5cqi) }
   .space.latest { box-shadow: none }

@@ -1,8 +1,9 @@
-// The buttons that lie over the picture, one for each space.
+// The spaces that lie over the picture. They're buttons in play, and only labels while looking
+// back.
 import ./art/sheet
 import ./hand { PickButton }
+import ./hindsight
 import ./rules/grid { Space, columns, space_count }
-import ./rules/tile { Tile }
 import ./shown
 
 // The one space that Tab stops at. The arrows reach the rest.
@@ -24,15 +25,8 @@ fn move_cursor(event: KeyEvent) {
 
 pub view Spaces() {
   <div class="spaces" role="group" aria-label="Spaces" on.keydown={move_cursor(event)}>
-    for space in 0..space_count { <SpaceButton space={space}/> }
+    for space in 0..space_count { <PlacedSpace space={space}/> }
   </div>
-}
-
-fn tile_at(space: Space) -> Tile? { shown.game.board.layout.tiles[space] }
-
-fn label_of(space: Space) -> Text {
-  name = grid.name_of(space)
-  if tile_at(space) is some(tile) { "{name}: {tile.label}" } else { name }
 }
 
 // Where a space lies, in hundredths of the picture.
@@ -46,46 +40,47 @@ fn place_of(space: Space) -> sheet.Frame {
   }
 }
 
-view SpaceButton(space: Space) {
+view PlacedSpace(space: Space) {
   live place = place_of(space)
+  live tile = shown.game.board.layout.tiles[space]
+  live name = grid.name_of(space)
+  live label = if @tile is some(tile) { "{@name}: {tile.label}" } else { @name }
+  live caption = if @tile is none { @name } else { "" }
+  live classes: HtmlName = if @tile is none {
+    "space empty-space"
+  } else if shown.latest_move?.space == space {
+    "space latest"
+  } else {
+    "space"
+  }
 
-  <PickButton
-    pick={:space(space)}
-    id="space-{space}"
-    class="plain space"
-    tabindex={if @cursor == space { 0 } else { -1 }}
-    on.focusin={@cursor = space}
-    class.empty-space={tile_at(space) is none}
-    class.latest={shown.latest_move?.space == space}
+  <div
+    class="place"
     style.left="{@place.x}%"
     style.top="{@place.y}%"
     style.width="{@place.width}%"
     style.height="{@place.height}%"
-    aria-label={label_of(space)}
   >
-    if tile_at(space) is none { {grid.name_of(space)} }
-  </PickButton>
-}
-
-// While looking back, the spaces can be read but not picked.
-pub view PastSpaces() {
-  <div class="spaces" role="group" aria-label="Spaces">
-    for space in 0..space_count {
-      place = place_of(space)
+    if hindsight.is_open {
       <div
-        class="space"
         role="img"
-        class.suggested={shown.hint?.space == space}
-        class.empty-space={tile_at(space) is none}
-        class.latest={shown.latest_move?.space == space}
-        style.left="{place.x}%"
-        style.top="{place.y}%"
-        style.width="{place.width}%"
-        style.height="{place.height}%"
-        aria-label={label_of(space)}
+        class={@classes}
+        class.hinted={shown.hint?.space == space}
+        aria-label={@label}
       >
-        if tile_at(space) is none { {grid.name_of(space)} }
+        {@caption}
       </div>
+    } else {
+      <PickButton
+        pick={:space(space)}
+        id="space-{space}"
+        class={@classes}
+        tabindex={if @cursor == space { 0 } else { -1 }}
+        on.focusin={@cursor = space}
+        aria-label={@label}
+      >
+        {@caption}
+      </PickButton>
     }
   </div>
 }

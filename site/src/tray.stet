@@ -29,7 +29,7 @@ view TileButton(tile: Tile) {
 
   <PickButton
     pick={:tile(tile)}
-    class="plain tile"
+    class="tile"
     aria-label={tile.label}
     aria-keyshortcuts="{Int(tile) + 1}"
   >

@@ -42,7 +42,7 @@ fn has_come(tab: BrowserTab, job: Job) -> Bool {
     :hint => prompt(tab).starts_with("Try the marked tile")
     :settled_score => settled_news(tab) == "The score is settled: the Anatomist will win, 6 to 4."
     :verdict => tab.is_visible("With best play, the Illusionist wins.")
-    :early_hint | :late_hint => tab.count(css(".suggested")) == 1
+    :early_hint | :late_hint => tab.count(css(".space.hinted")) == 1
   }
 }
 
