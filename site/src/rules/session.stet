@@ -19,6 +19,8 @@ pub type Session {
   pub readonly friends_aside: Contest? = none,
 } where may_be_set_aside(own_aside) and may_be_set_aside(friends_aside)
 
+// Saves from before there were friends' games call the player's own "set_aside". It keeps that key,
+// so that those saves still open, and a tab on an older build still finds it.
 pub Session is Json { own_aside as "set_aside" }
 
 fn may_be_set_aside(game: Contest?) -> Bool {
@@ -31,23 +33,35 @@ pub fn Session.new(current: Contest) -> Session {
   Session { playing: Flat(current) }
 }
 
-// A set-aside game that can't be read is left out, and takes no other game with it.
+// Reads a save, and keeps as much as it can of one that's damaged. Returns none if the current game
+// can't be read. A save's parts come in this order, and either of the last two may be missing:
+//
+//     {the current game, "owner": …, "set_aside": my own game, "friends_aside": a friend's}
+//
+// A damaged game may no longer be JSON, so it's cut out of the text, by its key.
 pub fn Session.from_text(text: Str) -> Session? {
-  // Those two are written last, so either can be cut out even if it's no longer JSON.
-  (front, friends) = text.cut_text(`,"friends_aside":`)
-  current = front.cut_text(`,"set_aside":`).0
-  var readings: List<Text> = [text]
-  if friends is some(rest) {
-    readings += [front + "}", current + `,"friends_aside":` + rest]
+  if decoded(text) is some(whole) { return whole }
+  (before_friends, after_friends_key) = text.cut_text(friends_key)
+  before_own = before_friends.cut_text(own_key).0
+  if after_friends_key is some(friends) {
+    // The friend's game is damaged, or the save is cut short there.
+    if decoded(before_friends + "}") is some(without_friends) { return without_friends }
+
+    // The player's own is damaged.
+    if decoded(before_own + friends_key + friends) is some(without_own) { return without_own }
   }
 
-  readings.push(current + "}")
-  for reading in readings {
-    if json.try_decode<Session>(reading) is some(session) { return session }
-  }
+  // Every game that's set aside is damaged.
+  if decoded(before_own + "}") is some(without_either) { return without_either }
 
+  // The owner is damaged. A Contest ignores that and the games behind it, so it's kept alone.
   Session(try json.try_decode<Contest>(text))
 }
+
+const own_key = `,"set_aside":`
+const friends_key = `,"friends_aside":`
+
+fn decoded(text: Str) -> Session? { json.try_decode<Session>(text) }
 
 pub fn Session.current(self) -> Contest { @playing.value }
 

@@ -72,6 +72,11 @@ fn damaged(text: Str) -> List<Text> {
   })
 }
 
+test "if the owner is damaged, the current game is kept alone, as my own" {
+  text = three_games(own_text, friends_text).replace(`"owner":"friend"`, `"owner":"stranger"`)
+  expect Session.from_text(text) == Session(current())
+}
+
 test "however one of two set-aside games is damaged, the other is kept" {
   whole = read_three(own_text, friends_text)
   for own in damaged(own_text) {
