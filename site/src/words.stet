@@ -6,7 +6,7 @@ import ./rules/game { Game, Refusal, joins_are_blamed_when_lacking }
 import ./rules/grid { Space }
 import ./rules/rulebook
 import ./rules/score { Player, Strip, Totals, Verdict }
-import ./rules/session { Owner, Session }
+import ./rules/session { Session }
 import ./rules/tile { Tile }
 
 fn refusal(why: Refusal, space: Space) -> Text {
@@ -157,11 +157,10 @@ pub fn species(game: Game) -> Str {
 pub fn new_game_warning(session: Session) -> Str? {
   current = session.current()
   if current.has_a_persons_tile() {
-    warning_on_setting_aside(
-      session.owner,
-      session.own_aside is not none,
-      session.friends_aside is not none,
-    )
+    // A trial start shows how many would stay, besides the current game. They're counted and not
+    // compared, since two games can be just alike.
+    staying = session.with_new_game(current.setup).aside_count() - 1
+    warning_on_setting_aside(rubbed_out: session.aside_count() - staying, staying: staying)
   } else if session.has_a_game_aside() {
     "Starting will drop this elephant, but your last game will stay set aside."
   } else if current.moves.is_empty() {
@@ -173,13 +172,9 @@ pub fn new_game_warning(session: Session) -> Str? {
   }
 }
 
-table warning_on_setting_aside(owner: Owner, has_own_aside: Bool, has_friends_aside: Bool) -> Str {
-  :own    | true  | true  => "Starting will set aside this elephant, and rub out both that were set aside before."
-  :friend | true  | true  => "Starting will set aside this elephant, and rub out the friend's game that was set aside before. Your own will stay."
-  :own    | true  | false => rubs_out_one
-  _       | false | true  => rubs_out_one
-  _       | _     | false => "Starting will set aside the elephant that you have now. Undo can bring it back."
+table warning_on_setting_aside(rubbed_out: Int, staying: Int) -> Str {
+  0 | _ => "Starting will set aside the elephant that you have now. Undo can bring it back."
+  1 | 0 => "Starting will set aside this elephant, and rub out the one that was set aside before."
+  1 | _ => "Starting will set aside this elephant, and rub out the friend's game that was set aside before. Your own will stay."
+  _ | _ => "Starting will set aside this elephant, and rub out both that were set aside before."
 }
-
-const rubs_out_one =
-  "Starting will set aside this elephant, and rub out the one that was set aside before."

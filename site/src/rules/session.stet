@@ -69,6 +69,10 @@ pub fn Session.has_a_game_aside(self) -> Bool {
   @own_aside is not none or @friends_aside is not none
 }
 
+pub fn Session.aside_count(self) -> Int {
+  Int(@own_aside is not none) + Int(@friends_aside is not none)
+}
+
 pub fn Session.with_new_game(self, setup: Setup) -> Session {
   claim result.current().setup == setup and result.current().moves.is_empty()
   claim result.owner == :own and result.aside() == @aside_once_replaced()
