@@ -1,4 +1,5 @@
-// What the toolbar and the keyboard can do, and which dialog is open.
+// What the toolbar and the keyboard can do, and which of the two dialogs that they open is showing.
+// The page's third dialog, for copying a link by hand, is kept in links.stet.
 import widgets/shortcuts
 import ./hand
 import ./hindsight { Step }

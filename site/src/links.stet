@@ -15,7 +15,8 @@ var copied: Text? = none
 
 pub live is_copied = @copied == @shown_code
 
-// A link that the browser wouldn't copy.
+// A link that the browser wouldn't copy. Its dialog isn't one of commands.stet's, since the refusal
+// may come after another dialog has been opened, and mustn't close that.
 var uncopied: Text? = none
 
 pub action copy_link() {

@@ -11,6 +11,8 @@ import ./words
 pub view NewGame(on.close) {
   var setup = play.contest.setup
 
+  // Tasks in hand.stet and links.stet do the first two of these when the games change. But starting
+  // an empty game over one that's just like it changes nothing, so they wouldn't run.
   fn start() {
     hand.clear()
     links.forget_bad_link()
