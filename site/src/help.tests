@@ -2,7 +2,7 @@ import test_tabs { css, open_tab }
 import ./rules/helpers { board_drawn }
 import ./rules/samples { leaky_rows }
 
-// That board's verdicts are checked in the tests of the score.
+// That board's legs and leaks are checked in the tests of the score.
 expect example == board_drawn(:three_feet, leaky_rows).layout
 
 test "the help explains finishing and looking back" with test_tabs {

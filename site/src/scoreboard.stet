@@ -47,12 +47,12 @@ pub view Medals(game: Game) {
   <ul class="medals" aria-label="Strips that have scored">
     for strip in game.strips() key strip.region {
       <li
-        class="medal side-{strip.verdict.player.name}"
+        class="medal side-{strip.kind.player.name}"
         class.promised={not shown.game.strips().has(strip)}
         style.left="{100.0 * landing_of(game, strip) / sheet.width}%"
-        aria-label={words.outcome(strip.verdict)}
+        aria-label={words.outcome(strip.kind)}
       >
-        {strip.verdict.points}
+        {strip.kind.points}
       </li>
     }
   </ul>

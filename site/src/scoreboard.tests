@@ -10,7 +10,7 @@ import ./steps { load_game, open_game }
 
 with test_tabs
 
-table medal_for(verdict: Str) -> Str {
+table medal_for(kind: Str) -> Str {
   "leg"         => "3, Body meets foot, anatomist"
   "sky_in_foot" => "2, Sky leaks into a foot, illusionist"
   else          => "2, Body drains into the ground, illusionist"
@@ -20,9 +20,9 @@ table medal_for(verdict: Str) -> Str {
 fn expected_medals(picture: Sketch) -> List<Text> {
   picture.regions().flat_map(region => {
     ends = region.cells.filter(cell => cell.y == sketch.height - 1)
-    region.verdicts().map(verdict => {
+    region.strip_kinds().map(kind => {
       percent = ends.sum(cell => column_x(cell.x)) / F64(ends.size) / 10.0
-      "{medal_for(verdict)}, at {percent.to_fixed(1)}"
+      "{medal_for(kind)}, at {percent.to_fixed(1)}"
     })
   })
 }
@@ -69,7 +69,7 @@ test "a move that's tried shows the medals that it would leave, with the new one
     tab.click(grid.name_of(moves[count].space))
     tab.hover(moves[count].tile.label)
     expect medals(tab) == expected_medals(after)
-    expect tab.count(css(".promised")) == after.verdicts().size - before.verdicts().size
+    expect tab.count(css(".promised")) == after.strip_kinds().size - before.strip_kinds().size
     (legs, leaks) = before.legs_and_leaks()
     expect tab.texts(css(".points")) == ["{2 * leaks}", "{3 * legs}"]
   }

@@ -5,7 +5,7 @@ import ./rules/foresight { Slip }
 import ./rules/game { Game, Refusal, joins_are_blamed_when_lacking }
 import ./rules/grid { Space }
 import ./rules/rulebook
-import ./rules/score { Player, Strip, Totals, Verdict }
+import ./rules/score { Player, Strip, Totals, StripKind }
 import ./rules/session { Session }
 import ./rules/tile { Tile }
 
@@ -52,7 +52,7 @@ table deed(tile: Tile) -> Str {
   :fork_left or :fork_right         => "forked an outline"
 }
 
-pub table outcome(verdict: Verdict) -> Str {
+pub table outcome(kind: StripKind) -> Str {
   :leg            => "Body meets foot"
   :sky_in_foot    => "Sky leaks into a foot"
   :body_in_ground => "Body drains into the ground"
@@ -82,16 +82,16 @@ fn sequel(game: Game, move: Move) -> Text {
 fn scoring(strips: [Strip]) -> Text {
   match strips {
     [] => ""
-    [only] => " {outcome(only.verdict)}: {only.verdict.points} to the {only.verdict.player.title}."
+    [only] => " {outcome(only.kind)}: {only.kind.points} to the {only.kind.player.title}."
     else => {
-      scorers = Player.all.filter(player => strips.any(strip => strip.verdict.player == player))
+      scorers = Player.all.filter(player => strips.any(strip => strip.kind.player == player))
       " That makes {scorers.map(player => tally(strips, player)).join(" and ")}."
     }
   }
 }
 
 pub fn tally(strips: [Strip], player: Player) -> Text {
-  count = strips.count(strip => strip.verdict.player == player)
+  count = strips.count(strip => strip.kind.player == player)
   if player == :anatomist {
     count.with_noun("leg", "legs")
   } else {
@@ -126,6 +126,7 @@ pub fn settled(totals: Totals) -> Text {
   "The score is settled: {ending}."
 }
 
+// A verdict is who wins with best play, or none for a draw.
 pub fn verdict(winner: Player?) -> Text {
   "With best play, {winner.map(player => "the {player.title} wins") else "it's a draw"}."
 }
@@ -134,7 +135,7 @@ pub fn slip(made: Slip) -> Text {
   "A slip: {name_of(made.better)} would have {if made.would_have_won { "won" } else { "drawn" }}."
 }
 
-fn leg_count(game: Game) -> Int { game.strips().count(strip => strip.verdict == :leg) }
+fn leg_count(game: Game) -> Int { game.strips().count(strip => strip.kind == :leg) }
 
 pub fn answer(game: Game) -> Text {
   "4 if you count at the top, {game.board.layout.plate.foot_count} at the bottom, "

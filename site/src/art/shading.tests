@@ -27,7 +27,7 @@ fn is_an_island(region: Region) -> Bool { region.marks.keys() == [' '] }
 // Whether one of the sketch's lines should be engraved in this region. It's none where a leak
 // fades.
 fn should_be_inked(region: Region, line: Int) -> Bool? {
-  match region.verdicts().join(" ")[..] {
+  match region.strip_kinds().join(" ")[..] {
     "sky_in_foot" => if line == 1 { false } else if line >= 7 { true } else { none }
     "body_in_ground" => if line == 12 { false } else if line <= 6 { true } else { none }
     else => region.marks.has('B') or region.marks.has('F') or is_an_island(region)

@@ -51,7 +51,7 @@ fn expected_tints(picture: Sketch) -> Map<Cell, Text> {
 
   is_finished = tints.is_empty()
   for region in picture.regions() {
-    (tint, has_scored) = (tint_for(region, is_finished), not region.verdicts().is_empty())
+    (tint, has_scored) = (tint_for(region, is_finished), not region.strip_kinds().is_empty())
     for cell in region.cells.filter(cell => 1 <= cell.y <= 12) {
       for x in max(cell.x - 1, 0)..min(cell.x + 1, sketch.width - 1) {
         is_undrawn = picture.at(x, cell.y) == '?' or picture.at(x + 1, cell.y) == '?'

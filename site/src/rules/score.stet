@@ -18,17 +18,17 @@ pub fn Player.other(self) -> Player {
 }
 
 // A leg is worth more than a leak, since there's only one way to make it, and two ways to leak.
-pub table Verdict | player: Player | points: Int {
-  leg             | :anatomist     | 3
-  sky_in_foot     | :illusionist   | 2
-  body_in_ground  | :illusionist   | 2
+pub table StripKind | player: Player | points: Int {
+  leg               | :anatomist     | 3
+  sky_in_foot       | :illusionist   | 2
+  body_in_ground    | :illusionist   | 2
 }
 
 // A region that scores.
-pub data Strip { region: Patch, verdict: Verdict }
+pub data Strip { region: Patch, kind: StripKind }
 
 // What a region is, if it runs from one gap at the top of the grid to another at the bottom.
-fn verdict_for(layout: Layout, top: Gap, bottom: Gap) -> Verdict? {
+fn kind_for(layout: Layout, top: Gap, bottom: Gap) -> StripKind? {
   match (plate.is_under_body(top), layout.plate.is_over_foot(bottom)) {
     (true, true) => :leg
     (true, false) => :body_in_ground
@@ -44,12 +44,12 @@ pub fn strips(layout: Layout) -> List<Strip> {
     every earlier in 0..later { result[earlier].region != result[later].region }
   }
 
-  // Each verdict is true of its region.
-  claim every strip in result { deserves(layout, strip.region, strip.verdict) }
+  // Each strip is the kind that its region deserves.
+  claim every strip in result { deserves(layout, strip.region, strip.kind) }
 
   // No region that should score is left out.
-  claim every region: Patch, verdict: Verdict {
-    if deserves(layout, region, verdict) {
+  claim every region: Patch, kind: StripKind {
+    if deserves(layout, region, kind) {
       any strip in result { strip.region == region }
     }
   }
@@ -58,23 +58,21 @@ pub fn strips(layout: Layout) -> List<Strip> {
   for bottom in 0..lanes + 1 {
     invariant every gap in 0..bottom {
       start = region_of(layout, Patch { seam: rows, gap })
-      if start.seam == 0 and verdict_for(layout, start.gap, gap) is not none {
+      if start.seam == 0 and kind_for(layout, start.gap, gap) is not none {
         any strip in found { strip.region == start }
       }
     }
 
     region = region_of(layout, Patch { seam: rows, gap: bottom })
     if region.seam > 0 or found.any(strip => strip.region == region) { continue }
-    if verdict_for(layout, region.gap, bottom) is some(verdict) {
-      found.push(Strip { region, verdict })
-    }
+    if kind_for(layout, region.gap, bottom) is some(kind) { found.push(Strip { region, kind }) }
   }
 
   found
 }
 
-spec fn deserves(layout: Layout, region: Patch, verdict: Verdict) -> Bool {
-  match verdict {
+spec fn deserves(layout: Layout, region: Patch, kind: StripKind) -> Bool {
+  match kind {
     :leg => touches_top(layout, region, true) and touches_bottom(layout, region, true)
     :sky_in_foot => touches_top(layout, region, false) and touches_bottom(layout, region, true)
     :body_in_ground => touches_top(layout, region, true) and touches_bottom(layout, region, false)
@@ -98,11 +96,11 @@ spec fn touches_bottom(layout: Layout, region: Patch, is_foot: Bool) -> Bool {
 
 pub fn points_for(player: Player, scored: [Strip]) -> Int {
   claim result == match player {
-    :anatomist => 3 * scored.count(strip => strip.verdict == :leg)
-    :illusionist => 2 * scored.count(strip => strip.verdict != :leg)
+    :anatomist => 3 * scored.count(strip => strip.kind == :leg)
+    :illusionist => 2 * scored.count(strip => strip.kind != :leg)
   }
 
-  scored.sum(strip => if strip.verdict.player == player { strip.verdict.points } else { 0 })
+  scored.sum(strip => if strip.kind.player == player { strip.kind.points } else { 0 })
 }
 
 // Both players' points.

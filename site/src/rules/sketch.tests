@@ -75,7 +75,7 @@ fn Sketch.set(edit self, x: Int, y: Int, mark: u8) { @marks[y * width + x] = mar
 pub data Region { cells: List<Cell> = [], marks: Set<u8> = Set() }
 
 // "leg", "sky_in_foot" or "body_in_ground", as often as the region is any of those.
-pub fn Region.verdicts(self) -> List<Text> {
+pub fn Region.strip_kinds(self) -> List<Text> {
   var found = List<Text>()
   if @marks.has('B') and @marks.has('F') { found.push("leg") }
   if @marks.has('s') and @marks.has('F') { found.push("sky_in_foot") }
@@ -116,11 +116,13 @@ fn Sketch.flood(edit self, start: Cell) -> Region {
   region
 }
 
-pub fn Sketch.verdicts(self) -> List<Text> { @regions().flat_map(region => region.verdicts()) }
+pub fn Sketch.strip_kinds(self) -> List<Text> {
+  @regions().flat_map(region => region.strip_kinds())
+}
 
 pub fn Sketch.legs_and_leaks(self) -> (Int, Int) {
-  verdicts = @verdicts()
-  (verdicts.count(it => it == "leg"), verdicts.count(it => it != "leg"))
+  kinds = @strip_kinds()
+  (kinds.count(it => it == "leg"), kinds.count(it => it != "leg"))
 }
 
 // For each corner of a space, the mark just over or under it, and the mark that a tile has there.

@@ -2,7 +2,7 @@
 part of score
 
 // No region could be scored two ways. So a leg never leaks, and a leak is never also a leg.
-pub proof fn verdict_is_unique(board: Board, region: Patch, one: Verdict, other: Verdict) {
+pub proof fn kind_is_unique(board: Board, region: Patch, one: StripKind, other: StripKind) {
   require deserves(board.layout, region, one) and deserves(board.layout, region, other)
   claim one == other
 
@@ -28,10 +28,10 @@ proof fn lands_on_one_thing(board: Board, left: Gap, right: Gap) {
   }
 }
 
-// A region that has scored keeps its verdict, whatever is played next.
-pub proof fn verdict_is_final(board: Board, move: Move, region: Patch, verdict: Verdict) {
-  require board.misfit(move) is none and deserves(board.layout, region, verdict)
-  claim deserves(board.layout.after(move), region, verdict)
+// A region that has scored keeps its kind, whatever is played next.
+pub proof fn kind_is_final(board: Board, move: Move, region: Patch, kind: StripKind) {
+  require board.misfit(move) is none and deserves(board.layout, region, kind)
+  claim deserves(board.layout.after(move), region, kind)
 
   prove every patch: Patch {
     if region_of(board.layout, patch) == region {
@@ -46,18 +46,18 @@ pub proof fn verdict_is_final(board: Board, move: Move, region: Patch, verdict: 
 pub proof fn strips_are_kept(board: Board, next: Board, move: Move) {
   require board.misfit(move) is none and next.layout == board.layout.after(move)
   claim every strip in strips(board.layout) { strips(next.layout).has(strip) } by {
-    verdict_is_final(board, move, strip.region, strip.verdict)
+    kind_is_final(board, move, strip.region, strip.kind)
     if strips(next.layout).first_where(later => later.region == strip.region) is some(later) {
-      verdict_is_unique(next, strip.region, strip.verdict, later.verdict)
+      kind_is_unique(next, strip.region, strip.kind, later.kind)
     }
   }
 }
 
 // A stump makes one leg at most, however it's forked.
 pub proof fn at_most_four_legs(layout: Layout) {
-  claim strips(layout).count(strip => strip.verdict == :leg) <= 4
+  claim strips(layout).count(strip => strip.kind == :leg) <= 4
 
-  legs = strips(layout).filter(strip => strip.verdict == :leg)
+  legs = strips(layout).filter(strip => strip.kind == :leg)
   prove every leg in legs { leg.region.seam == 0 and leg.region.gap is 1 | 4 | 8 | 11 }
   pigeonhole(legs, leg => leg.region.gap, [1, 4, 8, 11])
 }
