@@ -1,4 +1,7 @@
 // How Many Legs: a game of finishing an impossible elephant.
+//
+// The code's names differ from README.md's in two places. A `Game` is one position, and a `Contest`
+// is a whole game, with its setup and its moves.
 import worker
 import widgets/shortcuts
 import ./commands
@@ -42,7 +45,7 @@ view Page() {
       <p>"Take turns drawing the missing outlines. Is each strip a leg, or the gap between two?"</p>
     </header>
     <Scoreboard/>
-    <Plate/>
+    <Figure/>
     <Commentary/>
     <Settled/>
     if hindsight.is_open { <LookBack/> } else if play.game.is_over() { <Ending/> } else { <Tray/> }
@@ -66,7 +69,8 @@ view Toolbar() {
   </footer>
 }
 
-view Plate() {
+// The picture, with what lies over it and its caption.
+view Figure() {
   <figure>
     <div class="sheet">
       <Picture

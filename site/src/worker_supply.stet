@@ -1,6 +1,8 @@
-// A test's workers never fail to start, so the page asks for one here, where a test can say no.
+// Runs each of the page's long jobs in a worker. If there's none to be had, or one stalls as it
+// starts, the page does the job itself.
 import worker
 
+// A test's workers never fail to start, so the page asks for one here, where a test can say no.
 pub port WorkerSupply {
   // Has a worker ready for the next job. If its script stalls or is empty, there's no answer.
   start() within 5s -> started | refused

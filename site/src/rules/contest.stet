@@ -1,4 +1,5 @@
-// One game as it's remembered: how it was set up, and the moves so far.
+// A whole game as it's remembered: how it was set up, and the moves so far. Each of its positions
+// is a Game.
 import json { Json }
 import ./best_play { always_ends_with, spaces_left }
 import ./board { Move }

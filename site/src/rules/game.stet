@@ -1,4 +1,5 @@
-// Turns, the supply of joins, and who wins.
+// One position: its tiles, whose turn it is, the joins that are left, and who leads. A Game doesn't
+// know the moves that led to it. What README.md calls a game is a Contest, in contest.stet.
 import ./board { Board, Misfit, Move, Needs }
 import ./grid { Space, space_count }
 import ./plate { Plate }
