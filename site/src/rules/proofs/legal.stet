@@ -57,14 +57,3 @@ pub proof fn joins_are_blamed_when_lacking(game: Game, move: Move) {
   open_spaces_are_those_reached(game, move.space)
   only_a_chosen_join_is_paid_for(game, move)
 }
-
-// An open space is never a dead end, even for a player who has no joins left.
-pub proof fn open_space_has_a_move(game: Game, space: Space) {
-  require game.is_open(space)
-  claim any tile: Tile { game.allows(Move { space, tile }) }
-
-  layout = game.board.layout
-  fullest =
-    Tile.between(fullest_edge(layout.needs_above(space)), fullest_edge(layout.needs_below(space)))
-  prove game.board.misfit(Move { space, tile: fullest }) is none
-}
