@@ -27,6 +27,14 @@ test "picking a space and then a tile draws it, and passes the turn" {
   expect outlines_drawn(tab).starts_with("M558.0 424.0C558.0 446.0 510.0 468.0 510.0 490.0")
 }
 
+test "README.md's example goes as it says" {
+  tab = open_tab("/?game=4-A61-D52-A11")
+  expect tiles_placed(tab) == 3 and prompt(tab) == "The Anatomist's turn. Pick a dotted space."
+  play_moves(tab, "C61")
+  expect news(tab)
+    == "The Anatomist continued an outline at C6. Body meets foot: 3 to the Anatomist."
+}
+
 test "the tile can be picked first" {
   tab = open_for_two()
   tab.click("Continue both")
